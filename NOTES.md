@@ -1,0 +1,14 @@
+# Notes
+
+## Open questions
+- **Should a group of steps be folded together?** SPEC.md judges one step at a time. In an iteration whose three or more variables all feed each other, each step can have three links in and three out, so folding it would turn six links into nine, although folding a whole round would save links. We follow SPEC.md, so such a tape shrinks by a constant factor, and still grows with the iteration.
+- **Is a fold that leaves the number of links unchanged "smaller"?** We say yes, since the tape loses a step.
+
+## Rules that must always hold
+1. My gradient is the derivative of what I calculated, and a calculation that I abandoned has no effect on it.
+2. In exact mode, every value that I hold has the same gradient before and after a collection.
+3. My inputs and the values that I hold are never folded away or dropped.
+4. No fold increases the number of links.
+5. The tape stays in dependency order: a step links only to earlier steps.
+6. A collection leaves no step that I've abandoned, and none that could still be folded.
+7. If I use a value that has been collected, I'm told so, and never get another value's gradient.
