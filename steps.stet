@@ -1,0 +1,73 @@
+// The record itself: a list of steps, each linked to the earlier steps that it was calculated from.
+// A link's slope is the local derivative of its step with respect to its source.
+
+import ./scalar { Scalar }
+
+// A step's place in the record. A collection renumbers the steps that it keeps.
+pub type Position = u32
+
+// Steps and links are counted in 32 bits, so that a step takes 4 bytes and a link 12.
+const capacity = (1 << 32) - 1
+
+// The links of all steps lie end to end, and `ends` says where each step's links stop. Links past
+// the last end belong to the step that's being recorded.
+pub type Steps<N: Scalar> {
+  pub readonly ends: List<u32> = [],
+  pub readonly sources: List<Position> = [],
+  pub readonly slopes: List<N> = [],
+}
+  claim @sources.size == @slopes.size
+  claim every end in @ends { end <= @sources.size }
+  claim every source in @sources { source < @ends.size }
+
+  // The record is in dependency order.
+  claim every position, end in @ends {
+    every link in 0..end { @sources[link] < position }
+  }
+
+pub fn Steps.new() -> Steps<N> { Steps {} }
+
+pub fn Steps.count(self) -> Size { @ends.size }
+
+pub fn Steps.link_count(self) -> Size { @sources.size }
+
+pub fn Steps.has_room(self, links: Size) -> Bool {
+  @ends.size < capacity and @sources.size + links <= capacity
+}
+
+// Adds a link to the step that the next `finish_step` will record.
+pub fn Steps.add_link(edit self, source: Position, slope: N) {
+  require source < @ends.size
+
+  @sources.push(source)
+  @slopes.push(slope)
+}
+
+pub fn Steps.finish_step(edit self) -> Position {
+  position = Position(@ends.size)
+  @ends.push(u32(@sources.size))
+  position
+}
+
+// Returns the index of a step's first link. Its last is just before `ends[position]`.
+pub fn Steps.start(self, position: Int) -> u32 {
+  if position == 0 { 0 } else { @ends[position - 1] }
+}
+
+// Returns the derivative of one step with respect to each of some others.
+pub fn Steps.gradient(self, of: Position, inputs: [Position]) -> List<N> {
+  // A step that `of` doesn't depend on has none, and not zero. Otherwise an abandoned step with an
+  // infinite slope would turn the gradient into NaN.
+  var derivatives = List<N?>.filled(Int(of) + 1, none)
+  derivatives[of] = N.from_int(1)
+  for position in reverse 0..derivatives.size {
+    derivative = derivatives[position] else continue
+    for link in @start(position)..@ends[position] {
+      term = derivative.times(@slopes[link])
+      edit total = derivatives[@sources[link]]
+      total = if total is some(so_far) { so_far.plus(term) } else { term }
+    }
+  }
+
+  inputs.map(input => if input <= of and derivatives[input] is some(d) { d } else { N.from_int(0) })
+}
