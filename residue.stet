@@ -9,6 +9,9 @@ type Reduced = Int where 0 <= it < prime
 
 pub data Residue { value: Reduced }
 
+// Returns the remainder of any integer, including a negative one.
+pub fn Residue.new(n: Int) -> Residue { Residue.from_int(n) }
+
 Residue is Shown {
   fn text(self) -> Text { "{@value}" }
 }

@@ -1,8 +1,115 @@
-// Write the library here. Stet code can use whatever it marks `pub`, and other languages each
-// `export fn`. If only other languages will call it, remove the line `pub module`.
+// Reverse-mode automatic differentiation, on a tape that can be collected.
+//
+// A `Tape<F64>` differentiates in floating point, and a `Tape<Residue>` does so exactly, modulo a
+// prime. A call that fails leaves its tape as it was.
 
 pub module
 
 import ./residue
+import ./scalar { Scalar }
+import ./steps { Position, Steps }
 
 pub type Residue = residue.Residue
+
+pub type Problem = not_on_tape | not_an_input | division_by_zero | full
+
+Problem is Shown {
+  fn text(self) -> Text {
+    match self {
+      :not_on_tape => "the value isn't on this tape"
+      :not_an_input => "a derivative can only be taken with respect to an input"
+      :division_by_zero => "division by zero in exact mode"
+      :full => "the tape has reached 2^32 steps or links"
+    }
+  }
+}
+
+// A number, and where it is on a tape. Use it only with the tape that it came from.
+pub type Value<N: Scalar> { pub readonly number: N, origin: Origin }
+
+// An input has its index in the gradient, and a calculated step its position.
+type Origin = constant | input(Size) | step(Size)
+
+pub type Tape<N: Scalar> { steps: Steps<N>, inputs: List<Position> }
+
+pub fn Tape.new() -> Tape<N> { Tape { steps: Steps.new(), inputs: [] } }
+
+// The number of steps on the tape, including its inputs.
+pub fn Tape.step_count(self) -> Size { @steps.count() }
+
+pub fn Tape.link_count(self) -> Size { @steps.link_count() }
+
+// Adds a variable to differentiate with respect to.
+pub fn Tape.input(edit self, number: N) -> Value<N> fails Problem {
+  if not @steps.has_room(0) { fail :full }
+  @inputs.push(@steps.finish_step())
+  Value { number, origin: :input(@inputs.size - 1) }
+}
+
+// A constant takes no room on the tape, and nor does anything calculated from constants alone.
+pub fn Tape.constant(self, number: N) -> Value<N> { Value { number, origin: :constant } }
+
+// Records any operation, given its result and its derivative with respect to each operand.
+pub fn Tape.record(edit self, number: N, operands: [(Value<N>, N)]) -> Value<N> fails Problem {
+  // Every operand is checked first, so that a failure can't leave half a step.
+  var links = 0
+  for (operand, _) in operands {
+    if @position(operand) is not none { links += 1 }
+  }
+
+  if links == 0 { return @constant(number) }
+  if not @steps.has_room(links) { fail :full }
+  for (operand, slope) in operands {
+    if @position(operand) is some(source) { @steps.add_link(source, slope) }
+  }
+
+  Value { number, origin: :step(@steps.finish_step()) }
+}
+
+pub fn Tape.add(edit self, a: Value<N>, b: Value<N>) -> Value<N> fails Problem {
+  @record(a.number.plus(b.number), [(a, N.from_int(1)), (b, N.from_int(1))])
+}
+
+pub fn Tape.sub(edit self, a: Value<N>, b: Value<N>) -> Value<N> fails Problem {
+  @record(a.number.plus(b.number.negated()), [(a, N.from_int(1)), (b, N.from_int(-1))])
+}
+
+pub fn Tape.mul(edit self, a: Value<N>, b: Value<N>) -> Value<N> fails Problem {
+  @record(a.number.times(b.number), [(a, b.number), (b, a.number)])
+}
+
+// Dividing by zero fails in exact mode. With floats it gives an infinity or NaN, as `/` does.
+pub fn Tape.div(edit self, a: Value<N>, b: Value<N>) -> Value<N> fails Problem {
+  quotient = a.number.over(b.number) else fail :division_by_zero
+  reciprocal = N.from_int(1).over(b.number) else fail :division_by_zero
+  @record(quotient, [(a, reciprocal), (b, quotient.times(reciprocal).negated())])
+}
+
+pub fn Tape.neg(edit self, x: Value<N>) -> Value<N> fails Problem {
+  @record(x.number.negated(), [(x, N.from_int(-1))])
+}
+
+// Returns the derivative of a value with respect to each input, in the order they were added.
+pub fn Tape.gradient(self, value: Value<N>) -> List<N> fails Problem {
+  position = @position(value) else return List.filled(@inputs.size, N.from_int(0))
+  @steps.gradient(position, @inputs)
+}
+
+// Returns one part of the gradient. That takes as long as finding all of it.
+pub fn Tape.derivative(self, value: Value<N>, input: Value<N>) -> N fails Problem {
+  :input(index) = input.origin else fail :not_an_input
+  @gradient(value).get(index) else fail :not_on_tape
+}
+
+// Returns none for a constant.
+fn Tape.position(self, value: Value<N>) -> Position? fails Problem {
+  match value.origin {
+    :constant => none
+    :input(index) => @inputs.get(index) else fail :not_on_tape
+    :step(position) => if position < @steps.count() {
+      Position(position)
+    } else {
+      fail :not_on_tape
+    }
+  }
+}
