@@ -11,6 +11,11 @@ pub trait Scalar: Plain {
   over(self, divisor: Self) -> Self? uses nothing
 }
 
+// The floats, which also have roots, logarithms and sines.
+pub trait Real: Scalar + Float + Ordered {}
+
+pub F64 is Real
+
 pub F64 is Scalar {
   fn from_int(n: Int) -> F64 { F64(n) }
   fn plus(self, other: F64) -> F64 { self + other }

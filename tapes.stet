@@ -6,7 +6,7 @@
 pub module
 
 import ./residue
-import ./scalar { Scalar }
+import ./scalar { Real, Scalar }
 import ./steps { Position, Steps }
 
 pub type Residue = residue.Residue
@@ -87,6 +87,34 @@ pub fn Tape.div(edit self, a: Value<N>, b: Value<N>) -> Value<N> fails Problem {
 
 pub fn Tape.neg(edit self, x: Value<N>) -> Value<N> fails Problem {
   @record(x.number.negated(), [(x, N.from_int(-1))])
+}
+
+pub fn Tape.sqrt<N: Real>(edit self, x: Value<N>) -> Value<N> fails Problem {
+  root = x.number.sqrt()
+  @record(root, [(x, 0.5 / root)])
+}
+
+pub fn Tape.pow<N: Real>(edit self, x: Value<N>, exponent: N) -> Value<N> fails Problem {
+  // The usual formula would give NaN for the slope of x^0 at 0.
+  slope = if exponent == 0.0 { N(0) } else { exponent * x.number.pow(exponent - 1.0) }
+  @record(x.number.pow(exponent), [(x, slope)])
+}
+
+pub fn Tape.exp<N: Real>(edit self, x: Value<N>) -> Value<N> fails Problem {
+  power = x.number.exp()
+  @record(power, [(x, power)])
+}
+
+pub fn Tape.ln<N: Real>(edit self, x: Value<N>) -> Value<N> fails Problem {
+  @record(x.number.ln(), [(x, 1.0 / x.number)])
+}
+
+pub fn Tape.sin<N: Real>(edit self, x: Value<N>) -> Value<N> fails Problem {
+  @record(x.number.sin(), [(x, x.number.cos())])
+}
+
+pub fn Tape.cos<N: Real>(edit self, x: Value<N>) -> Value<N> fails Problem {
+  @record(x.number.cos(), [(x, -x.number.sin())])
 }
 
 // Returns the derivative of a value with respect to each input, in the order they were added.

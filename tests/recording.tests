@@ -1,4 +1,4 @@
-import tapes { Residue, Tape }
+import tapes { Residue, Tape, Value }
 
 test "the four operations have their usual derivatives" {
   var tape = Tape<F64>.new()
@@ -57,4 +57,42 @@ test "a value that the tape never had is refused, and leaves no half step" {
   expect tape.add(x, each(far_input, far_step)) fails :not_on_tape
   expect tape.derivative(x, far_input) fails :not_on_tape
   expect tape.step_count() == 1 and tape.link_count() == 0
+}
+
+type Function = sqrt | pow | exp | ln | sin | cos
+
+fn apply(edit tape: Tape<F64>, function: Function, x: Value<F64>) -> Value<F64> {
+  match function {
+    :sqrt => tape.sqrt(x)
+    :pow => tape.pow(x, 2.5)
+    :exp => tape.exp(x)
+    :ln => tape.ln(x)
+    :sin => tape.sin(x)
+    :cos => tape.cos(x)
+  }
+}
+
+test "each function of floats has the slope that a finite difference gives" {
+  var tape = Tape<F64>.new()
+  function = each(Function.all)
+  at = each(0.25, 1.0, 3.0)
+  above = apply(edit tape, function, tape.constant(at + 1e-6)).number
+  below = apply(edit tape, function, tape.constant(at - 1e-6)).number
+  x = tape.input(at)
+  y = apply(edit tape, function, x)
+  expect (tape.derivative(y, x) - (above - below) / 2e-6).abs() < 1e-7
+}
+
+test "each function of floats gives its own result" {
+  var tape = Tape<F64>.new()
+  x = tape.input(4.0)
+  four = x.number
+  results = Function.all.map(function => apply(edit tape, function, x).number)
+  expect results == [2.0, 32.0, four.exp(), four.ln(), four.sin(), four.cos()]
+}
+
+test "a power of zero is flat, even at zero" {
+  var tape = Tape<F64>.new()
+  one = tape.pow(tape.input(0.0), 0.0)
+  expect one.number == 1.0 and tape.gradient(one) == [0.0]
 }
