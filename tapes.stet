@@ -5,18 +5,20 @@
 
 pub module
 
+import ./collector { Compacted }
 import ./residue
 import ./scalar { Real, Scalar }
 import ./steps { Position, Steps }
 
 pub type Residue = residue.Residue
 
-pub type Problem = not_on_tape | not_an_input | division_by_zero | full
+pub type Problem = not_on_tape | not_held | not_an_input | division_by_zero | full
 
 Problem is Shown {
   fn text(self) -> Text {
     match self {
-      :not_on_tape => "the value isn't on this tape"
+      :not_on_tape => "the value wasn't held during a collection, or is from another tape"
+      :not_held => "the value was released more often than it was held"
       :not_an_input => "a derivative can only be taken with respect to an input"
       :division_by_zero => "division by zero in exact mode"
       :full => "the tape has reached 2^32 steps or links"
@@ -27,12 +29,30 @@ Problem is Shown {
 // A number, and where it is on a tape. Use it only with the tape that it came from.
 pub type Value<N: Scalar> { pub readonly number: N, origin: Origin }
 
-// An input has its index in the gradient, and a calculated step its position.
-type Origin = constant | input(Size) | step(Size)
+// An input has its index in the gradient.
+type Origin = constant | input(Size) | step(Serial)
 
-pub type Tape<N: Scalar> { steps: Steps<N>, inputs: List<Position> }
+// Counts the steps that were recorded before this one. Unlike a position, it never changes, and
+// never comes to mean another step.
+type Serial = Int
 
-pub fn Tape.new() -> Tape<N> { Tape { steps: Steps.new(), inputs: [] } }
+pub type Tape<N: Scalar> {
+  steps: Steps<N> = Steps.new(),
+  inputs: List<Position> = [],
+  // How many times each held step is held.
+  holds: Map<Serial, Int> = Map(),
+  // Where the last collection left the steps that were held or kept.
+  survivors: Map<Serial, Position> = Map(),
+  // The steps from this position on were recorded since the last collection.
+  first_fresh: Size = 0,
+  // How many steps have been collected, which is a fresh step's serial minus its position.
+  removed: Int = 0,
+}
+
+// What a collection did. The first two are counts of steps.
+pub data Collection { dropped: Size, folded: Size, links_removed: Size }
+
+pub fn Tape.new() -> Tape<N> { Tape {} }
 
 // The number of steps on the tape, including its inputs.
 pub fn Tape.step_count(self) -> Size { @steps.count() }
@@ -63,7 +83,7 @@ pub fn Tape.record(edit self, number: N, operands: [(Value<N>, N)]) -> Value<N> 
     if @position(operand) is some(source) { @steps.add_link(source, slope) }
   }
 
-  Value { number, origin: :step(@steps.finish_step()) }
+  Value { number, origin: :step(@removed + @steps.finish_step()) }
 }
 
 pub fn Tape.add(edit self, a: Value<N>, b: Value<N>) -> Value<N> fails Problem {
@@ -129,15 +149,56 @@ pub fn Tape.derivative(self, value: Value<N>, input: Value<N>) -> N fails Proble
   @gradient(value).get(index) else fail :not_on_tape
 }
 
+// Keeps a value through every collection, until it's released as many times as it was held. Inputs
+// and constants are always kept, so holding or releasing one does nothing.
+pub fn Tape.hold(edit self, value: Value<N>) fails Problem {
+  _ = @position(value)
+  if value.origin is :step(serial) { @holds.increment(serial) }
+}
+
+// Undoes one `hold`. The value can still be used until the next collection.
+pub fn Tape.release(edit self, value: Value<N>) fails Problem {
+  :step(serial) = value.origin else return
+  edit count = @holds.get(serial) else fail :not_held
+  count -= 1
+  if count == 0 { @holds.swap_remove(serial) }
+}
+
+// Drops abandoned steps, and folds unnamed ones. The values in `keep` count as held for this one
+// collection. Afterward, any calculated value that wasn't held fails with `not_on_tape`.
+pub fn Tape.collect(edit self, keep: [Value<N>] = []) -> ignorable Collection fails Problem {
+  var survivors = Map<Serial, Position>()
+  for serial, _ in @holds { survivors[serial] = @step_position(serial) }
+  for value in keep {
+    if @position(value) is some(position) and value.origin is :step(serial) {
+      survivors[serial] = position
+    }
+  }
+
+  Compacted { steps, named, dropped } = collector.compact(@steps, @inputs + survivors.values())
+  @inputs.copy_from(named[..@inputs.size])
+  for index, position in named[@inputs.size..] { survivors.value_at(index) = position }
+
+  removed = @steps.count() - steps.count()
+  links_removed = @steps.link_count() - steps.link_count()
+  @survivors = survivors
+  @removed += removed
+  @first_fresh = steps.count()
+  @steps = steps
+  Collection { dropped, folded: removed - dropped, links_removed }
+}
+
 // Returns none for a constant.
 fn Tape.position(self, value: Value<N>) -> Position? fails Problem {
   match value.origin {
     :constant => none
     :input(index) => @inputs.get(index) else fail :not_on_tape
-    :step(position) => if position < @steps.count() {
-      Position(position)
-    } else {
-      fail :not_on_tape
-    }
+    :step(serial) => @step_position(serial)
   }
+}
+
+fn Tape.step_position(self, serial: Serial) -> Position fails Problem {
+  position = serial - @removed
+  if @first_fresh <= position < @steps.count() { return Position(position) }
+  @survivors.get(serial) else fail :not_on_tape
 }

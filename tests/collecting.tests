@@ -1,0 +1,66 @@
+import tapes { Collection, Tape }
+
+test "abandoned steps are dropped, and a chain is folded into one link" {
+  var tape = Tape<F64>.new()
+  x = tape.input(3.0)
+  square = tape.mul(x, x)
+  _ = tape.sqrt(tape.sub(square, square))  // Its slope is infinite.
+  y = tape.neg(tape.mul(square, x))
+  expect tape.gradient(y) == [-27.0]
+  expect tape.collect([y]) == Collection { dropped: 2, folded: 2, links_removed: 7 }
+  expect tape.step_count() == 2 and tape.link_count() == 1
+  expect tape.gradient(y) == [-27.0]
+}
+
+test "an empty tape can be collected" {
+  var tape = Tape<F64>.new()
+  expect tape.collect() == Collection { dropped: 0, folded: 0, links_removed: 0 }
+}
+
+test "inputs stay, even if nothing uses them or they were added late" {
+  var tape = Tape<F64>.new()
+  early = tape.input(2.0)
+  _ = tape.neg(early)
+  late = tape.input(5.0)
+  tape.collect()
+  expect tape.step_count() == 2
+  expect tape.gradient(tape.mul(early, late)) == [5.0, 2.0]
+}
+
+test "a held value in the middle of a chain isn't folded" {
+  var tape = Tape<F64>.new()
+  x = tape.input(3.0)
+  middle = tape.mul(x, x)
+  end = tape.mul(middle, middle)
+  tape.hold(middle)
+  tape.collect([end, end, middle, x, tape.constant(1.0)])
+  expect tape.step_count() == 3
+  expect tape.gradient(middle) == [6.0] and tape.gradient(end) == [108.0]
+}
+
+test "a value stays until it's released as often as it was held" {
+  var tape = Tape<F64>.new()
+  y = tape.neg(tape.input(1.0))
+  tape.hold(y)
+  tape.hold(y)
+  tape.release(y)
+  tape.collect()
+  tape.release(y)
+  expect tape.gradient(y) == [-1.0]
+  expect tape.release(y) fails :not_held
+  tape.collect()
+  expect tape.gradient(y) fails :not_on_tape
+}
+
+test "a collected value isn't mistaken for the step that takes its place" {
+  var tape = Tape<F64>.new()
+  x = tape.input(3.0)
+  gone = tape.neg(x)
+  tape.collect()
+  fresh = tape.mul(x, x)
+  expect tape.gradient(gone) fails :not_on_tape
+  expect tape.add(fresh, gone) fails :not_on_tape
+  expect tape.hold(gone) fails :not_on_tape
+  expect tape.collect([gone]) fails :not_on_tape
+  expect tape.gradient(fresh) == [6.0] and tape.link_count() == 2
+}
