@@ -1,0 +1,137 @@
+// Runs random calculations on an exact tape, and beside it in forward mode, which needs no tape.
+
+import random
+
+const modulus = 2_305_843_009_213_693_951
+
+fn reduced(n: i128) -> Int { Int((n % modulus + modulus) % modulus) }
+
+fn product(a: Int, b: Int) -> Int { reduced(i128(a) * b) }
+
+fn power(base: Int, exponent: Int) -> Int {
+  if exponent == 0 { return 1 }
+  half = power(product(base, base), exponent / 2)
+  if exponent % 2 == 1 { product(half, base) } else { half }
+}
+
+const max_inputs = 6
+
+// A value, with the number and gradient that forward mode found for it.
+type Known { value: Value<Residue>, number: Int, gradient: [Int; max_inputs], holds: Int = 0 }
+
+type Run { rng: random.Rng, tape: Tape<Residue>, inputs: Int = 0, known: List<Known> = [] }
+
+fn Run.add_input(edit self) {
+  number = @rng.below(modulus)
+  var gradient = [0; max_inputs]
+  gradient[@inputs] = 1
+  @inputs += 1
+  @known.push(Known { value: @tape.input(Residue(number)), number, gradient })
+}
+
+fn Run.add_constant(edit self) {
+  number = @rng.below(3)
+  @known.push(Known { value: @tape.constant(Residue(number)), number, gradient: [0; max_inputs] })
+}
+
+// Picks one of the last few values. A small window makes deep tapes, and a large one wide tapes.
+fn Run.pick(edit self, window: Int) -> Int {
+  @known.size - 1 - @rng.below(min(window, @known.size))
+}
+
+fn Run.calculate(edit self, window: Int) {
+  a = @known[@pick(window)]
+  b = @known[@pick(window)]
+  (value, number, by_a, by_b) = match @rng.below(9) {
+    0 | 1 => (@tape.add(a.value, b.value), reduced(a.number + b.number), 1, 1)
+    2 | 3 => (@tape.sub(a.value, b.value), reduced(a.number - b.number), 1, -1)
+    4 => (@tape.neg(a.value), reduced(-a.number), -1, 0)
+    5 if b.number != 0 => {
+      inverse = power(b.number, modulus - 2)
+      by_b = -product(a.number, product(inverse, inverse))
+      (@tape.div(a.value, b.value), product(a.number, inverse), inverse, by_b)
+    }
+    else => (@tape.mul(a.value, b.value), product(a.number, b.number), b.number, a.number)
+  }
+
+  var gradient = [0; max_inputs]
+  for i in 0..max_inputs {
+    gradient[i] = reduced(product(by_a, a.gradient[i]) + product(by_b, b.gradient[i]))
+  }
+
+  @known.push(Known { value, number, gradient })
+}
+
+fn Run.hold_or_release(edit self) {
+  edit known = @known[@pick(@known.size)]
+  if known.holds > 0 and @rng.below(3) > 0 {
+    @tape.release(known.value)
+    known.holds -= 1
+  } else {
+    @tape.hold(known.value)
+    known.holds += 1
+  }
+}
+
+fn Run.expect_gradients(self) {
+  for known in @known {
+    expect known.value.number.value == known.number
+    expect @tape.gradient(known.value).map(d => Int(d.value)) == known.gradient[..@inputs]
+  }
+}
+
+fn Run.collect(edit self) {
+  first_kept = @pick(4)
+  steps_before = @tape.step_count()
+  links_before = @tape.link_count()
+  report = @tape.collect(@known[first_kept..].map(known => known.value))
+  expect @tape.step_count() == steps_before - report.dropped - report.folded
+  expect @tape.link_count() == links_before - report.links_removed
+
+  for index, known in @known.take() {
+    if known.holds > 0 or index >= first_kept or known.value.origin is not :step(_) {
+      @known.push(known)
+    } else {
+      expect @tape.gradient(known.value) fails :not_on_tape
+    }
+  }
+
+  @expect_gradients()
+  expect_compact(@tape.steps, @known.filter_map(known => @tape.position(known.value)))
+}
+
+fn expect_compact(steps: Steps<Residue>, named: [Position]) {
+  var links = Set<(Int, Int)>()
+  for user in 0..steps.count() {
+    for link in steps.start(user)..steps.ends[user] {
+      expect steps.sources[link] < user
+      links.add((steps.sources[link], user))
+    }
+  }
+
+  expect links.size == steps.link_count()  // None are parallel.
+  for step in 0..steps.count() {
+    if named.has(Position(step)) { continue }
+    expect links.any(link => link.0 == step)  // It isn't abandoned.
+  }
+}
+
+test "gradients agree with forward mode, before and after each collection" (seed: u32) {
+  var run = Run { rng: random.new(seed), tape: Tape.new() }
+  window = 2 + run.rng.below(12)
+  run.add_input()
+  for _ in 0..3 {
+    for _ in 0..run.rng.below(120) {
+      match run.rng.below(20) {
+        0 if run.inputs < max_inputs => run.add_input()
+        1 => run.add_constant()
+        2 => run.hold_or_release()
+        3 => run.calculate(run.known.size)
+        else => run.calculate(window)
+      }
+    }
+
+    run.expect_gradients()
+    run.collect()
+  }
+}
