@@ -3,6 +3,7 @@
 // Nothing here decides anything from a slope. So a calculation is folded in the same way whatever
 // its numbers are, which is what lets exact mode vouch for floats.
 
+import ./folding
 import ./graph { Graph, Node }
 import ./scalar { Scalar }
 import ./steps { Position, Steps }
@@ -11,7 +12,8 @@ import ./steps { Position, Steps }
 pub data Compacted<N: Scalar> { steps: Steps<N>, named: List<Position>, dropped: Size }
 
 // The steps that are left after tracing. Node i is the ith named step, and the unnamed ones follow.
-type Traced<N: Scalar> { graph: Graph<N>, latest_first: List<Node>, dropped: Size }
+// `order` has the nodes in their order on the tape.
+type Traced<N: Scalar> { graph: Graph<N>, order: List<Node>, dropped: Size }
 
 const no_node: Node = 0xffff_ffff
 
@@ -22,14 +24,16 @@ type Mark<N: Scalar> { node: Node, user: Node, slope: N }
 
 // `named` mustn't have any position twice.
 pub fn compact<N: Scalar>(steps: Steps<N>, named: [Position]) -> Compacted<N> {
-  write_back(trace_back(steps, named), named.size)
+  var traced = trace_back(steps, named)
+  folding.fold_all(edit traced.graph, edit traced.order, named.size)
+  write_back(traced, named.size)
 }
 
 // Goes through the record once, from its end. A step that nothing has reached is dropped. An
 // unnamed step with just one user is folded into it, which always saves a link. Most steps go one
 // of these two ways, at about the cost of a gradient, and never enter the graph.
 fn trace_back<N: Scalar>(steps: Steps<N>, named: [Position]) -> Traced<N> {
-  var graph = Graph<N>.new(), latest_first = List<Node>(), dropped = 0
+  var graph = Graph<N>.new(), order = List<Node>(), dropped = 0
   var marks =
     List.filled(steps.count(), Mark { node: no_node, user: no_node, slope: N.from_int(0) })
   for position in named { marks[position].node = graph.add_node() }
@@ -39,7 +43,7 @@ fn trace_back<N: Scalar>(steps: Steps<N>, named: [Position]) -> Traced<N> {
     var user = mark.user, slope = mark.slope
     if mark.node != no_node {
       if user != no_node { graph.add_link(mark.node, user, slope) }
-      latest_first.push(mark.node)
+      order.push(mark.node)
       (user, slope) = (mark.node, N.from_int(1))
     } else if user == no_node {
       dropped += 1
@@ -51,7 +55,8 @@ fn trace_back<N: Scalar>(steps: Steps<N>, named: [Position]) -> Traced<N> {
     }
   }
 
-  Traced { graph, latest_first, dropped }
+  order.reverse()
+  Traced { graph, order, dropped }
 }
 
 // Notes a path from a step to a user.
@@ -75,7 +80,7 @@ fn write_back<N: Scalar>(traced: Traced<N>, named_count: Size) -> Compacted<N> {
   // A node that's not written yet has a position that `add_link` would refuse.
   var steps = Steps<N>.new()
   var positions = List.filled(traced.graph.node_count(), Position.max_value())
-  for node in reverse traced.latest_first {
+  for node in traced.order {
     for source in traced.graph.neighbors(node, :sources) {
       steps.add_link(positions[source.node], source.slope)
     }

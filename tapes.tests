@@ -112,7 +112,16 @@ fn expect_compact(steps: Steps<Residue>, named: [Position]) {
   expect links.size == steps.link_count()  // None are parallel.
   for step in 0..steps.count() {
     if named.has(Position(step)) { continue }
-    expect links.any(link => link.0 == step)  // It isn't abandoned.
+    sources = links.filter_map(link => if link.1 == step { link.0 } else { none })
+    users = links.filter_map(link => if link.0 == step { link.1 } else { none })
+    expect not users.is_empty()  // It isn't abandoned.
+
+    var if_folded = links.filter(link => link.0 != step and link.1 != step)
+    for source in sources {
+      for user in users { if_folded.add((source, user)) }
+    }
+
+    expect if_folded.size > links.size
   }
 }
 
