@@ -47,6 +47,8 @@ pub type Tape<N: Scalar> {
   first_fresh: Size = 0,
   // How many steps have been collected, which is a fresh step's serial minus its position.
   removed: Int = 0,
+  // Steps plus links, just after the last collection.
+  collected_size: Int = 0,
 }
 
 // What a collection did. The first two are counts of steps.
@@ -185,8 +187,22 @@ pub fn Tape.collect(edit self, keep: [Value<N>] = []) -> ignorable Collection fa
   @removed += removed
   @first_fresh = steps.count()
   @steps = steps
+  @collected_size = @size()
   Collection { dropped, folded: removed - dropped, links_removed }
 }
+
+// Collects if the tape has doubled since the last collection, and has at least `min_size` steps and
+// links. Call it each time around a loop: the total cost stays in proportion to what's recorded,
+// even on a tape that hardly shrinks. The default keeps a tape that folds well in the cache.
+pub fn Tape.collect_if_due(
+  edit self,
+  keep: [Value<N>] = [],
+  min_size: Size = 8192,
+) -> ignorable Collection? fails Problem {
+  if @size() >= max(min_size, 2 * @collected_size) { @collect(keep) } else { none }
+}
+
+fn Tape.size(self) -> Int { @steps.count() + @steps.link_count() }
 
 // Returns none for a constant.
 fn Tape.position(self, value: Value<N>) -> Position? fails Problem {

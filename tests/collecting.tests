@@ -64,3 +64,26 @@ test "a collected value isn't mistaken for the step that takes its place" {
   expect tape.collect([gone]) fails :not_on_tape
   expect tape.gradient(fresh) == [6.0] and tape.link_count() == 2
 }
+
+test "a long iteration stays within min_size" {
+  var tape = Tape<F64>.new(), x = tape.input(0.0)
+  step = tape.input(1.0)
+  for _ in 0..1000 {
+    x = tape.add(x, step)
+    tape.collect_if_due([x], min_size: 50)
+    expect tape.step_count() + tape.link_count() < 50
+  }
+
+  expect tape.gradient(x) == [1.0, 1000.0]
+}
+
+test "a tape that can't shrink is collected only each time that it doubles" {
+  var tape = Tape<F64>.new(), x = tape.input(1.0), due_at = List<Int>()
+  for count in 1..=100 {
+    x = tape.neg(x)
+    tape.hold(x)
+    if tape.collect_if_due(min_size: 10) is not none { due_at.push(count) }
+  }
+
+  expect due_at == [5, 11, 23, 47, 95]
+}
