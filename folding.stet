@@ -9,6 +9,7 @@ type State = named | queued | stuck | folded
 type Folder<N: Scalar> {
   states: List<State>,
   queue: Queue = Queue {},
+  stuck_count: Size = 0,
   // The neighbors of the node that's being folded. They're here so that their memory is reused.
   sources: List<Neighbor<N>> = [],
   users: List<Neighbor<N>> = [],
@@ -29,6 +30,7 @@ pub fn fold_all<N: Scalar>(edit graph: Graph<N>, edit order: List<Node>, first_u
       folder.fold(edit graph, node)
     } else {
       folder.states[node] = :stuck
+      folder.stuck_count += 1
     }
   }
 
@@ -63,9 +65,8 @@ fn Folder.fold(edit self, edit graph: Graph<N>, node: Node) {
     source = @sources[i]
     for j in 0..@users.size {
       user = @users[j]
-      if graph.add_link(source.node, user.node, user.slope.times(source.slope)) {
-        @wake_between(graph, source.node, user.node)
-      }
+      is_new = graph.add_link(source.node, user.node, user.slope.times(source.slope))
+      if is_new and @stuck_count > 0 { @wake_between(graph, source.node, user.node) }
     }
   }
 
@@ -79,20 +80,22 @@ fn Folder.wake_between(edit self, graph: Graph<N>, source: Node, user: Node) {
   if graph.degree(source, :users) <= graph.degree(user, :sources) {
     for between in graph.neighbors(source, :users) {
       if @states[between.node] == :stuck and graph.has_link(between.node, user) {
-        @enqueue(graph, between.node)
+        @wake(graph, between.node)
       }
     }
   } else {
     for between in graph.neighbors(user, :sources) {
       if @states[between.node] == :stuck and graph.has_link(source, between.node) {
-        @enqueue(graph, between.node)
+        @wake(graph, between.node)
       }
     }
   }
 }
 
 fn Folder.wake(edit self, graph: Graph<N>, node: Node) {
-  if @states[node] == :stuck { @enqueue(graph, node) }
+  if @states[node] != :stuck { return }
+  @stuck_count -= 1
+  @enqueue(graph, node)
 }
 
 fn Folder.enqueue(edit self, graph: Graph<N>, node: Node) {
@@ -110,19 +113,19 @@ fn rank<N: Scalar>(graph: Graph<N>, node: Node) -> Rank { paths_through(graph, n
 
 type Rank = Int where 0 <= it < 64
 
-// Gives out the lowest rank first, and the oldest node within it. Bit r of `occupied` says whether
+// Gives out the lowest rank first, and the newest node within it. Bit r of `occupied` says whether
 // rank r has any.
-type Queue { ranks: List<Deque<Node>> = List.filled_by(64, _ => Deque()), occupied: u64 = 0 }
+type Queue { ranks: List<List<Node>> = List.filled(64, []), occupied: u64 = 0 }
 
 fn Queue.push(edit self, node: Node, rank: Rank) {
-  @ranks[rank].push_back(node)
+  @ranks[rank].push(node)
   @occupied |= u64(1) << rank
 }
 
 fn Queue.pop(edit self) -> (Node, Rank)? {
   if @occupied == 0 { return none }
   lowest = @occupied.trailing_zeros()
-  node = @ranks[lowest].pop_front() else panic("an occupied rank has a node")
+  node = @ranks[lowest].pop() else panic("an occupied rank has a node")
   if @ranks[lowest].is_empty() { @occupied &= @occupied - 1 }
   (node, lowest)
 }

@@ -58,7 +58,7 @@ test "folding goes on until no unnamed node may be folded" (seed: u32) {
 fn is_crossing_folded(more: [(Node, Node)]) -> Bool {
   var links: Links = Set.of([(0, 7), (1, 7), (2, 7), (7, 3), (7, 4), (7, 5)])
   links.extend(more)
-  var order: List<Node> = [0, 1, 2, 7, 8, 3, 4, 5, 6], graph = graph_of(9, links)
+  var order: List<Node> = [0, 1, 2, 8, 7, 3, 4, 5, 6], graph = graph_of(9, links)
   fold_all(edit graph, edit order, 7)
   not order.has(7)
 }
@@ -70,6 +70,7 @@ test "three links in and three out are folded only if three of the nine would me
 }
 
 test "a stuck node is folded once a fold beside it has made the links that it needs" {
-  // Node 8 has the same rank as node 7, so it's tested second. The two aren't linked.
+  // Node 8 has the same rank as node 7 and is queued first, so it's tested second. The two aren't
+  // linked.
   expect is_crossing_folded([(0, 8), (1, 8), (8, 3), (8, 4), (8, 5), (8, 6), (0, 6), (1, 6)])
 }

@@ -88,55 +88,77 @@ pub fn Tape.record(edit self, number: N, operands: [(Value<N>, N)]) -> Value<N> 
   Value { number, origin: :step(@removed + @steps.finish_step()) }
 }
 
+// The same as `record`, without its loops, for the operations below.
+inline fn Tape.record_two(
+  edit self,
+  number: N,
+  a: Value<N>,
+  by_a: N,
+  b: Value<N>,
+  by_b: N,
+) -> Value<N> fails Problem {
+  first = @position(a)
+  second = @position(b)
+  if first is none and second is none { return @constant(number) }
+  if not @steps.has_room(2) { fail :full }
+  if first is some(source) { @steps.add_link(source, by_a) }
+  if second is some(source) { @steps.add_link(source, by_b) }
+  Value { number, origin: :step(@removed + @steps.finish_step()) }
+}
+
+inline fn Tape.record_one(edit self, number: N, x: Value<N>, slope: N) -> Value<N> fails Problem {
+  @record_two(number, x, slope, @constant(number), slope)
+}
+
 pub fn Tape.add(edit self, a: Value<N>, b: Value<N>) -> Value<N> fails Problem {
-  @record(a.number.plus(b.number), [(a, N.from_int(1)), (b, N.from_int(1))])
+  @record_two(a.number.plus(b.number), a, N.from_int(1), b, N.from_int(1))
 }
 
 pub fn Tape.sub(edit self, a: Value<N>, b: Value<N>) -> Value<N> fails Problem {
-  @record(a.number.plus(b.number.negated()), [(a, N.from_int(1)), (b, N.from_int(-1))])
+  @record_two(a.number.plus(b.number.negated()), a, N.from_int(1), b, N.from_int(-1))
 }
 
 pub fn Tape.mul(edit self, a: Value<N>, b: Value<N>) -> Value<N> fails Problem {
-  @record(a.number.times(b.number), [(a, b.number), (b, a.number)])
+  @record_two(a.number.times(b.number), a, b.number, b, a.number)
 }
 
 // Dividing by zero fails in exact mode. With floats it gives an infinity or NaN, as `/` does.
 pub fn Tape.div(edit self, a: Value<N>, b: Value<N>) -> Value<N> fails Problem {
   quotient = a.number.over(b.number) else fail :division_by_zero
   reciprocal = N.from_int(1).over(b.number) else fail :division_by_zero
-  @record(quotient, [(a, reciprocal), (b, quotient.times(reciprocal).negated())])
+  @record_two(quotient, a, reciprocal, b, quotient.times(reciprocal).negated())
 }
 
 pub fn Tape.neg(edit self, x: Value<N>) -> Value<N> fails Problem {
-  @record(x.number.negated(), [(x, N.from_int(-1))])
+  @record_one(x.number.negated(), x, N.from_int(-1))
 }
 
 pub fn Tape.sqrt<N: Real>(edit self, x: Value<N>) -> Value<N> fails Problem {
   root = x.number.sqrt()
-  @record(root, [(x, 0.5 / root)])
+  @record_one(root, x, 0.5 / root)
 }
 
 pub fn Tape.pow<N: Real>(edit self, x: Value<N>, exponent: N) -> Value<N> fails Problem {
   // The usual formula would give NaN for the slope of x^0 at 0.
   slope = if exponent == 0.0 { N(0) } else { exponent * x.number.pow(exponent - 1.0) }
-  @record(x.number.pow(exponent), [(x, slope)])
+  @record_one(x.number.pow(exponent), x, slope)
 }
 
 pub fn Tape.exp<N: Real>(edit self, x: Value<N>) -> Value<N> fails Problem {
   power = x.number.exp()
-  @record(power, [(x, power)])
+  @record_one(power, x, power)
 }
 
 pub fn Tape.ln<N: Real>(edit self, x: Value<N>) -> Value<N> fails Problem {
-  @record(x.number.ln(), [(x, 1.0 / x.number)])
+  @record_one(x.number.ln(), x, 1.0 / x.number)
 }
 
 pub fn Tape.sin<N: Real>(edit self, x: Value<N>) -> Value<N> fails Problem {
-  @record(x.number.sin(), [(x, x.number.cos())])
+  @record_one(x.number.sin(), x, x.number.cos())
 }
 
 pub fn Tape.cos<N: Real>(edit self, x: Value<N>) -> Value<N> fails Problem {
-  @record(x.number.cos(), [(x, -x.number.sin())])
+  @record_one(x.number.cos(), x, -x.number.sin())
 }
 
 // Returns the derivative of a value with respect to each input, in the order they were added.
@@ -205,7 +227,7 @@ pub fn Tape.collect_if_due(
 fn Tape.size(self) -> Int { @steps.count() + @steps.link_count() }
 
 // Returns none for a constant.
-fn Tape.position(self, value: Value<N>) -> Position? fails Problem {
+inline fn Tape.position(self, value: Value<N>) -> Position? fails Problem {
   match value.origin {
     :constant => none
     :input(index) => @inputs.get(index) else fail :not_on_tape
@@ -213,7 +235,7 @@ fn Tape.position(self, value: Value<N>) -> Position? fails Problem {
   }
 }
 
-fn Tape.step_position(self, serial: Serial) -> Position fails Problem {
+inline fn Tape.step_position(self, serial: Serial) -> Position fails Problem {
   position = serial - @removed
   if @first_fresh <= position < @steps.count() { return Position(position) }
   @survivors.get(serial) else fail :not_on_tape

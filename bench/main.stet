@@ -147,7 +147,6 @@ fn main() -> u8 {
     start = Clock.monotonic()
     var tape = Tape<F64>.new()
     result = run(shape, edit tape, rounds)
-    tape.collect([result])
     slope = tape.gradient(result).last() else panic("every shape has an input")
     size = "steps={tape.step_count()} links={tape.link_count()}"
     Console.print(
