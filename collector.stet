@@ -8,12 +8,20 @@ import ./graph { Graph, Node }
 import ./scalar { Scalar }
 import ./steps { Position, Steps }
 
-// `named` has the new position of each named step.
-pub data Compacted<N: Scalar> { steps: Steps<N>, named: List<Position>, dropped: Size }
+// The steps before `cut` were left as they were.
+pub data Compacted { dropped: Size, cut: Size }
 
-// The steps that are left after tracing. Node i is the ith named step, and the unnamed ones follow.
-// `order` has the nodes in their order on the tape.
-type Traced<N: Scalar> { graph: Graph<N>, order: List<Node>, dropped: Size }
+// The steps from some cut on that are left after tracing, and the earlier ones that they link to.
+type Traced<N: Scalar> {
+  graph: Graph<N> = Graph.new(),
+  // Each node's position in the record.
+  positions: List<Position> = [],
+  // The nodes from the cut on, in their order in the record.
+  order: List<Node> = [],
+  // The named steps from the cut on are the first nodes.
+  named_count: Size = 0,
+  dropped: Size = 0,
+}
 
 const no_node: Node = 0xffff_ffff
 
@@ -22,72 +30,140 @@ const no_node: Node = 0xffff_ffff
 // of its own if it's named, or a second user turns up.
 type Mark<N: Scalar> { node: Node, user: Node, slope: N }
 
-// `named` mustn't have any position twice.
-pub fn compact<N: Scalar>(steps: Steps<N>, named: [Position]) -> Compacted<N> {
-  var traced = trace_back(steps, named)
-  folding.fold_all(edit traced.graph, edit traced.order, named.size)
-  write_back(traced, named.size)
+// Compacts the record, and updates `named`, which mustn't have any position twice.
+//
+// The last compaction left the steps before `first_changed`. Since then, none of them has lost its
+// name, and only named ones have gained users. So they're only looked at if a removal disturbs
+// them, and a long tape that can't be folded isn't copied into a graph again and again.
+pub fn compact<N: Scalar>(
+  edit steps: Steps<N>,
+  edit named: [Position],
+  first_changed: Size,
+) -> Compacted {
+  var cut = first_changed, dropped = 0
+  loop {
+    // A link across the cut costs a hash lookup, so it isn't worth leaving out just a few steps.
+    if 8 * steps.size_from(cut) >= 7 * steps.size_from(0) { cut = 0 }
+    var traced = trace_back(steps, named, cut)
+    folding.fold_all(edit traced.graph, edit traced.order, traced.named_count)
+    dropped += traced.dropped
+    disturbed = first_disturbed(steps, named, cut, traced.first_removed(cut))
+    traced.write_back(edit steps, edit named, cut)
+
+    // Each pass goes at least twice as far back as the last, so there are few of them.
+    position = disturbed else return Compacted { dropped, cut }
+    cut = max(0, min(Int(position), cut - (first_changed - cut)))
+  }
 }
 
-// Goes through the record once, from its end. A step that nothing has reached is dropped. An
-// unnamed step with just one user is folded into it, which always saves a link. Most steps go one
-// of these two ways, at about the cost of a gradient, and never enter the graph.
-fn trace_back<N: Scalar>(steps: Steps<N>, named: [Position]) -> Traced<N> {
-  var graph = Graph<N>.new(), order = List<Node>(), dropped = 0
-  var marks =
-    List.filled(steps.count(), Mark { node: no_node, user: no_node, slope: N.from_int(0) })
-  for position in named { marks[position].node = graph.add_node() }
+// Goes back through the record once, as far as the cut. A step that nothing has reached is dropped.
+// An unnamed step with just one user is folded into it, which always saves a link. Most steps go
+// one of these two ways, at about the cost of a gradient, and never enter the graph.
+fn trace_back<N: Scalar>(steps: Steps<N>, named: [Position], cut: Size) -> Traced<N> {
+  unreached = Mark { node: no_node, user: no_node, slope: N.from_int(0) }
+  var traced = Traced<N> {}, marks = List.filled(steps.count() - cut, unreached)
+  var before_cut = Map<Position, Mark<N>>()
+  for position in named {
+    if position >= cut { marks[position - cut].node = traced.add_node(position) }
+  }
 
-  for position in reverse 0..steps.count() {
-    mark = marks[position]
+  traced.named_count = traced.positions.size
+  for position in reverse cut..steps.count() {
+    mark = marks[position - cut]
     var user = mark.user, slope = mark.slope
     if mark.node != no_node {
-      if user != no_node { graph.add_link(mark.node, user, slope) }
-      order.push(mark.node)
+      if user != no_node { traced.graph.add_link(mark.node, user, slope) }
+      traced.order.push(mark.node)
       (user, slope) = (mark.node, N.from_int(1))
     } else if user == no_node {
-      dropped += 1
+      traced.dropped += 1
       continue
     }
 
     for link in steps.start(position)..steps.ends[position] {
-      reach(edit marks[steps.sources[link]], user, slope.times(steps.slopes[link]), edit graph)
+      source = steps.sources[link]
+      edit reached = if source >= cut {
+        marks[source - cut]
+      } else {
+        before_cut.get_or_insert(source, unreached)
+      }
+
+      traced.add_path(edit reached, source, user, slope.times(steps.slopes[link]))
     }
   }
 
-  order.reverse()
-  Traced { graph, order, dropped }
+  for position, edit mark in before_cut { traced.flush(edit mark, position) }
+  traced.order.reverse()
+  traced
 }
 
-// Notes a path from a step to a user.
-fn reach<N: Scalar>(edit mark: Mark<N>, user: Node, slope: N, edit graph: Graph<N>) {
+fn Traced.add_node(edit self, position: Position) -> Node {
+  @positions.push(position)
+  @graph.add_node()
+}
+
+// Notes a path from the step at `position` to a user.
+inline fn Traced.add_path(edit self, edit mark: Mark<N>, position: Position, user: Node, slope: N) {
   if mark.user == user {
     mark.slope = mark.slope.plus(slope)
     return
   }
 
-  if mark.user != no_node {
-    if mark.node == no_node { mark.node = graph.add_node() }
-    graph.add_link(mark.node, mark.user, mark.slope)
-  }
-
+  if mark.user != no_node { @flush(edit mark, position) }
   mark.user = user
   mark.slope = slope
 }
 
-// Makes a record of the nodes, in their old order.
-fn write_back<N: Scalar>(traced: Traced<N>, named_count: Size) -> Compacted<N> {
-  // A node that's not written yet has a position that `add_link` would refuse.
-  var steps = Steps<N>.new()
-  var positions = List.filled(traced.graph.node_count(), Position.max_value())
-  for node in traced.order {
-    for source in traced.graph.neighbors(node, :sources) {
-      steps.add_link(positions[source.node], source.slope)
-    }
+// Puts a mark's link in the graph.
+fn Traced.flush(edit self, edit mark: Mark<N>, position: Position) {
+  if mark.node == no_node { mark.node = @add_node(position) }
+  @graph.add_link(mark.node, mark.user, mark.slope)
+}
 
-    positions[node] = steps.finish_step()
+// Returns the position of the first step that was dropped or folded, or else the record's size.
+fn Traced.first_removed(self, cut: Size) -> Size {
+  var position = cut
+  for node in @order {
+    if @positions[node] != position { break }
+    position += 1
   }
 
-  positions.truncate(named_count)
-  Compacted { steps, named: positions, dropped: traced.dropped }
+  position
+}
+
+// Returns the first step before the cut that may have become abandoned or foldable. That depends
+// only on its users and their links, and a step's links change only if it or an earlier one goes.
+fn first_disturbed<N: Scalar>(
+  steps: Steps<N>,
+  named: [Position],
+  cut: Size,
+  first_removed: Size,
+) -> Position? {
+  if cut == 0 { return none }
+  var disturbed = Set<Position>()
+  for source in steps.sources[steps.start(first_removed)..] {
+    if source < cut { disturbed.add(source) }
+  }
+
+  for position in named { disturbed.swap_remove(position) }
+  disturbed.keys().min()
+}
+
+// Replaces the steps from the cut on with the nodes, in their old order.
+fn Traced.write_back(edit self, edit steps: Steps<N>, edit named: [Position], cut: Size) {
+  steps.truncate(cut)
+  for node in @order {
+    for source in @graph.neighbors(node, :sources) {
+      steps.add_link(@positions[source.node], source.slope)
+    }
+
+    @positions[node] = steps.finish_step()
+  }
+
+  var node = 0
+  for edit position in named {
+    if position < cut { continue }
+    position = @positions[node]
+    node += 1
+  }
 }

@@ -18,6 +18,10 @@ pub type Steps<N: Scalar> {
 }
   claim @sources.size == @slopes.size
   claim every end in @ends { end <= @sources.size }
+  claim every position, end in @ends {
+    every earlier in 0..position { @ends[earlier] <= end }
+  }
+
   claim every source in @sources { source < @ends.size }
 
   // The record is in dependency order.
@@ -52,6 +56,27 @@ pub fn Steps.finish_step(edit self) -> Position {
 // Returns the index of a step's first link. Its last is just before `ends[position]`.
 pub fn Steps.start(self, position: Int) -> u32 {
   if position == 0 { 0 } else { @ends[position - 1] }
+}
+
+// Counts the steps from a position on, and their links.
+pub fn Steps.size_from(self, position: Size) -> Int {
+  @ends.size - position + @sources.size - @start(position)
+}
+
+// Keeps the first `count` steps.
+pub fn Steps.truncate(edit self, count: Size) {
+  require count <= @ends.size
+
+  links = @start(count)
+  @ends.truncate(count)
+  @sources.truncate(links)
+  @slopes.truncate(links)
+}
+
+pub fn Steps.shrink(edit self) {
+  @ends.shrink_to_fit()
+  @sources.shrink_to_fit()
+  @slopes.shrink_to_fit()
 }
 
 // Returns the derivative of one step with respect to each of some others.

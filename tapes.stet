@@ -36,6 +36,9 @@ type Origin = constant | input(Size) | step(Serial)
 // never comes to mean another step.
 type Serial = Int
 
+// A collection that frees no more steps and links than this keeps their memory for the next ones.
+const spare_room = 1 << 16
+
 pub type Tape<N: Scalar> {
   steps: Steps<N> = Steps.new(),
   inputs: List<Position> = [],
@@ -47,8 +50,8 @@ pub type Tape<N: Scalar> {
   first_fresh: Size = 0,
   // How many steps have been collected, which is a fresh step's serial minus its position.
   removed: Int = 0,
-  // Steps plus links, just after the last collection.
-  collected_size: Int = 0,
+  // How much the last collection went over without removing it, in names or in steps and links.
+  revisited: Int = 0,
 }
 
 // What a collection did. The first two are counts of steps.
@@ -199,32 +202,41 @@ pub fn Tape.collect(edit self, keep: [Value<N>] = []) -> ignorable Collection fa
     }
   }
 
-  Compacted { steps, named, dropped } = collector.compact(@steps, @inputs + survivors.values())
+  var first_changed = @first_fresh
+  for serial, position in @survivors {
+    if not survivors.has(serial) { first_changed = min(first_changed, Int(position)) }
+  }
+
+  steps_before = @steps.count()
+  links_before = @steps.link_count()
+  var named = @inputs + survivors.values()
+  Compacted { dropped, cut } = collector.compact(edit @steps, edit named, first_changed)
   @inputs.copy_from(named[..@inputs.size])
   for index, position in named[@inputs.size..] { survivors.value_at(index) = position }
 
-  removed = @steps.count() - steps.count()
-  links_removed = @steps.link_count() - steps.link_count()
+  removed = steps_before - @steps.count()
   @survivors = survivors
   @removed += removed
-  @first_fresh = steps.count()
-  @steps = steps
-  @collected_size = @size()
-  Collection { dropped, folded: removed - dropped, links_removed }
+  @first_fresh = @steps.count()
+  @revisited = max(named.size, @steps.size_from(cut))
+  if steps_before + links_before > 2 * @steps.size_from(0) + spare_room { @steps.shrink() }
+  Collection {
+    dropped,
+    folded: removed - dropped,
+    links_removed: links_before - @steps.link_count(),
+  }
 }
 
-// Collects if the tape has doubled since the last collection, and has at least `min_size` steps and
-// links. Call it each time around a loop: the total cost stays in proportion to what's recorded,
-// even on a tape that hardly shrinks. The default keeps a tape that folds well in the cache.
+// Collects once at least `min_size` steps and links have been recorded since the last collection.
+// Call it each time around a loop. It waits longer after a collection that had much to go over, so
+// the total cost stays in proportion to what's recorded. The default keeps the work in the cache.
 pub fn Tape.collect_if_due(
   edit self,
   keep: [Value<N>] = [],
   min_size: Size = 8192,
 ) -> ignorable Collection? fails Problem {
-  if @size() >= max(min_size, 2 * @collected_size) { @collect(keep) } else { none }
+  if @steps.size_from(@first_fresh) >= max(min_size, @revisited) { @collect(keep) } else { none }
 }
-
-fn Tape.size(self) -> Int { @steps.count() + @steps.link_count() }
 
 // Returns none for a constant.
 inline fn Tape.position(self, value: Value<N>) -> Position? fails Problem {

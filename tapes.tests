@@ -62,6 +62,21 @@ fn Run.calculate(edit self, window: Int) {
   @known.push(Known { value, number, gradient })
 }
 
+// Records a weighted sum of most of the last few values. Such steps are often too costly to fold.
+fn Run.mix(edit self, window: Int) {
+  var operands = List<(Value<Residue>, Residue)>(), gradient = [0; max_inputs]
+  for known in @known.last_items(window) {
+    if @rng.below(5) == 0 { continue }
+    slope = @rng.below(modulus)
+    operands.push((known.value, Residue(slope)))
+    for i in 0..max_inputs {
+      gradient[i] = reduced(gradient[i] + product(slope, known.gradient[i]))
+    }
+  }
+
+  @known.push(Known { value: @tape.record(Residue(7), operands), number: 7, gradient })
+}
+
 fn Run.hold_or_release(edit self) {
   edit known = @known[@pick(@known.size)]
   if known.holds > 0 and @rng.below(3) > 0 {
@@ -80,8 +95,9 @@ fn Run.expect_gradients(self) {
   }
 }
 
-fn Run.collect(edit self) {
-  first_kept = @pick(4)
+// Collects, keeping the last few values as well as those that are held.
+fn Run.collect(edit self, kept: Int) {
+  first_kept = @known.size - min(kept, @known.size)
   steps_before = @tape.step_count()
   links_before = @tape.link_count()
   report = @tape.collect(@known[first_kept..].map(known => known.value))
@@ -141,6 +157,23 @@ test "gradients agree with forward mode, before and after each collection" (seed
     }
 
     run.expect_gradients()
-    run.collect()
+    run.collect(1 + run.rng.below(4))
+  }
+}
+
+test "the same holds of frequent collections, on a tape that mostly can't be folded" (seed: u32) {
+  var run = Run { rng: random.new(seed), tape: Tape.new() }
+  window = 4 + run.rng.below(4)
+  for _ in 0..4 { run.add_input() }
+  for _ in 0..12 {
+    for _ in 0..run.rng.below(8) {
+      match run.rng.below(20) {
+        0 => run.hold_or_release()
+        1 => run.calculate(run.known.size)
+        else => run.mix(window)
+      }
+    }
+
+    run.collect(if run.rng.below(5) == 0 { 1 + run.rng.below(window) } else { window })
   }
 }

@@ -1,4 +1,4 @@
-import tapes { Collection, Tape }
+import tapes { Collection, Tape, Value }
 
 test "abandoned steps are dropped, and a chain is folded into one link" {
   var tape = Tape<F64>.new()
@@ -65,19 +65,19 @@ test "a collected value isn't mistaken for the step that takes its place" {
   expect tape.gradient(fresh) == [6.0] and tape.link_count() == 2
 }
 
-test "a long iteration stays within min_size" {
+test "a long iteration never gets min_size past its compact form" {
   var tape = Tape<F64>.new(), x = tape.input(0.0)
   step = tape.input(1.0)
   for _ in 0..1000 {
     x = tape.add(x, step)
     tape.collect_if_due([x], min_size: 50)
-    expect tape.step_count() + tape.link_count() < 50
+    expect tape.step_count() + tape.link_count() < 5 + 50  // That has three steps and two links.
   }
 
   expect tape.gradient(x) == [1.0, 1000.0]
 }
 
-test "a tape that can't shrink is collected only each time that it doubles" {
+test "a tape that can't shrink is collected less and less often" {
   var tape = Tape<F64>.new(), x = tape.input(1.0), due_at = List<Int>()
   for count in 1..=100 {
     x = tape.neg(x)
@@ -85,5 +85,33 @@ test "a tape that can't shrink is collected only each time that it doubles" {
     if tape.collect_if_due(min_size: 10) is not none { due_at.push(count) }
   }
 
-  expect due_at == [5, 11, 23, 47, 95]
+  // A round records a step and a link, and each wait is as long as there are names to go over.
+  expect due_at == [5, 11, 17, 26, 40, 61, 92]
+}
+
+// Each of three values depends on all three of the last round's, so folding one would add links.
+fn mix(edit tape: Tape<F64>, xs: [Value<F64>]) -> List<Value<F64>> {
+  List.filled_by(3, _ => tape.record(1.0, [(xs[0], 0.5), (xs[1], 0.25), (xs[2], 0.25)]))
+}
+
+test "steps that earlier collections couldn't fold go once they can" {
+  var tape = Tape<F64>.new(), xs = List.filled_by(3, _ => tape.input(1.0))
+  for _ in 0..40 {
+    xs = mix(edit tape, xs)
+    expect tape.collect(xs).folded == 0
+  }
+
+  // With one value left, each step has just one user in its turn, all the way back to the inputs.
+  expect tape.collect([xs[0]]) == Collection { dropped: 2, folded: 117, links_removed: 357 }
+  expect tape.gradient(xs[0]) == [0.5, 0.25, 0.25]
+}
+
+test "steps that earlier collections kept are dropped once they're abandoned" {
+  var tape = Tape<F64>.new(), xs = List.filled_by(3, _ => tape.input(1.0))
+  for _ in 0..40 {
+    xs = mix(edit tape, xs)
+    tape.collect(xs)
+  }
+
+  expect tape.collect() == Collection { dropped: 120, folded: 0, links_removed: 360 }
 }
