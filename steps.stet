@@ -79,6 +79,11 @@ pub fn Steps.shrink(edit self) {
   @slopes.shrink_to_fit()
 }
 
+// Returns the same steps and links with other slopes.
+pub fn Steps.map<N: Scalar, M: Scalar>(self, convert: fn(N) -> M) -> Steps<M> {
+  Steps { ends: @ends, sources: @sources, slopes: @slopes.map(convert) }
+}
+
 // Returns the derivative of one step with respect to each of some others.
 pub fn Steps.gradient(self, of: Position, inputs: [Position]) -> List<N> {
   // A step that `of` doesn't depend on has none, and not zero. Otherwise an abandoned step with an

@@ -238,6 +238,33 @@ pub fn Tape.collect_if_due(
   if @steps.size_from(@first_fresh) >= max(min_size, @revisited) { @collect(keep) } else { none }
 }
 
+// Checks in exact mode the very folds that `collect(keep)` would make on a tape of floats, and says
+// whether every held value keeps its gradient. It works on a copy, and takes two gradients for each
+// held value. If it passes, any change in a float gradient comes from floating point alone.
+pub fn Tape.folds_exactly<N: Real>(self, keep: [Value<N>] = []) -> Bool fails Problem {
+  var twin = @exact_twin()
+  var held = keep.map(value => Value { number: Residue(0), origin: value.origin })
+  for serial, _ in @holds {
+    held.push(Value { number: Residue(0), origin: :step(serial) })
+  }
+
+  before = held.map(value => twin.gradient(value))
+  twin.collect(held)
+  before == held.map(value => twin.gradient(value))
+}
+
+// The folds don't depend on the slopes, so each float's bits can stand in for it.
+fn Tape.exact_twin<N: Real>(self) -> Tape<Residue> {
+  Tape {
+    steps: @steps.map(slope => Residue(Int.wrap(F64(slope).bits()))),
+    inputs: @inputs,
+    holds: @holds,
+    survivors: @survivors,
+    first_fresh: @first_fresh,
+    removed: @removed,
+  }
+}
+
 // Returns none for a constant.
 inline fn Tape.position(self, value: Value<N>) -> Position? fails Problem {
   match value.origin {

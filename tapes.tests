@@ -177,3 +177,29 @@ test "the same holds of frequent collections, on a tape that mostly can't be fol
     run.collect(if run.rng.below(5) == 0 { 1 + run.rng.below(window) } else { window })
   }
 }
+
+test "floats are folded just as their exact twin is, and keep their gradients" (seed: u32) {
+  var rng = random.new(seed), tape = Tape<F64>.new(), uncollected = Tape<F64>.new()
+  var xs = List.filled_by(4, i => tape.input(F64(i)))
+  var plain_xs = List.filled_by(4, i => uncollected.input(F64(i)))
+  for _ in 0..4 {
+    for _ in 0..rng.below(30) {
+      (to, a, b) = (rng.below(4), rng.below(4), rng.below(4))
+      xs[to] = tape.sin(tape.sub(xs[a], tape.mul(xs[b], xs[to])))
+      plain_product = uncollected.mul(plain_xs[b], plain_xs[to])
+      plain_xs[to] = uncollected.sin(uncollected.sub(plain_xs[a], plain_product))
+    }
+
+    tape.hold(xs[0])
+    expect tape.folds_exactly(xs)
+    var twin = tape.exact_twin()
+    twin.collect(xs.map(x => Value { number: Residue(0), origin: x.origin }))
+    tape.collect(xs)
+    expect twin.steps.ends == tape.steps.ends and twin.steps.sources == tape.steps.sources
+
+    for i, x in xs {
+      expected = uncollected.gradient(plain_xs[i])
+      for j, d in tape.gradient(x) { expect (d - expected[j]).abs() <= 1e-10 * (1.0 + d.abs()) }
+    }
+  }
+}
