@@ -7,10 +7,19 @@ pub module
 
 import ./collector { Compacted }
 import ./residue
-import ./scalar { Real, Scalar }
+import ./scalar
 import ./steps { Position, Steps }
 
+// The numbers of exact mode. `Residue(n)` is n modulo `prime`, and `.value` is that as an Int.
 pub type Residue = residue.Residue
+
+pub const prime = residue.prime
+
+// F64 or Residue. Write a calculation for any `N: Scalar` to run it in both modes.
+pub trait Scalar = scalar.Scalar
+
+// F64, which also has roots, logarithms and sines.
+pub trait Real = scalar.Real
 
 pub type Problem = not_on_tape | not_held | not_an_input | division_by_zero | full
 
