@@ -1,0 +1,28 @@
+#!/bin/sh
+# Runs each of the benchmark's shapes for a million rounds, and checks its slope and its tape's size.
+# A shape that took quadratic time would run into the timeout.
+set -e
+mkdir -p tmp
+stet build bench/main.stet -o tmp/long-runs
+
+# check SHAPE SLOPE MOST_STEPS
+check() {
+  line=$(timeout 60 tmp/long-runs 1000000 "$1")
+  echo "$line"
+  case "$line" in
+    *" slope=$2"*) ;;
+    *) echo "expected a slope of $2"; exit 1 ;;
+  esac
+
+  steps=${line#*steps=}
+  [ "${steps%% *}" -le "$3" ]
+}
+
+check logistic 0.1600 4000      # 1 / rate^2
+check pendulum -2995112. 4000   # From a separate run in forward mode
+check lorenz 0.2722 3004000     # The slope of the fixed point, sqrt(8/3 * (rho - 1))
+check heat 0.0100 1004000       # Every cell ends at the mean of 100.
+check dense 0.0200 25000        # Every item is the mean of 50.
+check total 1.0000 1500000
+check fit -10.0000 1000004      # -2 * (6 - 1)
+check trail 1000000.0000 1500000
