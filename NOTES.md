@@ -12,3 +12,15 @@
 5. The tape stays in dependency order: a step links only to earlier steps.
 6. A collection leaves no step that I've abandoned, and none that could still be folded.
 7. If I use a value that has been collected, I'm told so, and never get another value's gradient.
+
+## Other rules
+- A step is "unnamed" if it's neither an input, nor held, nor in the collection's `keep` list.
+- A fold's cost counts merging: a new link is free if its two steps are linked already.
+- Cheap folds are made first. Another order could leave a different tape, and the smallest isn't promised.
+- A link whose slope is zero stays, so that the folds never depend on the numbers.
+- Until a collection merges them, `x * x` counts as two links.
+- A calculation on constants alone is a constant, and isn't recorded.
+- Holding or releasing an input or a constant does nothing. Releasing any other value that isn't held fails with `not_held`. A released value can be used until the next collection.
+- Derivatives are only taken with respect to inputs. Asking for another fails with `not_an_input`.
+- Dividing by zero fails with `division_by_zero` in exact mode. Floats give an infinity or NaN.
+- A call that fails leaves the tape as it was.
