@@ -96,3 +96,30 @@ test "a power of zero is flat, even at zero" {
   one = tape.pow(tape.input(0.0), 0.0)
   expect one.number == 1.0 and tape.gradient(one) == [0.0]
 }
+
+test "a power has the slope that a finite difference gives, whatever its exponent" {
+  var tape = Tape<F64>.new()
+  exponent = each(-3.0, -2.5, -1.0, -0.5, 0.0, 0.5, 1.0, 2.0, 3.0)
+  at = each(0.5, 1.0, 3.0)
+  x = tape.input(at)
+  y = tape.pow(x, exponent)
+  difference = (at + 1e-6).pow(exponent) - (at - 1e-6).pow(exponent)
+  expect y.number == at.pow(exponent)
+  expect (tape.derivative(y, x) - difference / 2e-6).abs() < 1e-7
+}
+
+test "a whole power of zero or a negative number has its usual slope" {
+  var tape = Tape<F64>.new()
+  for (at, exponent, number, slope) in [
+    (-2.0, -2.0, 0.25, 0.25),
+    (-2.0, -1.0, -0.5, -0.25),
+    (-2.0, 3.0, -8.0, 12.0),
+    (0.0, -1.0, F64.infinity(), -F64.infinity()),
+    (0.0, 1.0, 0.0, 1.0),
+    (0.0, 2.0, 0.0, 0.0),
+  ] {
+    x = tape.input(at)
+    y = tape.pow(x, exponent)
+    expect y.number == number and tape.derivative(y, x) == slope
+  }
+}
