@@ -251,6 +251,15 @@ pub fn Tape.collect_if_due(
 // whether every held value keeps its gradient. It works on a copy, and takes two gradients for each
 // held value. If it passes, any change in a float gradient comes from floating point alone.
 pub fn Tape.folds_exactly<N: Real>(self, keep: [Value<N>] = []) -> Bool fails Problem {
+  @keeps_gradients(keep, (edit twin, held) => twin.collect(held))
+}
+
+// Says whether a collector leaves each held value its gradient. Tests pass it faulty ones.
+fn Tape.keeps_gradients<N: Real>(
+  self,
+  keep: [Value<N>],
+  collect: fn(edit Tape<Residue>, [Value<Residue>]) fails Problem,
+) -> Bool fails Problem {
   var twin = @exact_twin()
   var held = keep.map(value => Value { number: Residue(0), origin: value.origin })
   for serial, _ in @holds {
@@ -258,7 +267,7 @@ pub fn Tape.folds_exactly<N: Real>(self, keep: [Value<N>] = []) -> Bool fails Pr
   }
 
   before = held.map(value => twin.gradient(value))
-  twin.collect(held)
+  collect(edit twin, held)
   before == held.map(value => twin.gradient(value))
 }
 

@@ -203,3 +203,63 @@ test "floats are folded just as their exact twin is, and keep their gradients" (
     }
   }
 }
+
+// The ways that a fold could get one link wrong.
+type Slip = loses_it | doubles_it | negates_it | moves_it
+
+fn with_slip(steps: Steps<Residue>, slip: Slip, wrong_link: Int) -> Steps<Residue> {
+  var result = Steps<Residue>.new()
+  for step in 0..steps.count() {
+    for link in steps.start(step)..steps.ends[step] {
+      (source, slope) = (steps.sources[link], steps.slopes[link])
+      if link != wrong_link {
+        result.add_link(source, slope)
+        continue
+      }
+
+      match slip {
+        :loses_it => {}
+        :doubles_it => result.add_link(source, slope.plus(slope))
+        :negates_it => result.add_link(source, slope.negated())
+        :moves_it => result.add_link(1 - source, slope)
+      }
+    }
+
+    _ = result.finish_step()
+  }
+
+  result
+}
+
+test "the exact check says no if any link of a held or a kept value comes out wrong" {
+  var tape = Tape<F64>.new()
+  x = tape.input(3.0)
+  y = tape.input(0.5)
+  tape.hold(tape.sin(tape.mul(x, y)))
+  kept = [tape.exp(tape.div(x, y)), tape.neg(tape.sub(x, y))]
+  expect tape.folds_exactly(kept)
+
+  // Each of the three results ends up with a link to each input.
+  expect not tape.keeps_gradients(kept, (edit twin, held) => {
+    twin.collect(held)
+    expect twin.link_count() == 6
+    twin.steps = with_slip(twin.steps, each(Slip.all), each(0..6))
+  })
+}
+
+test "the exact twin has the same links, with each slope's bits" {
+  var tape = Tape<F64>.new()
+  x = tape.input(3.0)
+  _ = tape.record(1.0, [(x, 1.0), (x, 0.1), (x, -2.0), (x, 0.0)])
+  twin = tape.exact_twin()
+  expect twin.steps.ends == tape.steps.ends and twin.steps.sources == tape.steps.sources
+  expect twin.steps.slopes
+    == [0x3ff0_0000_0000_0000, 0x3fb9_9999_9999_999a, -(1 << 62), 0].map(bits => Residue(bits))
+}
+
+test "the exact check refuses a collected value" {
+  var tape = Tape<F64>.new()
+  gone = tape.neg(tape.input(1.0))
+  tape.collect()
+  expect tape.folds_exactly([gone]) fails :not_on_tape
+}
