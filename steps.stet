@@ -7,7 +7,7 @@ import ./scalar { Scalar }
 pub type Position = u32
 
 // Steps and links are counted in 32 bits, so that a step takes 4 bytes and a link 12.
-const capacity = (1 << 32) - 1
+const max_capacity = (1 << 32) - 1
 
 // The links of all steps lie end to end, and `ends` says where each step's links stop. Links past
 // the last end belong to the step that's being recorded.
@@ -15,6 +15,8 @@ pub type Steps<N: Scalar> {
   pub readonly ends: List<u32> = [],
   pub readonly sources: List<Position> = [],
   pub readonly slopes: List<N> = [],
+  // The most steps that there's room for, and the most links. Only tests lower it.
+  pub readonly capacity: u32,
 }
   claim @sources.size == @slopes.size
   claim every end in @ends { end <= @sources.size }
@@ -29,14 +31,14 @@ pub type Steps<N: Scalar> {
     every link in 0..end { @sources[link] < position }
   }
 
-pub fn Steps.new() -> Steps<N> { Steps {} }
+pub fn Steps.new(capacity: u32 = max_capacity) -> Steps<N> { Steps { capacity } }
 
 pub fn Steps.count(self) -> Size { @ends.size }
 
 pub fn Steps.link_count(self) -> Size { @sources.size }
 
 pub fn Steps.has_room(self, links: Size) -> Bool {
-  @ends.size < capacity and @sources.size + links <= capacity
+  @ends.size < @capacity and @sources.size + links <= @capacity
 }
 
 // Adds a link to the step that the next `finish_step` will record.
@@ -81,7 +83,7 @@ pub fn Steps.shrink(edit self) {
 
 // Returns the same steps and links with other slopes.
 pub fn Steps.map<N: Scalar, M: Scalar>(self, convert: fn(N) -> M) -> Steps<M> {
-  Steps { ends: @ends, sources: @sources, slopes: @slopes.map(convert) }
+  Steps { ends: @ends, sources: @sources, slopes: @slopes.map(convert), capacity: @capacity }
 }
 
 // Returns the derivative of one step with respect to each of some others.

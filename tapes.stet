@@ -111,8 +111,9 @@ inline fn Tape.record_two(
 ) -> Value<N> fails Problem {
   first = @position(a)
   second = @position(b)
-  if first is none and second is none { return @constant(number) }
-  if not @steps.has_room(2) { fail :full }
+  links = Int(first is not none) + Int(second is not none)
+  if links == 0 { return @constant(number) }
+  if not @steps.has_room(links) { fail :full }
   if first is some(source) { @steps.add_link(source, by_a) }
   if second is some(source) { @steps.add_link(source, by_b) }
   Value { number, origin: :step(@removed + @steps.finish_step()) }
