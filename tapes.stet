@@ -45,7 +45,7 @@ type Origin = constant | input(Size) | step(Serial)
 // never comes to mean another step.
 type Serial = Int
 
-// A collection that frees no more steps and links than this keeps their memory for the next ones.
+// A tape may keep the memory for twice its steps and links, and for this many more.
 const spare_room = 1 << 16
 
 pub type Tape<N: Scalar> {
@@ -61,6 +61,8 @@ pub type Tape<N: Scalar> {
   removed: Int = 0,
   // How much the last collection went over without removing it, in names or in steps and links.
   revisited: Int = 0,
+  // The most steps and links that a collection has begun with, since memory was last given back.
+  peak_size: Int = 0,
 }
 
 // What a collection did. The first two are counts of steps.
@@ -219,6 +221,7 @@ pub fn Tape.collect(edit self, keep: [Value<N>] = []) -> ignorable Collection fa
 
   steps_before = @steps.count()
   links_before = @steps.link_count()
+  @peak_size = max(@peak_size, steps_before + links_before)
   var named = @inputs + survivors.values()
   Compacted { dropped, cut } = collector.compact(edit @steps, edit named, first_changed)
   @inputs.copy_from(named[..@inputs.size])
@@ -229,12 +232,18 @@ pub fn Tape.collect(edit self, keep: [Value<N>] = []) -> ignorable Collection fa
   @removed += removed
   @first_fresh = @steps.count()
   @revisited = max(named.size, @steps.size_from(cut))
-  if steps_before + links_before > 2 * @steps.size_from(0) + spare_room { @steps.shrink() }
+  if @peak_size > 2 * @steps.size_from(0) + spare_room { @give_memory_back() }
   Collection {
     dropped,
     folded: removed - dropped,
     links_removed: links_before - @steps.link_count(),
   }
+}
+
+fn Tape.give_memory_back(edit self) {
+  @steps.shrink()
+  @holds.shrink_to_fit()
+  @peak_size = 0
 }
 
 // Collects once at least `min_size` steps and links have been recorded since the last collection.
