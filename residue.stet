@@ -1,5 +1,7 @@
 // The numbers of exact mode, which are the integers modulo a prime.
 
+part proofs/residue
+
 import ./scalar { Scalar }
 
 // 2^61 is 1 modulo this prime, so a product is reduced by adding its high bits to its low ones.
@@ -43,7 +45,7 @@ pub Residue is Scalar {
 
   fn over(self, divisor: Residue) -> Residue? {
     claim (result is none) == (divisor.value == 0)
-    tested claim if result is some(quotient) { quotient.value * divisor.value % prime == @value }
+    claim if result is some(quotient) { quotient.value * divisor.value % prime == @value }
 
     if divisor.value == 0 { none } else { multiply(self, inverse(divisor)) }
   }
@@ -64,10 +66,38 @@ fn multiply(a: Residue, b: Residue) -> Residue {
 
 // By Fermat's little theorem, this is n to the power of prime - 2.
 fn inverse(n: Residue) -> Residue {
-  var power = Residue { value: 1 }, square = n
-  for bit in 0..61 {
-    if ((prime - 2) >> bit) & 1 == 1 { power = multiply(power, square) }
+  claim if n.value != 0 { result.value * n.value % prime == 1 }
+
+  proof if n.value != 0 {
+    fermat(n.value)
+    powers_multiply(n.value, prime - 2, 1)
+    prove power_mod(n.value, 1) == n.value
+  }
+
+  raise(n, prime - 2)
+}
+
+spec fn power_mod(base: Int, exponent: Int) -> Int {
+  opaque
+
+  claim if base >= 0 { 0 <= result < prime }
+  claim if exponent == 0 { result == 1 }
+
+  base.power(exponent) % prime
+}
+
+fn raise(n: Residue, exponent: Reduced) -> Residue {
+  claim result.value == power_mod(n.value, exponent)
+
+  var power = Residue { value: 1 }, square = n, left: Int = exponent
+  while left > 0 {
+    invariant left >= 0
+    invariant power.value * power_mod(square.value, left) % prime == power_mod(n.value, exponent)
+
+    proof squaring(power.value, square.value, left)
+    if left % 2 == 1 { power = multiply(power, square) }
     square = multiply(square, square)
+    left /= 2
   }
 
   power
