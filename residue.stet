@@ -19,6 +19,9 @@ Residue is Shown {
 }
 
 pub Residue is Scalar {
+  spec fn is_exact() -> Bool { true }
+  spec fn exact(self) -> Int { @value }
+
   fn from_int(n: Int) -> Residue {
     claim (n - result.value) % prime == 0
 

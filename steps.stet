@@ -1,6 +1,9 @@
 // The record itself: a list of steps, each linked to the earlier steps that it was calculated from.
 // A link's slope is the local derivative of its step with respect to its source.
 
+part proofs/steps
+
+import ./proofs/linear { Term, Values, congruent, inflow, scale }
 import ./scalar { Scalar }
 
 // A step's place in the record. A collection renumbers the steps that it keeps.
@@ -30,6 +33,40 @@ pub type Steps<N: Scalar> {
   claim every position, end in @ends {
     every link in 0..end { @sources[link] < position }
   }
+
+// A step's links, as proofs see them.
+pub spec fn Steps.terms(self, position: Int) -> [Term] {
+  opaque
+
+  claim every term in result { 0 <= term.source < position }
+
+  if not 0 <= position < @ends.size { return [] }
+  @terms_between(@start(position), @ends[position])
+}
+
+spec fn Steps.terms_between(self, from: Int, to: Int) -> [Term] {
+  require 0 <= from <= to <= @sources.size
+
+  range_list(from, to).map(link => Term { source: @sources[link], slope: @slopes[link].exact() })
+}
+
+// The derivatives of the first `count` steps with respect to one step, by the chain rule.
+spec fn Steps.forward(self, count: Int, by: Int) -> Values {
+  decreases count
+  claim result.list.size == max(count, 0)
+
+  if count <= 0 { return Values { list: [] } }
+  earlier = @forward(count - 1, by)
+  Values { list: earlier.list + [Int(count - 1 == by) + inflow(@terms(count - 1), earlier)] }
+}
+
+pub spec fn Steps.derivatives_by(self, by: Int) -> Values {
+  opaque
+
+  @forward(@ends.size, by)
+}
+
+pub spec fn Steps.derivative(self, of: Int, by: Int) -> Int { @derivatives_by(by).at(of) }
 
 pub fn Steps.new(capacity: u32 = max_capacity) -> Steps<N> { Steps { capacity } }
 
@@ -88,18 +125,45 @@ pub fn Steps.map<N: Scalar, M: Scalar>(self, convert: fn(N) -> M) -> Steps<M> {
 
 // Returns the derivative of one step with respect to each of some others.
 pub fn Steps.gradient(self, of: Position, inputs: [Position]) -> List<N> {
+  require of < @ends.size
+  claim result.size == inputs.size
+  claim every i, input in inputs {
+    if N.is_exact() { congruent(result[i].exact(), @derivative(of, input)) }
+  }
+
   // A step that `of` doesn't depend on has none, and not zero. Otherwise an abandoned step with an
   // infinite slope would turn the gradient into NaN.
   var derivatives = List<N?>.filled(Int(of) + 1, none)
   derivatives[of] = N.from_int(1)
+  proof @sweep_starts(derivatives)
   for position in reverse 0..derivatives.size {
-    derivative = derivatives[position] else continue
+    invariant derivatives.size == Int(of) + 1 and @is_swept(derivatives, position, 0, [])
+
+    proof @sweep_enters(derivatives, position)
+    derivative = derivatives[position] else {
+      proof @sweep_leaves(derivatives, position, 0, @terms(position))
+      continue
+    }
+
     for link in @start(position)..@ends[position] {
+      invariant derivatives.size == Int(of) + 1
+      invariant @is_swept(
+        derivatives,
+        position,
+        derivative.exact(),
+        @terms_between(link, @ends[position]),
+      )
+
+      spec before = derivatives
       term = derivative.times(@slopes[link])
       edit total = derivatives[@sources[link]]
       total = if total is some(so_far) { so_far.plus(term) } else { term }
+      proof @sweep_follows(before, derivatives, position, derivative.exact(), link)
     }
+
+    proof @sweep_leaves(derivatives, position, derivative.exact(), [])
   }
 
+  proof @sweep_ends(derivatives)
   inputs.map(input => if input <= of and derivatives[input] is some(d) { d } else { N.from_int(0) })
 }
