@@ -4,7 +4,7 @@
 // its numbers are, which is what lets exact mode vouch for floats.
 
 import ./folding
-import ./graph { Graph, Node }
+import ./graph { Graph, Node, no_node }
 import ./scalar { Scalar }
 import ./steps { Position, Steps }
 
@@ -14,16 +14,12 @@ pub data Compacted { dropped: Size, cut: Size }
 // The steps from some cut on that are left after tracing, and the earlier ones that they link to.
 type Traced<N: Scalar> {
   graph: Graph<N> = Graph.new(),
-  // Each node's position in the record.
-  positions: List<Position> = [],
   // The nodes from the cut on, in their order in the record.
   order: List<Node> = [],
   // The named steps from the cut on are the first nodes.
   named_count: Size = 0,
   dropped: Size = 0,
 }
-
-const no_node: Node = 0xffff_ffff
 
 // What the trace knows of a step. `user` is the last node that was found to depend on it, and
 // `slope` is the derivative between them that isn't in the graph yet. The step only gets a `node`
@@ -64,10 +60,10 @@ fn trace_back<N: Scalar>(steps: Steps<N>, named: [Position], cut: Size) -> Trace
   var traced = Traced<N> {}, marks = List.filled(steps.count() - cut, unreached)
   var before_cut = Map<Position, Mark<N>>()
   for position in named {
-    if position >= cut { marks[position - cut].node = traced.add_node(position) }
+    if position >= cut { marks[position - cut].node = traced.graph.add_node(position) }
   }
 
-  traced.named_count = traced.positions.size
+  traced.named_count = traced.graph.node_count()
   for position in reverse cut..steps.count() {
     mark = marks[position - cut]
     var user = mark.user, slope = mark.slope
@@ -97,11 +93,6 @@ fn trace_back<N: Scalar>(steps: Steps<N>, named: [Position], cut: Size) -> Trace
   traced
 }
 
-fn Traced.add_node(edit self, position: Position) -> Node {
-  @positions.push(position)
-  @graph.add_node()
-}
-
 // Notes a path from the step at `position` to a user.
 inline fn Traced.add_path(edit self, edit mark: Mark<N>, position: Position, user: Node, slope: N) {
   if mark.user == user {
@@ -116,7 +107,7 @@ inline fn Traced.add_path(edit self, edit mark: Mark<N>, position: Position, use
 
 // Puts a mark's link in the graph.
 fn Traced.flush(edit self, edit mark: Mark<N>, position: Position) {
-  if mark.node == no_node { mark.node = @add_node(position) }
+  if mark.node == no_node { mark.node = @graph.add_node(position) }
   @graph.add_link(mark.node, mark.user, mark.slope)
 }
 
@@ -124,7 +115,7 @@ fn Traced.flush(edit self, edit mark: Mark<N>, position: Position) {
 fn Traced.first_removed(self, cut: Size) -> Size {
   var position = cut
   for node in @order {
-    if @positions[node] != position { break }
+    if @graph.positions[node] != position { break }
     position += 1
   }
 
@@ -150,20 +141,21 @@ fn first_disturbed<N: Scalar>(
 }
 
 // Replaces the steps from the cut on with the nodes, in their old order.
-fn Traced.write_back(edit self, edit steps: Steps<N>, edit named: [Position], cut: Size) {
+fn Traced.write_back(self, edit steps: Steps<N>, edit named: [Position], cut: Size) {
+  var positions = copy @graph.positions
   steps.truncate(cut)
   for node in @order {
     for source in @graph.neighbors(node, :sources) {
-      steps.add_link(@positions[source.node], source.slope)
+      steps.add_link(positions[source.node], source.slope)
     }
 
-    @positions[node] = steps.finish_step()
+    positions[node] = steps.finish_step()
   }
 
   var node = 0
   for edit position in named {
     if position < cut { continue }
-    position = @positions[node]
+    position = positions[node]
     node += 1
   }
 }

@@ -2,9 +2,12 @@ import random
 
 type Links = Set<(Node, Node)>
 
-fn graph_of(size: Size, links: Links) -> Graph<F64> {
+fn graph_of(order: [Node], links: Links) -> Graph<F64> {
   var graph = Graph<F64>.new()
-  for _ in 0..size { _ = graph.add_node() }
+  for node in Node(0)..Node(order.size) {
+    _ = graph.add_node(u32(order.find(node) else panic("every node is in the order")))
+  }
+
   for (source, user) in links { graph.add_link(source, user, 1.0) }
   graph
 }
@@ -37,7 +40,7 @@ test "a node may be folded exactly when that doesn't increase the links" (seed: 
   var rng = random.new(seed)
   order = List.filled_by(20, i => Node(i))
   links = random_links(edit rng, order)
-  graph = graph_of(order.size, links)
+  graph = graph_of(order, links)
   for node in order {
     expect may_fold(graph, node) == (links_after_folding(links, node).size <= links.size)
   }
@@ -47,7 +50,7 @@ test "folding goes on until no unnamed node may be folded" (seed: u32) {
   var rng = random.new(seed), order = List.filled_by(40, i => Node(i))
   rng.shuffle(edit order)
   named = rng.below(20)
-  var graph = graph_of(order.size, random_links(edit rng, order))
+  var graph = graph_of(order, random_links(edit rng, order))
   fold_all(edit graph, edit order, named)
   expect order.count(node => node < named) == named
   expect order.all(node => node < named or not may_fold(graph, node))
@@ -58,7 +61,7 @@ test "folding goes on until no unnamed node may be folded" (seed: u32) {
 fn is_crossing_folded(more: [(Node, Node)]) -> Bool {
   var links: Links = Set.of([(0, 7), (1, 7), (2, 7), (7, 3), (7, 4), (7, 5)])
   links.extend(more)
-  var order: List<Node> = [0, 1, 2, 8, 7, 3, 4, 5, 6], graph = graph_of(9, links)
+  var order: List<Node> = [0, 1, 2, 8, 7, 3, 4, 5, 6], graph = graph_of(order, links)
   fold_all(edit graph, edit order, 7)
   not order.has(7)
 }

@@ -2,7 +2,7 @@ import random
 
 fn graph_with_nodes(count: Int) -> Graph<F64> {
   var graph = Graph<F64>.new()
-  for _ in 0..count { _ = graph.add_node() }
+  for position in 0..count { _ = graph.add_node(Position(position)) }
   graph
 }
 
