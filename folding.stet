@@ -1,5 +1,8 @@
 // Folds the steps that have several users, until none is left that may be folded.
 
+part proofs/folding
+
+import ./proofs/linear { congruent }
 import ./graph { Graph, Neighbor, Node, Side }
 import ./scalar { Scalar }
 
@@ -18,12 +21,16 @@ type Folder<N: Scalar> {
 // Folds what it can of the nodes from `first_unnamed` on, and removes those from `order`, which has
 // every node in dependency order.
 pub fn fold_all<N: Scalar>(edit graph: Graph<N>, edit order: List<Node>, first_unnamed: Size) {
+  claim graph.link_count <= old graph.link_count and graph.positions == old graph.positions
+
   var folder = Folder<N> { states: List.filled(graph.node_count(), State.named) }
   for node in order {
     if node >= first_unnamed { folder.enqueue(graph, node) }
   }
 
   while folder.queue.pop() is some((node, queued_rank)) {
+    invariant graph.link_count <= old graph.link_count and graph.positions == old graph.positions
+
     if rank(graph, node) > queued_rank {
       folder.enqueue(graph, node)
     } else if may_fold(graph, node) {
@@ -39,11 +46,29 @@ pub fn fold_all<N: Scalar>(edit graph: Graph<N>, edit order: List<Node>, first_u
 
 // A fold removes the node's own links, and links each of its sources to each of its users. A pair
 // that's linked already costs nothing, since the two links merge.
+spec fn links_gained<N: Scalar>(graph: Graph<N>, node: Node) -> Int {
+  sources = graph.listed(node, :sources)
+  users = graph.listed(node, :users)
+  unlinked_pairs(graph, sources, users) - sources.size - users.size
+}
+
 fn may_fold<N: Scalar>(graph: Graph<N>, node: Node) -> Bool {
+  claim result == (links_gained(graph, node) <= 0)
+
   var spare = graph.degree(node, :sources) + graph.degree(node, :users)
+  spec users = graph.listed(node, :users)
+  proof pairs_are_bounded(graph, graph.listed(node, :sources), users)
   if paths_through(graph, node) <= spare { return true }
   for source in graph.neighbors(node, :sources) {
+    invariant 0
+      <= spare
+      == unlinked_pairs(graph, _rest.remaining(), users) - links_gained(graph, node)
+
+    spec after_source = spare - unlinked(graph, source.node, users)
+    prove after_source >= -links_gained(graph, node)
     for user in graph.neighbors(node, :users) {
+      invariant 0 <= spare == after_source + unlinked(graph, source.node, _rest.remaining())
+
       if not graph.has_link(source.node, user.node) { spare -= 1 }
       if spare < 0 { return false }
     }
@@ -53,26 +78,65 @@ fn may_fold<N: Scalar>(graph: Graph<N>, node: Node) -> Bool {
 }
 
 fn Folder.fold(edit self, edit graph: Graph<N>, node: Node) {
-  links_before = graph.link_count
-  @sources.clear()
-  @users.clear()
-  for source in graph.neighbors(node, :sources) { @sources.push(source) }
-  for user in graph.neighbors(node, :users) { @users.push(user) }
+  spec before = old graph
+  proved require links_gained(before, node) <= 0
+
+  // No fold increases the number of links.
+  claim graph.link_count <= before.link_count
+  claim graph.link_count == before.link_count + links_gained(before, node)
+  claim graph.positions == before.positions and is_folded(before, graph, node)
+
+  copy_neighbors(graph, node, :sources, edit @sources)
+  copy_neighbors(graph, node, :users, edit @users)
   graph.isolate(node)
   @states[node] = :folded
 
+  spec sources = before.listed(node, :sources)
+  spec users = before.listed(node, :users)
+  spec isolated = graph.link_count
+  proof folding_starts(before, graph, node)
   for i in 0..@sources.size {
+    invariant identical(@sources, sources) and identical(@users, users)
+    invariant graph.positions == before.positions and is_part_folded(before, graph, node, i, 0)
+    invariant graph.link_count == isolated + unlinked_pairs(before, sources[..i], users)
+
     source = @sources[i]
+    spec linked = graph.link_count
     for j in 0..@users.size {
+      invariant identical(@sources, sources) and identical(@users, users)
+      invariant graph.positions == before.positions and is_part_folded(before, graph, node, i, j)
+      invariant graph.link_count == linked + unlinked(before, source.node, users[..j])
+
       user = @users[j]
+      spec so_far = graph
+      proof next_pair_is_untouched(before, graph, node, i, j)
       is_new = graph.add_link(source.node, user.node, user.slope.times(source.slope))
+      proof folds_next_pair(before, so_far, graph, node, i, j)
       if is_new and @stuck_count > 0 { @wake_between(graph, source.node, user.node) }
     }
+
+    proof folds_next_source(before, graph, node, i)
   }
 
-  if graph.link_count > links_before { panic("a fold increased the number of links") }
+  proof folding_ends(before, graph, node)
   for i in 0..@sources.size { @wake(graph, @sources[i].node) }
   for j in 0..@users.size { @wake(graph, @users[j].node) }
+}
+
+inline fn copy_neighbors<N: Scalar>(
+  graph: Graph<N>,
+  node: Node,
+  side: Side,
+  edit into: List<Neighbor<N>>,
+) {
+  claim identical(into, graph.listed(node, side))
+
+  into.clear()
+  for neighbor in graph.neighbors(node, side) {
+    invariant identical(into + _rest.remaining(), graph.listed(node, side))
+
+    into.push(neighbor)
+  }
 }
 
 // A new link makes it cheaper to fold any other node that lies between its two ends.

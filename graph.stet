@@ -84,6 +84,50 @@ pub spec fn Graph.listed(self, node: Node, side: Side) -> [Neighbor<N>] {
   neighbors_along(@links, side, chain(@nodes, node, side))
 }
 
+// The index of a neighbor in `listed`, or that list's size if it isn't one.
+pub spec fn Graph.place(self, node: Node, side: Side, other: Node) -> Int {
+  opaque
+
+  listed = @listed(node, side)
+  listed.find_where(neighbor => neighbor.node == other) else listed.size
+}
+
+// A node's list has each of its links on that side just once, with its slope.
+pub proof fn Graph.lists_its_links(self, node: Node, side: Side) {
+  spec listed = @listed(node, side)
+  claim every i, neighbor in listed {
+    (source, user) = ends(node, side, neighbor.node)
+    @place(node, side, neighbor.node) == i
+      and @is_linked(source, user)
+      and @slope(source, user) == neighbor.slope.exact()
+  }
+
+  claim every other: Node {
+    (source, user) = ends(node, side, other)
+    i = @place(node, side, other)
+    if @is_linked(source, user) {
+      0 <= i < listed.size and listed[i].node == other
+    } else {
+      i == listed.size
+    }
+  }
+
+  @lists_no_other_links(node, side)
+  prove every other: Node {
+    if @ids.has(ends(node, side, other)) {
+      any neighbor in listed { neighbor.node == other }
+    }
+  } by {
+    if @ids.get(ends(node, side, other)) is some(id) {
+      prove chain(@nodes, node, side).has(id)
+        and id < @links.size
+        and @links[id].far[Int(side)] == other
+      at = chain(@nodes, node, side).find(id) else 0
+      prove listed[at].node == other
+    }
+  }
+}
+
 pub data Neighbor<N: Scalar> { node: Node, slope: N }
 
 pub type Neighbors<N: Scalar> {

@@ -331,3 +331,22 @@ proof fn index_changes<N: Scalar>(
     }
   }
 }
+
+proof fn Graph.lists_no_other_links(self, node: Node, side: Side) {
+  spec listed = @listed(node, side)
+  spec ids = chain(@nodes, node, side)
+  claim listed.size == ids.size and every i, neighbor in listed {
+    (source, user) = ends(node, side, neighbor.node)
+    @ids.get((source, user)) == ids[i]
+      and @is_linked(source, user)
+      and @slope(source, user) == neighbor.slope.exact()
+  }
+
+  claim every j in 0..listed.size {
+    every i in 0..j { listed[i].node != listed[j].node }
+  }
+
+  if node < @nodes.size { prove is_chain(@nodes, @links, node, side) }
+  prove listed.size == ids.size
+    and every i, neighbor in listed { @ids.get(ends(node, side, neighbor.node)) == ids[i] }
+}
