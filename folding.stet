@@ -2,8 +2,8 @@
 
 part proofs/folding
 
-import ./proofs/linear { congruent }
-import ./graph { Graph, Neighbor, Node, Side }
+import ./proofs/linear { Values, congruent, scale }
+import ./graph { Graph, Neighbor, Node, Side, no_node }
 import ./scalar { Scalar }
 
 // A stuck node was tested and couldn't be folded, and nothing that the test read has changed since.
@@ -17,31 +17,81 @@ type Folder<N: Scalar> {
   sources: List<Neighbor<N>> = [],
   users: List<Neighbor<N>> = [],
 }
+  claim every node: Node { @queue.times(node) <= Int(@states.get(node) == :queued) }
 
 // Folds what it can of the nodes from `first_unnamed` on, and removes those from `order`, which has
 // every node in dependency order.
 pub fn fold_all<N: Scalar>(edit graph: Graph<N>, edit order: List<Node>, first_unnamed: Size) {
-  claim graph.link_count <= old graph.link_count and graph.positions == old graph.positions
+  spec before = old graph
+  spec all = old order
+  proved require is_ascending(graph, order)
+  claim graph.link_count <= before.link_count and graph.positions == before.positions
+  claim is_ascending(graph, order) and every node in order { all.has(node) }
+
+  // A named node stays, and nothing uses one that goes.
+  claim every node in all {
+    order.has(node) or (node >= first_unnamed and is_unused(graph, node))
+  }
+
+  // The nodes that stay get what they did from the others.
+  claim every values: Values {
+    if are_balanced(before, all, first_unnamed, values) {
+      every node in order {
+        congruent(graph.inflow(node, values), before.inflow(node, values))
+      }
+    }
+  }
 
   var folder = Folder<N> { states: List.filled(graph.node_count(), State.named) }
-  for node in order {
+  for done, node in order {
+    invariant folder.states.size == graph.positions.size
+    invariant every other, state in folder.states {
+      state == :named
+        or (state == :queued and other >= first_unnamed and any i in 0..done { order[i] == other })
+    }
+
     if node >= first_unnamed { folder.enqueue(graph, node) }
   }
 
+  prove has_folded(before, all, first_unnamed, graph, folder.states)
   while folder.queue.pop() is some((node, queued_rank)) {
-    invariant graph.link_count <= old graph.link_count and graph.positions == old graph.positions
+    invariant graph.link_count <= before.link_count and graph.positions == before.positions
+    invariant has_folded(before, all, first_unnamed, graph, folder.states)
 
+    spec (so_far, states) = (graph, folder.states)
     if rank(graph, node) > queued_rank {
       folder.enqueue(graph, node)
+      proof requeues(before, all, first_unnamed, graph, states, folder.states)
     } else if may_fold(graph, node) {
       folder.fold(edit graph, node)
+      proof folds_one_more(before, all, first_unnamed, so_far, states, node, graph, folder.states)
     } else {
       folder.states[node] = :stuck
       folder.stuck_count += 1
+      proof requeues(before, all, first_unnamed, graph, states, folder.states)
     }
   }
 
   order.retain(node => folder.states[node] != :folded)
+}
+
+pub spec fn is_ascending<N: Scalar>(graph: Graph<N>, order: [Node]) -> Bool {
+  (every node in order { node < graph.positions.size }) and every j in 0..order.size {
+    every i in 0..j { graph.positions[order[i]] < graph.positions[order[j]] }
+  }
+}
+
+pub spec fn is_unused<N: Scalar>(graph: Graph<N>, node: Node) -> Bool {
+  every user: Node { not graph.is_linked(node, user) }
+}
+
+pub spec fn are_balanced<N: Scalar>(
+  graph: Graph<N>,
+  nodes: [Node],
+  first_unnamed: Int,
+  values: Values,
+) -> Bool {
+  every node in nodes { node < first_unnamed or graph.is_balanced(node, values) }
 }
 
 // A fold removes the node's own links, and links each of its sources to each of its users. A pair
@@ -79,12 +129,14 @@ fn may_fold<N: Scalar>(graph: Graph<N>, node: Node) -> Bool {
 
 fn Folder.fold(edit self, edit graph: Graph<N>, node: Node) {
   spec before = old graph
-  proved require links_gained(before, node) <= 0
+  proved require links_gained(before, node) <= 0 and @queue.times(node) == 0
+  proved require node < @states.size
 
   // No fold increases the number of links.
   claim graph.link_count <= before.link_count
   claim graph.link_count == before.link_count + links_gained(before, node)
   claim graph.positions == before.positions and is_folded(before, graph, node)
+  claim has_same_fates((old @states).with_item_at(node, :folded), @states)
 
   copy_neighbors(graph, node, :sources, edit @sources)
   copy_neighbors(graph, node, :users, edit @users)
@@ -94,16 +146,21 @@ fn Folder.fold(edit self, edit graph: Graph<N>, node: Node) {
   spec sources = before.listed(node, :sources)
   spec users = before.listed(node, :users)
   spec isolated = graph.link_count
+  spec states = @states
   proof folding_starts(before, graph, node)
   for i in 0..@sources.size {
-    invariant identical(@sources, sources) and identical(@users, users)
+    invariant identical(@sources, sources)
+      and identical(@users, users)
+      and has_same_fates(states, @states)
     invariant graph.positions == before.positions and is_part_folded(before, graph, node, i, 0)
     invariant graph.link_count == isolated + unlinked_pairs(before, sources[..i], users)
 
     source = @sources[i]
     spec linked = graph.link_count
     for j in 0..@users.size {
-      invariant identical(@sources, sources) and identical(@users, users)
+      invariant identical(@sources, sources)
+        and identical(@users, users)
+        and has_same_fates(states, @states)
       invariant graph.positions == before.positions and is_part_folded(before, graph, node, i, j)
       invariant graph.link_count == linked + unlinked(before, source.node, users[..j])
 
@@ -119,8 +176,17 @@ fn Folder.fold(edit self, edit graph: Graph<N>, node: Node) {
   }
 
   proof folding_ends(before, graph, node)
-  for i in 0..@sources.size { @wake(graph, @sources[i].node) }
-  for j in 0..@users.size { @wake(graph, @users[j].node) }
+  for i in 0..@sources.size {
+    invariant has_same_fates(states, @states)
+
+    @wake(graph, @sources[i].node)
+  }
+
+  for j in 0..@users.size {
+    invariant has_same_fates(states, @states)
+
+    @wake(graph, @users[j].node)
+  }
 }
 
 inline fn copy_neighbors<N: Scalar>(
@@ -141,14 +207,20 @@ inline fn copy_neighbors<N: Scalar>(
 
 // A new link makes it cheaper to fold any other node that lies between its two ends.
 fn Folder.wake_between(edit self, graph: Graph<N>, source: Node, user: Node) {
+  claim has_same_fates(old @states, @states)
+
   if graph.degree(source, :users) <= graph.degree(user, :sources) {
     for between in graph.neighbors(source, :users) {
+      invariant has_same_fates(old @states, @states)
+
       if @states[between.node] == :stuck and graph.has_link(between.node, user) {
         @wake(graph, between.node)
       }
     }
   } else {
     for between in graph.neighbors(user, :sources) {
+      invariant has_same_fates(old @states, @states)
+
       if @states[between.node] == :stuck and graph.has_link(source, between.node) {
         @wake(graph, between.node)
       }
@@ -157,12 +229,17 @@ fn Folder.wake_between(edit self, graph: Graph<N>, source: Node, user: Node) {
 }
 
 fn Folder.wake(edit self, graph: Graph<N>, node: Node) {
+  claim has_same_fates(old @states, @states)
+
   if @states[node] != :stuck { return }
   @stuck_count -= 1
   @enqueue(graph, node)
 }
 
 fn Folder.enqueue(edit self, graph: Graph<N>, node: Node) {
+  proved require @queue.times(node) == 0
+  claim node < @states.size and @states == (old @states).with_item_at(node, :queued)
+
   @states[node] = :queued
   @queue.push(node, rank(graph, node))
 }
@@ -181,12 +258,26 @@ type Rank = Int where 0 <= it < 64
 // rank r has any.
 type Queue { ranks: List<List<Node>> = List.filled(64, []), occupied: u64 = 0 }
 
+spec fn Queue.times(self, node: Node) -> Int {
+  claim result >= 0
+
+  @ranks.sum(nodes => nodes.count(other => other == node))
+}
+
 fn Queue.push(edit self, node: Node, rank: Rank) {
+  claim every other: Node {
+    @times(other) == (old self).times(other) + Int(other == node)
+  }
+
   @ranks[rank].push(node)
   @occupied |= u64(1) << rank
 }
 
 fn Queue.pop(edit self) -> (Node, Rank)? {
+  claim every other: Node {
+    @times(other) == (old self).times(other) - Int(result is some((node, _)) and other == node)
+  }
+
   if @occupied == 0 { return none }
   lowest = @occupied.trailing_zeros()
   node = @ranks[lowest].pop() else panic("an occupied rank has a node")

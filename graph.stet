@@ -1,9 +1,9 @@
 // The steps that a collection is working on, in a form whose links are quick to find, add and
 // remove. Two nodes never have more than one link between them, since parallel links are merged.
 
-part proofs/graph
+part proofs/graph, proofs/inflow
 
-import ./proofs/linear { congruent }
+import ./proofs/linear { Values, congruent }
 import ./scalar { Scalar }
 import ./steps { Position }
 

@@ -182,3 +182,163 @@ proof fn folding_ends<N: Scalar>(before: Graph<N>, after: Graph<N>, node: Node) 
 
   before.lists_its_links(node, :sources)
 }
+
+proof fn fold_moves_inflow<N: Scalar>(
+  before: Graph<N>,
+  after: Graph<N>,
+  node: Node,
+  user: Node,
+  values: Values,
+  count: Int,
+) {
+  require is_folded(before, after, node), after.positions == before.positions, user != node
+  require 0 <= count <= no_node
+
+  spec slope = before.slope(node, user)
+  claim congruent(
+    after.inflow_from(count, user, values),
+    before.inflow_from(count, user, values)
+      + slope * before.inflow_from(count, node, values)
+      - if node < count { slope * before.value(node, values) } else { 0 },
+  )
+
+  if count > 0 {
+    source = Node(count - 1)
+    value = before.value(source, values)
+    fold_moves_inflow(before, after, node, user, values, count - 1)
+    prove is_folded_at(
+      before,
+      after,
+      node,
+      source,
+      user,
+      before.is_linked(source, node) and before.is_linked(node, user),
+    )
+    prove after.value(source, values) == value
+    if source == node {
+      prove after.slope(source, user) == 0 and before.slope(source, node) == 0
+    } else {
+      prove path_slope(before, source, node, user) == slope * before.slope(source, node)
+      scale(
+        value,
+        after.slope(source, user),
+        before.slope(source, user) + slope * before.slope(source, node),
+      )
+    }
+  }
+}
+
+// Folding a balanced node changes nothing that flows into another.
+proof fn fold_keeps_inflow<N: Scalar>(
+  before: Graph<N>,
+  after: Graph<N>,
+  node: Node,
+  user: Node,
+  values: Values,
+) {
+  require is_folded(before, after, node), after.positions == before.positions, user != node
+  require before.is_balanced(node, values), node < no_node
+  claim congruent(after.inflow(user, values), before.inflow(user, values))
+
+  fold_moves_inflow(before, after, node, user, values, no_node)
+  unfold before.inflow(node, values)
+  unfold before.inflow(user, values)
+  unfold after.inflow(user, values)
+  scale(before.slope(node, user), before.value(node, values), before.inflow(node, values))
+}
+
+// Nodes have only been queued or found to be stuck.
+spec fn has_same_fates(before: [State], after: [State]) -> Bool {
+  after.size == before.size and every node, state in before {
+    (after[node] == :named) == (state == :named) and (after[node] == :folded) == (state == :folded)
+  }
+}
+
+// What's true between two of `fold_all`'s folds.
+spec fn has_folded<N: Scalar>(
+  before: Graph<N>,
+  all: [Node],
+  first_unnamed: Int,
+  graph: Graph<N>,
+  states: [State],
+) -> Bool {
+  opaque
+
+  states.size == graph.positions.size
+    and graph.positions == before.positions
+    and (every node: Node {
+      if states.get(node) is some(state) {
+        (state == :named or (node >= first_unnamed and all.has(node)))
+          and (state != :folded or is_unused(graph, node))
+      }
+    })
+    and every values: Values {
+      every node: Node {
+        if are_balanced(before, all, first_unnamed, values) and states.get(node) != :folded {
+          congruent(graph.inflow(node, values), before.inflow(node, values))
+        }
+      }
+    }
+}
+
+proof fn requeues<N: Scalar>(
+  before: Graph<N>,
+  all: [Node],
+  first_unnamed: Int,
+  graph: Graph<N>,
+  old_states: [State],
+  states: [State],
+) {
+  require has_folded(before, all, first_unnamed, graph, old_states),
+    has_same_fates(old_states, states)
+  claim has_folded(before, all, first_unnamed, graph, states)
+}
+
+proof fn folds_one_more<N: Scalar>(
+  before: Graph<N>,
+  all: [Node],
+  first_unnamed: Int,
+  so_far: Graph<N>,
+  old_states: [State],
+  node: Node,
+  graph: Graph<N>,
+  states: [State],
+) {
+  require has_folded(before, all, first_unnamed, so_far, old_states),
+    old_states.get(node) == :queued
+  require has_same_fates(old_states.with_item_at(node, :folded), states)
+  require is_folded(so_far, graph, node), graph.positions == so_far.positions
+  claim has_folded(before, all, first_unnamed, graph, states)
+
+  unfold has_folded(before, all, first_unnamed, so_far, old_states)
+  prove node >= first_unnamed and all.has(node)
+  prove every other: Node {
+    every user: Node {
+      if states.get(other) == :folded { not graph.is_linked(other, user) }
+    }
+  } by {
+    prove other == node or (old_states.get(other) == :folded and is_unused(so_far, other))
+    prove is_folded_at(
+      so_far,
+      graph,
+      node,
+      other,
+      user,
+      so_far.is_linked(other, node) and so_far.is_linked(node, user),
+    )
+  }
+
+  prove every values: Values {
+    every user: Node {
+      if are_balanced(before, all, first_unnamed, values) and states.get(user) != :folded {
+        congruent(graph.inflow(user, values), before.inflow(user, values))
+      }
+    }
+  } by {
+    prove user != node and old_states.get(user) != :folded
+    prove before.is_balanced(node, values)
+    prove congruent(so_far.inflow(node, values), before.inflow(node, values))
+    prove congruent(so_far.inflow(user, values), before.inflow(user, values))
+    fold_keeps_inflow(so_far, graph, node, user, values)
+  }
+}
