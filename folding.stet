@@ -24,9 +24,9 @@ type Folder<N: Scalar> {
 pub fn fold_all<N: Scalar>(edit graph: Graph<N>, edit order: List<Node>, first_unnamed: Size) {
   spec before = old graph
   spec all = old order
-  proved require is_ascending(graph, order)
+  proved require graph.is_ascending(order)
   claim graph.link_count <= before.link_count and graph.positions == before.positions
-  claim is_ascending(graph, order) and every node in order { all.has(node) }
+  claim graph.is_ascending(order) and every node in order { all.has(node) }
 
   // A named node stays, and nothing uses one that goes.
   claim every node in all {
@@ -73,12 +73,6 @@ pub fn fold_all<N: Scalar>(edit graph: Graph<N>, edit order: List<Node>, first_u
   }
 
   order.retain(node => folder.states[node] != :folded)
-}
-
-pub spec fn is_ascending<N: Scalar>(graph: Graph<N>, order: [Node]) -> Bool {
-  (every node in order { node < graph.positions.size }) and every j in 0..order.size {
-    every i in 0..j { graph.positions[order[i]] < graph.positions[order[j]] }
-  }
 }
 
 pub spec fn is_unused<N: Scalar>(graph: Graph<N>, node: Node) -> Bool {

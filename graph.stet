@@ -3,7 +3,7 @@
 
 part proofs/graph, proofs/inflow
 
-import ./proofs/linear { Values, congruent }
+import ./proofs/linear { Values, congruent, scale }
 import ./scalar { Scalar }
 import ./steps { Position }
 
@@ -74,6 +74,13 @@ pub spec fn Graph.slope(self, source: Node, user: Node) -> Int {
     @links[id].slope.exact()
   } else {
     0
+  }
+}
+
+// These are nodes of the graph, in the order of their steps.
+pub spec fn Graph.is_ascending(self, order: [Node]) -> Bool {
+  (every node in order { node < @positions.size }) and every j in 0..order.size {
+    every i in 0..j { @positions[order[i]] < @positions[order[j]] }
   }
 }
 
@@ -158,6 +165,9 @@ pub Neighbors<N: Scalar> is Iterator {
 
 pub fn Graph.new() -> Graph<N> {
   claim result.positions.is_empty() and result.link_count == 0
+  claim every source: Node {
+    every user: Node { not result.is_linked(source, user) }
+  }
 
   Graph {}
 }
@@ -208,7 +218,7 @@ pub fn Graph.has_link(self, source: Node, user: Node) -> Bool {
 
 // Links two nodes and returns true, or adds to the slope of the link that they have already.
 pub fn Graph.add_link(edit self, source: Node, user: Node, slope: N) -> ignorable Bool {
-  require max(source, user) < @positions.size and @positions[source] < @positions[user]
+  proved require max(source, user) < @positions.size and @positions[source] < @positions[user]
   claim result == not (old self).is_linked(source, user) and @is_linked(source, user)
   claim congruent(@slope(source, user), (old self).slope(source, user) + slope.exact())
   claim @link_count == old @link_count + Int(result) and @positions == old @positions

@@ -21,7 +21,7 @@ pub type Steps<N: Scalar> {
   // The most steps that there's room for, and the most links. Only tests lower it.
   pub readonly capacity: u32,
 }
-  claim @sources.size == @slopes.size
+  claim @sources.size == @slopes.size and @ends.size <= 1 << 32
   claim every end in @ends { end <= @sources.size }
   claim every position, end in @ends {
     every earlier in 0..position { @ends[earlier] <= end }
@@ -34,14 +34,23 @@ pub type Steps<N: Scalar> {
     every link in 0..end { @sources[link] < position }
   }
 
+// How many links the steps before a position have.
+pub spec fn Steps.first_link(self, position: Int) -> Int {
+  if 0 < position <= @ends.size { @ends[position - 1] } else { 0 }
+}
+
 // A step's links, as proofs see them.
 pub spec fn Steps.terms(self, position: Int) -> [Term] {
   opaque
-
-  claim every term in result { 0 <= term.source < position }
+  spec first = @first_link(position)
+  claim result.size == if 0 <= position < @ends.size { @ends[position] - first } else { 0 }
+  claim every i, term in result {
+    0 <= term.source < position
+      and term == Term { source: @sources[first + i], slope: @slopes[first + i].exact() }
+  }
 
   if not 0 <= position < @ends.size { return [] }
-  @terms_between(@start(position), @ends[position])
+  @terms_between(@first_link(position), @ends[position])
 }
 
 spec fn Steps.terms_between(self, from: Int, to: Int) -> [Term] {
@@ -94,6 +103,8 @@ pub fn Steps.finish_step(edit self) -> Position {
 
 // Returns the index of a step's first link. Its last is just before `ends[position]`.
 pub fn Steps.start(self, position: Int) -> u32 {
+  claim result == @first_link(position)
+
   if position == 0 { 0 } else { @ends[position - 1] }
 }
 

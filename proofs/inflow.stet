@@ -24,3 +24,62 @@ pub spec fn Graph.inflow(self, user: Node, values: Values) -> Int {
 pub spec fn Graph.is_balanced(self, node: Node, values: Values) -> Bool {
   congruent(@value(node, values), @inflow(node, values))
 }
+
+proof fn Graph.inflow_differs(
+  self,
+  before: Graph<N>,
+  source: Node,
+  user: Node,
+  values: Values,
+  count: Int,
+) {
+  require before.positions.is_prefix_of(@positions), 0 <= count <= no_node
+  require every other: Node { other == source or @agrees_with(before, other, user) }
+
+  spec change = @value(source, values) * (@slope(source, user) - before.slope(source, user))
+  claim @inflow_from(count, user, values)
+    == before.inflow_from(count, user, values) + if source < count { change } else { 0 }
+
+  if count > 0 {
+    last = Node(count - 1)
+    @inflow_differs(before, source, user, values, count - 1)
+    prove last == source or @agrees_with(before, last, user)
+    prove before.slope(last, user) == 0 or @value(last, values) == before.value(last, values)
+  }
+}
+
+// Adding nodes, or changing other nodes' links, changes nothing that flows into this one.
+pub proof fn Graph.inflow_stays(self, before: Graph<N>, user: Node, values: Values) {
+  require before.positions.is_prefix_of(@positions)
+  require every source: Node { @agrees_with(before, source, user) }
+  claim @inflow(user, values) == before.inflow(user, values)
+
+  @inflow_differs(before, no_node, user, values, no_node)
+}
+
+pub proof fn Graph.inflow_grows(
+  self,
+  before: Graph<N>,
+  source: Node,
+  user: Node,
+  slope: Int,
+  values: Values,
+) {
+  require @positions == before.positions, source < @positions.size
+  require every other: Node { other == source or @agrees_with(before, other, user) }
+  require congruent(@slope(source, user), before.slope(source, user) + slope)
+  claim congruent(
+    @inflow(user, values),
+    before.inflow(user, values) + @value(source, values) * slope,
+  )
+
+  @inflow_differs(before, source, user, values, no_node)
+  scale(@value(source, values), @slope(source, user) - before.slope(source, user), slope)
+}
+
+pub proof fn Graph.inflow_is_zero(self, user: Node, values: Values) {
+  require every source: Node { not @is_linked(source, user) }
+  claim @inflow(user, values) == 0
+
+  prove every count in 0..=no_node { @inflow_from(count, user, values) == 0 }
+}

@@ -1,0 +1,438 @@
+// Why a trace keeps the derivatives. What flows into a visited node is always the same as in the
+// record, counting both its links in the graph and those that are still in marks.
+
+part of tracing
+
+// A mark, as proofs see it.
+spec data Seen { node: Node = no_node, user: Node = no_node, slope: Int = 0 }
+
+spec fn Mark.seen(self) -> Seen {
+  Seen { node: @node, user: @user, slope: if @user == no_node { 0 } else { @slope.exact() } }
+}
+
+// What a mark's link brings to a user, if its step has this value.
+spec fn Seen.owed(self, user: Node, value: Int) -> Int {
+  if @user == user { value * @slope } else { 0 }
+}
+
+// The first step that has been visited.
+spec fn Marks.end(self) -> Int { @cut + @from_cut.size }
+
+spec fn Marks.at(self, position: Int) -> Seen {
+  if not 0 <= position < 1 << 32 {
+    Seen {}
+  } else if position < @cut {
+    if @before_cut.get(Position(position)) is some(mark) { mark.seen() } else { Seen {} }
+  } else {
+    if position < @end() { @from_cut[position - @cut].seen() } else { Seen {} }
+  }
+}
+
+spec fn Marks.differs_at(self, before: Marks<N>, position: Position) -> Bool {
+  every other: Position { other == position or @at(other) == before.at(other) }
+}
+
+spec fn is_valid<N: Scalar>(graph: Graph<N>, mark: Seen, position: Int) -> Bool {
+  (mark.node == no_node
+      or (mark.node < graph.positions.size and graph.positions[mark.node] == position))
+    and (mark.user == no_node
+      or (mark.user < graph.positions.size and graph.positions[mark.user] > position))
+}
+
+// How many of the first `count` marks have a link.
+spec fn Marks.pending(self, count: Int) -> Int {
+  decreases count
+  claim result >= 0
+
+  if count <= 0 { 0 } else { @pending(count - 1) + Int(@at(count - 1).user != no_node) }
+}
+
+spec fn Marks.owed(self, count: Int, user: Node, values: Values) -> Int {
+  decreases count
+
+  if count <= 0 { return 0 }
+  @owed(count - 1, user, values) + @at(count - 1).owed(user, values.at(count - 1))
+}
+
+spec fn Tracer.open_links(self) -> Int { @traced.graph.link_count + @marks.pending(1 << 32) }
+
+// The links in the graph, in marks, and in the steps that haven't been visited.
+spec fn Tracer.link_count(self, steps: Steps<N>) -> Int {
+  @open_links() + steps.first_link(@marks.end())
+}
+
+spec fn Tracer.folded(self) -> Int {
+  @step_count - @marks.end() - @traced.dropped - @traced.order.size
+}
+
+spec fn Tracer.total(self, user: Node, values: Values) -> Int {
+  opaque
+
+  @traced.graph.inflow(user, values) + @marks.owed(1 << 32, user, values)
+}
+
+spec fn Tracer.continues(self, before: Tracer<N>) -> Bool {
+  @marks.cut == before.marks.cut
+    and @step_count == before.step_count
+    and @traced.named_count == before.traced.named_count
+    and @traced.named_nodes == before.traced.named_nodes
+    and @traced.graph.positions.size >= before.traced.graph.positions.size
+    and every node, position in before.traced.graph.positions {
+      @traced.graph.positions[node] == position
+    }
+}
+
+// No step before the cut is removed, so any of them may have a name.
+spec fn Tracer.may_be_named(self, position: Position) -> Bool {
+  position < @marks.cut
+    or any node in 0..@traced.named_count { @traced.graph.positions[node] == position }
+}
+
+// What flows into a node in the record, or nothing if it hasn't been visited.
+spec fn Tracer.expected(self, steps: Steps<N>, node: Node, values: Values) -> Int {
+  if @traced.graph.positions.get(node) is some(position) and position >= @marks.end() {
+    inflow(steps.terms(position), values)
+  } else {
+    0
+  }
+}
+
+// A node has what it's expected to, once `user` has got `factor` times what flows along `rest`.
+spec fn Tracer.is_traced_at(
+  self,
+  steps: Steps<N>,
+  user: Node,
+  factor: Int,
+  rest: [Term],
+  by: Position,
+  node: Node,
+) -> Bool {
+  values = steps.derivatives_by(by)
+  coming = if node == user { factor * inflow(rest, values) } else { 0 }
+  if N.is_exact() and @may_be_named(by) and node != no_node {
+    congruent(@total(node, values) + coming, @expected(steps, node, values))
+  } else {
+    true
+  }
+}
+
+spec fn Tracer.is_traced(self, steps: Steps<N>, user: Node, factor: Int, rest: [Term]) -> Bool {
+  opaque
+
+  claim if result { @step_count == steps.ends.size }
+
+  @step_count == steps.ends.size and every by: Position {
+    every node: Node { @is_traced_at(steps, user, factor, rest, by, node) }
+  }
+}
+
+// A mark and the graph have together gained a path from the mark's step to `user`, if it's a node.
+spec fn is_marked_again<N: Scalar>(
+  old_graph: Graph<N>,
+  old_mark: Seen,
+  graph: Graph<N>,
+  mark: Seen,
+  position: Position,
+  user: Node,
+  slope: Int,
+) -> Bool {
+  is_valid(graph, mark, position)
+    and (if mark.node == old_mark.node {
+      graph.positions == old_graph.positions
+    } else {
+      old_mark.node == no_node
+        and mark.node == old_graph.positions.size
+        and graph.positions == old_graph.positions + [position]
+    })
+    and graph.link_count + Int(mark.user != no_node)
+      <= old_graph.link_count + Int(old_mark.user != no_node) + Int(user != no_node)
+    and every values: Values {
+      every node: Node {
+        value = values.at(position)
+        node == no_node
+          or congruent(
+            graph.inflow(node, values) + mark.owed(node, value),
+            old_graph.inflow(node, values)
+              + old_mark.owed(node, value)
+              + Seen { user, slope }.owed(node, value),
+          )
+      }
+    }
+}
+
+// The same of the whole trace.
+spec fn Tracer.has_added(
+  self,
+  before: Tracer<N>,
+  position: Position,
+  user: Node,
+  slope: Int,
+) -> Bool {
+  @continues(before)
+    and @marks.end() == before.marks.end()
+    and @folded() == before.folded()
+    and (every node in before.traced.graph.positions.size..@traced.graph.positions.size {
+      @traced.graph.positions[node] < @marks.end()
+    })
+    and every values: Values {
+      every node: Node {
+        node == no_node
+          or congruent(
+            @total(node, values),
+            before.total(node, values) + Seen { user, slope }.owed(node, values.at(position)),
+          )
+      }
+    }
+}
+
+proof fn pending_changes<N: Scalar>(
+  before: Marks<N>,
+  after: Marks<N>,
+  position: Position,
+  count: Int,
+) {
+  require after.differs_at(before, position), count <= 1 << 32
+
+  spec change = Int(after.at(position).user != no_node) - Int(before.at(position).user != no_node)
+  claim after.pending(count) == before.pending(count) + if position < count { change } else { 0 }
+
+  if count > 0 {
+    pending_changes(before, after, position, count - 1)
+    prove count - 1 == position or after.at(Position(count - 1)) == before.at(Position(count - 1))
+  }
+}
+
+proof fn owed_changes<N: Scalar>(
+  before: Marks<N>,
+  after: Marks<N>,
+  position: Position,
+  count: Int,
+  user: Node,
+  values: Values,
+) {
+  require after.differs_at(before, position), count <= 1 << 32
+
+  spec value = values.at(position)
+  spec change = after.at(position).owed(user, value) - before.at(position).owed(user, value)
+  claim after.owed(count, user, values)
+    == before.owed(count, user, values) + if position < count { change } else { 0 }
+
+  if count > 0 {
+    owed_changes(before, after, position, count - 1, user, values)
+    prove count - 1 == position or after.at(Position(count - 1)) == before.at(Position(count - 1))
+  }
+}
+
+proof fn nothing_is_owed<N: Scalar>(marks: Marks<N>, count: Int, user: Node, values: Values) {
+  require count <= 1 << 32, every position: Position { marks.at(position).user == no_node }
+  claim marks.pending(count) == 0 and (user == no_node or marks.owed(count, user, values) == 0)
+
+  if count > 0 {
+    nothing_is_owed(marks, count - 1, user, values)
+    prove marks.at(Position(count - 1)).user == no_node
+  }
+}
+
+proof fn Tracer.total_changes(
+  self,
+  before: Tracer<N>,
+  position: Position,
+  node: Node,
+  values: Values,
+) {
+  require @marks.differs_at(before.marks, position)
+
+  spec value = values.at(position)
+  claim @total(node, values)
+      - @traced.graph.inflow(node, values)
+      - @marks.at(position).owed(node, value)
+    == before.total(node, values)
+      - before.traced.graph.inflow(node, values)
+      - before.marks.at(position).owed(node, value)
+
+  owed_changes(before.marks, @marks, position, 1 << 32, node, values)
+}
+
+proof fn Tracer.marks_again(self, before: Tracer<N>, position: Position, user: Node, slope: Int) {
+  require @marks.differs_at(before.marks, position), @continues(before)
+  require position < @marks.end() == before.marks.end(), @folded() == before.folded()
+  require is_marked_again(
+    before.traced.graph,
+    before.marks.at(position),
+    @traced.graph,
+    @marks.at(position),
+    position,
+    user,
+    slope,
+  )
+  claim @has_added(before, position, user, slope)
+  claim @open_links() <= before.open_links() + Int(user != no_node)
+
+  pending_changes(before.marks, @marks, position, 1 << 32)
+  prove every values: Values {
+    every node: Node {
+      node == no_node
+        or congruent(
+          @total(node, values),
+          before.total(node, values) + Seen { user, slope }.owed(node, values.at(position)),
+        )
+    }
+  } by {
+    @total_changes(before, position, node, values)
+  }
+}
+
+proof fn Tracer.trace_starts(self, steps: Steps<N>) {
+  require @marks.end() == @step_count == steps.ends.size
+  require every position: Position { @marks.at(position).user == no_node }
+  require every a: Node {
+    every b: Node { not @traced.graph.is_linked(a, b) }
+  }
+
+  claim @is_traced(steps, no_node, 0, []) and @marks.pending(1 << 32) == 0
+
+  nothing_is_owed(@marks, 1 << 32, no_node, Values { list: [] })
+  prove every by: Position {
+    every node: Node { @is_traced_at(steps, no_node, 0, [], by, node) }
+  } by {
+    nothing_is_owed(@marks, 1 << 32, node, steps.derivatives_by(by))
+    @traced.graph.inflow_is_zero(node, steps.derivatives_by(by))
+    unfold @total(node, steps.derivatives_by(by))
+  }
+}
+
+// The last step that hadn't been visited has a node, whose link to its last user is in the graph.
+proof fn Tracer.keeps_step(self, before: Tracer<N>, steps: Steps<N>, one: Int) {
+  require @marks.end() + 1 == before.marks.end(), @continues(before)
+
+  spec position = Position(@marks.end())
+  spec mark = before.marks.at(position)
+
+  require before.is_traced(steps, no_node, 0, []), @marks.differs_at(before.marks, position)
+  require mark.node != no_node, if N.is_exact() { congruent(one, 1) }
+  require is_marked_again(
+    before.traced.graph,
+    mark,
+    @traced.graph,
+    Seen { node: mark.node },
+    position,
+    no_node,
+    0,
+  )
+
+  claim @is_traced(steps, mark.node, one, steps.terms(position))
+
+  prove every by: Position {
+    every node: Node {
+      @is_traced_at(steps, mark.node, one, steps.terms(position), by, node)
+    }
+  } by {
+    values = steps.derivatives_by(by)
+    prove before.is_traced_at(steps, no_node, 0, [], by, node) and before.may_be_named(by)
+    @total_changes(before, position, node, values)
+    prove congruent(@total(node, values), before.total(node, values))
+    prove (@traced.graph.positions.get(node) == position) == (node == mark.node)
+    scale(inflow(steps.terms(position), values), one, 1)
+  }
+}
+
+// It has no node. So it has no name either, and its value is just what flows into it.
+proof fn Tracer.removes_step(self, before: Tracer<N>, steps: Steps<N>, slope: Int) {
+  require @marks.end() + 1 == before.marks.end(), @continues(before)
+
+  spec position = Position(@marks.end())
+  spec mark = before.marks.at(position)
+
+  require before.is_traced(steps, no_node, 0, []), @marks.differs_at(before.marks, position)
+  require mark.node == no_node, identical(@traced.graph, before.traced.graph)
+  require mark.user == no_node or slope == mark.slope
+
+  claim @is_traced(steps, mark.user, slope, steps.terms(position))
+
+  prove every at in @traced.graph.positions { at != position }
+  prove every by: Position {
+    every node: Node {
+      @is_traced_at(steps, mark.user, slope, steps.terms(position), by, node)
+    }
+  } by {
+    values = steps.derivatives_by(by)
+    prove before.is_traced_at(steps, no_node, 0, [], by, node)
+      and before.may_be_named(by)
+      and by != position
+    prove @expected(steps, node, values) == before.expected(steps, node, values)
+    @total_changes(before, position, node, values)
+    steps.chain_rule(position, by)
+  }
+}
+
+proof fn Tracer.follows_link(
+  self,
+  before: Tracer<N>,
+  steps: Steps<N>,
+  user: Node,
+  factor: Int,
+  rest: [Term],
+  slope: Int,
+) {
+  require not rest.is_empty(),
+    0 <= rest[0].source < 1 << 32,
+    before.is_traced(steps, user, factor, rest)
+  require congruent(slope, factor * rest[0].slope),
+    @has_added(before, Position(rest[0].source), user, slope)
+  claim @is_traced(steps, user, factor, rest[1..])
+
+  prove every by: Position {
+    every node: Node { @is_traced_at(steps, user, factor, rest[1..], by, node) }
+  } by {
+    values = steps.derivatives_by(by)
+    value = values.at(rest[0].source)
+    prove before.is_traced_at(steps, user, factor, rest, by, node) and before.may_be_named(by)
+    prove @expected(steps, node, values) == before.expected(steps, node, values)
+    prove congruent(
+      @total(node, values),
+      before.total(node, values) + if node == user { value * slope } else { 0 },
+    )
+    prove inflow(rest, values) == rest[0].slope * value + inflow(rest[1..], values)
+    scale(value, slope, factor * rest[0].slope)
+  }
+}
+
+proof fn Tracer.follows_no_link(self, before: Tracer<N>, steps: Steps<N>, position: Position) {
+  require before.is_traced(steps, no_node, 0, []), @has_added(before, position, no_node, 0)
+  claim @is_traced(steps, no_node, 0, [])
+
+  prove every by: Position {
+    every node: Node { @is_traced_at(steps, no_node, 0, [], by, node) }
+  } by {
+    values = steps.derivatives_by(by)
+    prove before.is_traced_at(steps, no_node, 0, [], by, node) and before.may_be_named(by)
+    prove @expected(steps, node, values) == before.expected(steps, node, values)
+  }
+}
+
+proof fn Tracer.passes_over(self, steps: Steps<N>, user: Node, factor: Int, rest: [Term]) {
+  require @is_traced(steps, user, factor, rest), user == no_node or rest.is_empty()
+  claim @is_traced(steps, no_node, 0, [])
+
+  prove every by: Position {
+    every node: Node { @is_traced_at(steps, no_node, 0, [], by, node) }
+  } by {
+    prove @is_traced_at(steps, user, factor, rest, by, node)
+  }
+}
+
+proof fn Tracer.trace_ends(self, steps: Steps<N>, named: [Position]) {
+  require @is_traced(steps, no_node, 0, []), @traced.has_names(named, @marks.cut)
+  require every position: Position { @marks.at(position).user == no_node }
+  claim @traced.has_derivatives(steps, named)
+
+  prove every by in named {
+    every node in @traced.order {
+      if N.is_exact() { has_inflow(@traced.graph, steps, node, by) }
+    }
+  } by {
+    prove @is_traced_at(steps, no_node, 0, [], by, node) and @may_be_named(by)
+    nothing_is_owed(@marks, 1 << 32, node, steps.derivatives_by(by))
+    unfold @total(node, steps.derivatives_by(by))
+  }
+}

@@ -1,0 +1,391 @@
+// Goes back through a record once, as far as a cut. A step that nothing has reached is dropped. An
+// unnamed step with just one user is folded into it, which always saves a link. Most steps go one
+// of these two ways, at about the cost of a gradient, and never enter the graph.
+
+part proofs/tracing
+
+import ./graph { Graph, Node, no_node }
+import ./proofs/linear { Term, Values, congruent, inflow, scale }
+import ./scalar { Scalar }
+import ./steps { Position, Steps }
+
+// The steps from the cut on that are left after tracing, and the earlier ones that they link to.
+pub data Traced<N: Scalar> {
+  graph: Graph<N> = Graph.new(),
+  // The nodes from the cut on, in their order in the record.
+  order: List<Node> = [],
+  // The node for each name, or `no_node` if its step is before the cut.
+  named_nodes: List<Node> = [],
+  // The named steps from the cut on are the first nodes.
+  named_count: Size = 0,
+  dropped: Size = 0,
+}
+
+// What the trace knows of a step. `user` is the last node that was found to depend on it, and
+// `slope` is the derivative between them that isn't in the graph yet. The step only gets a `node`
+// of its own if it's named, or a second user turns up.
+type Mark<N: Scalar> { node: Node, user: Node, slope: N }
+
+// The marks of the steps that haven't been visited.
+type Marks<N: Scalar> { cut: Size, from_cut: List<Mark<N>>, before_cut: Map<Position, Mark<N>> }
+
+// Until the trace is finished, its order is backward.
+type Tracer<N: Scalar> { traced: Traced<N>, marks: Marks<N>, step_count: Size }
+  claim @marks.end() <= @step_count <= 1 << 32
+    and @traced.named_count <= @traced.graph.positions.size
+  claim every position, _ in @marks.before_cut { position < @marks.cut }
+  claim every position: Position { is_valid(@traced.graph, @marks.at(position), position) }
+  // A node's step is either marked with it, or has been visited.
+  claim every node, position in @traced.graph.positions {
+    position < @step_count
+      and if position < @marks.end() {
+        @marks.at(position).node == node
+      } else {
+        any visited in @traced.order { visited == node }
+      }
+  }
+
+  claim every node in @traced.order {
+    node < @traced.graph.positions.size and @traced.graph.positions[node] >= @marks.end()
+  }
+
+  claim every j in 0..@traced.order.size {
+    every i in 0..j {
+      @traced.graph.positions[@traced.order[i]] > @traced.graph.positions[@traced.order[j]]
+    }
+  }
+
+pub fn trace_back<N: Scalar>(steps: Steps<N>, named: [Position], cut: Size) -> Traced<N> {
+  require cut <= steps.count()
+  claim result.has_names(named, cut) and result.has_steps(cut, steps.ends.size)
+  claim result.has_derivatives(steps, named)
+
+  // Each step that's folded saves a link.
+  claim result.graph.link_count + (steps.ends.size - cut - result.dropped - result.order.size)
+    <= steps.first_link(steps.ends.size) - steps.first_link(cut)
+
+  var tracer = Tracer.new(steps, named, cut)
+  spec start = tracer
+  while not tracer.marks.from_cut.is_empty() {
+    invariant tracer.continues(start) and tracer.is_traced(steps, no_node, 0, [])
+    invariant tracer.link_count(steps) + tracer.folded() <= steps.first_link(steps.ends.size)
+
+    tracer.visit(steps)
+  }
+
+  tracer.flush_before_cut(steps)
+  proof tracer.trace_ends(steps, named)
+  var traced = take tracer.traced
+  traced.order.reverse()
+  traced
+}
+
+// A name's step is before the cut, or else it has one of the first nodes.
+pub spec fn Traced.has_names(self, named: [Position], cut: Int) -> Bool {
+  @named_nodes.size == named.size
+    and @named_count <= @graph.positions.size
+    and every i, position in named {
+      position < cut
+        or (@named_nodes[i] < @named_count and @graph.positions[@named_nodes[i]] == position)
+    }
+}
+
+// The order has just the nodes from the cut on, and they're all steps of the record.
+pub spec fn Traced.has_steps(self, cut: Int, step_count: Int) -> Bool {
+  @graph.is_ascending(@order)
+    and (every node in @order { cut <= @graph.positions[node] < step_count })
+    and every node, position in @graph.positions {
+      position < cut or any other in @order { other == node }
+    }
+}
+
+// By any named step, the chain rule gives a node the same derivative in the graph as in the record.
+pub spec fn Traced.has_derivatives(self, steps: Steps<N>, named: [Position]) -> Bool {
+  every by in named {
+    every node in @order {
+      if N.is_exact() { has_inflow(@graph, steps, node, by) }
+    }
+  }
+}
+
+pub spec fn has_inflow<N: Scalar>(
+  graph: Graph<N>,
+  steps: Steps<N>,
+  node: Node,
+  by: Position,
+) -> Bool {
+  values = steps.derivatives_by(by)
+  node < graph.positions.size
+    and congruent(graph.inflow(node, values), inflow(steps.terms(graph.positions[node]), values))
+}
+
+fn unreached<N: Scalar>() -> Mark<N> { Mark { node: no_node, user: no_node, slope: N.from_int(0) } }
+
+fn Tracer.new(steps: Steps<N>, named: [Position], cut: Size) -> Tracer<N> {
+  proved require cut <= steps.ends.size
+  claim result.marks.cut == cut and result.marks.end() == result.step_count == steps.ends.size
+  claim result.traced.has_names(named, cut) and result.is_traced(steps, no_node, 0, [])
+  claim result.link_count(steps) + result.folded() == steps.first_link(steps.ends.size)
+
+  var graph = Graph<N>.new(), named_nodes = List<Node>()
+  var marks = List.filled(steps.count() - cut, unreached<N>())
+  for done, position in named {
+    invariant marks.size == steps.ends.size - cut and named_nodes.size == done
+    invariant graph.link_count == 0 and every a: Node {
+      every b: Node { not graph.is_linked(a, b) }
+    }
+
+    invariant every at, mark in marks {
+      mark.user == no_node
+        and (mark.node == no_node
+          or (mark.node < graph.positions.size and graph.positions[mark.node] == cut + at))
+    }
+
+    invariant every node, at in graph.positions {
+      cut <= at < steps.ends.size and marks[at - cut].node == node
+    }
+
+    invariant every i, node in named_nodes {
+      named[i] < cut or (node < graph.positions.size and graph.positions[node] == named[i])
+    }
+
+    if position < cut {
+      named_nodes.push(no_node)
+      continue
+    }
+
+    edit mark = marks[position - cut]
+    if mark.node == no_node { mark.node = graph.add_node(position) }
+    named_nodes.push(mark.node)
+  }
+
+  named_count = graph.node_count()
+  tracer = Tracer {
+    traced: Traced { graph, named_nodes, named_count },
+    marks: Marks { cut, from_cut: marks, before_cut: Map() },
+    step_count: steps.count(),
+  }
+
+  proof tracer.trace_starts(steps)
+  tracer
+}
+
+// Deals with the last step that hasn't been visited.
+inline fn Tracer.visit(edit self, steps: Steps<N>) {
+  spec before = old self
+  proved require @is_traced(steps, no_node, 0, []) and not @marks.from_cut.is_empty()
+  claim @continues(before) and @is_traced(steps, no_node, 0, [])
+
+  // Folding a step into its one user loses a link, and nothing else here adds one.
+  claim @link_count(steps) + @folded() <= before.link_count(steps) + before.folded()
+
+  (user, slope) = @take_mark(steps)
+  position = @marks.cut + @marks.from_cut.size
+  spec terms = steps.terms(position)
+  spec taken = self
+  if user == no_node {
+    proof @passes_over(steps, user, slope.exact(), terms)
+    return
+  }
+
+  for link in steps.start(position)..steps.ends[position] {
+    spec done = link - steps.first_link(position)
+
+    invariant @continues(taken) and @marks.end() == position and @folded() == taken.folded()
+    invariant @is_traced(steps, user, slope.exact(), terms[done..])
+    invariant @link_count(steps) <= taken.link_count(steps) + done
+
+    spec so_far = self
+    path_slope = slope.times(steps.slopes[link])
+    @follow(steps.sources[link], user, path_slope)
+    proof @follows_link(
+      so_far,
+      steps,
+      user,
+      slope.exact(),
+      terms[link - steps.first_link(position)..],
+      path_slope.exact(),
+    )
+  }
+
+  proof @passes_over(steps, user, slope.exact(), [])
+}
+
+// Returns the node that the step's links should lead to, and the slope on the way there. That's the
+// step's own node, or its one user's, or `no_node` if it's dropped.
+inline fn Tracer.take_mark(edit self, steps: Steps<N>) -> (Node, N) {
+  spec before = old self
+  spec at = before.marks.end() - 1
+  proved require @is_traced(steps, no_node, 0, []) and not @marks.from_cut.is_empty()
+  claim @continues(before) and @marks.end() == at
+  claim @is_traced(steps, result.0, result.1.exact(), steps.terms(at))
+  claim result.0 == no_node
+    or (result.0 < @traced.graph.positions.size and @traced.graph.positions[result.0] >= at)
+  claim @link_count(steps) + @folded()
+    <= before.link_count(steps) + before.folded() - steps.terms(at).size
+
+  var mark = @marks.from_cut.pop() else panic("a step is left")
+  position = Position(@marks.cut + @marks.from_cut.size)
+  prove mark.seen() == before.marks.at(position) and is_valid(@traced.graph, mark.seen(), position)
+  prove @marks.differs_at(before.marks, position)
+  proof pending_changes(before.marks, @marks, position, 1 << 32)
+  if mark.node != no_node {
+    if mark.user != no_node { flush(edit @traced.graph, edit mark, position) }
+    @traced.order.push(mark.node)
+    one = N.from_int(1)
+    proof @keeps_step(before, steps, one.exact())
+    return (mark.node, one)
+  }
+
+  if mark.user == no_node { @traced.dropped += 1 }
+  proof @removes_step(before, steps, mark.slope.exact())
+  (mark.user, mark.slope)
+}
+
+// Notes a path from a step that hasn't been visited to a user.
+inline fn Tracer.follow(edit self, source: Position, user: Node, slope: N) {
+  spec before = old self
+  proved require source < @marks.end()
+  proved require user < @traced.graph.positions.size and @traced.graph.positions[user] > source
+  claim @has_added(before, source, user, slope.exact())
+  claim @open_links() <= before.open_links() + 1
+
+  if source >= @marks.cut {
+    add_path(edit @traced.graph, edit @marks.from_cut[source - @marks.cut], source, user, slope)
+  } else {
+    edit mark = @marks.before_cut.get_or_insert(source, unreached())
+    add_path(edit @traced.graph, edit mark, source, user, slope)
+  }
+
+  prove @marks.differs_at(before.marks, source)
+  prove is_marked_again(
+    before.traced.graph,
+    before.marks.at(source),
+    @traced.graph,
+    @marks.at(source),
+    source,
+    user,
+    slope.exact(),
+  )
+  proof @marks_again(before, source, user, slope.exact())
+}
+
+fn Tracer.flush_before_cut(edit self, steps: Steps<N>) {
+  spec before = old self
+  proved require @is_traced(steps, no_node, 0, []) and @marks.from_cut.is_empty()
+  claim @continues(before) and @is_traced(steps, no_node, 0, []) and @marks.from_cut.is_empty()
+  claim @open_links() <= before.open_links() and @folded() == before.folded()
+  claim every position: Position { @marks.at(position).user == no_node }
+
+  for index in 0..@marks.before_cut.size {
+    invariant @continues(before)
+      and @is_traced(steps, no_node, 0, [])
+      and @marks.from_cut.is_empty()
+    invariant @open_links() <= before.open_links() and @folded() == before.folded()
+    invariant @marks.before_cut.size == before.marks.before_cut.size
+    invariant every i in 0..index { @marks.before_cut.entry_list()[i].value.user == no_node }
+
+    spec so_far = self
+    position = @flush_at(index)
+    proof @follows_no_link(so_far, steps, position)
+  }
+}
+
+inline fn Tracer.flush_at(edit self, index: Size) -> Position {
+  spec before = old self
+  proved require index < @marks.before_cut.size
+  claim @has_added(before, result, no_node, 0) and @open_links() <= before.open_links()
+  claim @marks.before_cut.size == before.marks.before_cut.size
+  claim every i, entry in @marks.before_cut.entry_list() {
+    if i == index {
+      entry.value.user == no_node
+    } else {
+      identical(entry, before.marks.before_cut.entry_list()[i])
+    }
+  }
+
+  position = @marks.before_cut.key_at(index)
+  prove @marks.at(position) == @marks.before_cut.entry_list()[index].value.seen()
+  edit mark = @marks.before_cut.value_at(index)
+  if mark.user != no_node { flush(edit @traced.graph, edit mark, position) }
+  prove @marks.differs_at(before.marks, position)
+  prove is_marked_again(
+    before.traced.graph,
+    before.marks.at(position),
+    @traced.graph,
+    @marks.at(position),
+    position,
+    no_node,
+    0,
+  )
+  proof @marks_again(before, position, no_node, 0)
+  position
+}
+
+inline fn add_path<N: Scalar>(
+  edit graph: Graph<N>,
+  edit mark: Mark<N>,
+  position: Position,
+  user: Node,
+  slope: N,
+) {
+  proved require is_valid(graph, mark.seen(), position)
+  proved require user < graph.positions.size and graph.positions[user] > position
+  claim is_marked_again(
+    old graph,
+    (old mark).seen(),
+    graph,
+    mark.seen(),
+    position,
+    user,
+    slope.exact(),
+  )
+
+  if mark.user == user {
+    mark.slope = mark.slope.plus(slope)
+    prove every values: Values {
+      congruent(
+        values.at(position) * mark.slope.exact(),
+        values.at(position) * ((old mark).slope.exact() + slope.exact()),
+      )
+    } by {
+      scale(values.at(position), mark.slope.exact(), (old mark).slope.exact() + slope.exact())
+    }
+
+    return
+  }
+
+  if mark.user != no_node { flush(edit graph, edit mark, position) }
+  mark.user = user
+  mark.slope = slope
+}
+
+// Moves a mark's link into the graph.
+fn flush<N: Scalar>(edit graph: Graph<N>, edit mark: Mark<N>, position: Position) {
+  proved require is_valid(graph, mark.seen(), position) and mark.user != no_node
+  claim is_marked_again(old graph, (old mark).seen(), graph, mark.seen(), position, no_node, 0)
+  claim mark.user == no_node and (old mark.node == no_node or mark.node == old mark.node)
+
+  if mark.node == no_node { mark.node = graph.add_node(position) }
+  spec grown = graph
+  graph.add_link(mark.node, mark.user, mark.slope)
+  prove every values: Values {
+    every user: Node {
+      congruent(
+        graph.inflow(user, values),
+        (old graph).inflow(user, values) + mark.seen().owed(user, values.at(position)),
+      )
+    }
+  } by {
+    grown.inflow_stays(old graph, user, values)
+    graph.inflow_grows(
+      grown,
+      mark.node,
+      user,
+      if user == mark.user { mark.slope.exact() } else { 0 },
+      values,
+    )
+  }
+
+  mark.user = no_node
+}
