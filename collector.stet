@@ -3,10 +3,14 @@
 // Nothing here decides anything from a slope. So a calculation is folded in the same way whatever
 // its numbers are, which is what lets exact mode vouch for floats.
 
+part proofs/collector
+
 import ./folding
+import ./graph { Graph, Neighbor, Node }
+import ./proofs/linear { Term, congruent, inflow, scale }
 import ./scalar { Scalar }
 import ./steps { Position, Steps }
-import ./tracing { Traced, trace_back }
+import ./tracing { Traced, has_inflow, trace_back }
 
 // The steps before `cut` were left as they were.
 pub data Compacted { dropped: Size, cut: Size }
@@ -21,20 +25,81 @@ pub fn compact<N: Scalar>(
   edit named: [Position],
   first_changed: Size,
 ) -> Compacted {
+  proved require every position in named { position < steps.ends.size }
+  claim keeps_names(old steps, old named, steps, named)
+  claim steps.sources.size <= old steps.sources.size and steps.ends.size <= old steps.ends.size
+
   var cut = first_changed, dropped = 0
   loop {
+    invariant keeps_names(old steps, old named, steps, named)
+    invariant steps.sources.size <= old steps.sources.size
+      and steps.ends.size <= old steps.ends.size
+
     // A link across the cut costs a hash lookup, so it isn't worth leaving out just a few steps.
     if 8 * steps.size_from(cut) >= 7 * steps.size_from(0) { cut = 0 }
-    var traced = trace_back(steps, named, cut)
-    folding.fold_all(edit traced.graph, edit traced.order, traced.named_count)
+    spec (so_far, names) = (steps, named)
+    traced = trace_and_fold(steps, named, cut)
     dropped += traced.dropped
     disturbed = first_disturbed(steps, named, cut, first_removed(traced, cut))
     write_back(traced, edit steps, edit named, cut)
+    proof compaction_keeps_names(traced, cut, so_far, names, steps, named)
+    proof keeps_names_twice(old steps, old named, so_far, names, steps, named)
 
     // Each pass goes at least twice as far back as the last, so there are few of them.
     position = disturbed else return Compacted { dropped, cut }
     cut = max(0, min(Int(position), cut - (first_changed - cut)))
   }
+}
+
+// Each name still has a step, and each two of those are to each other as they were.
+pub spec fn keeps_names<N: Scalar>(
+  before: Steps<N>,
+  old_named: [Position],
+  after: Steps<N>,
+  named: [Position],
+) -> Bool {
+  named.size == old_named.size
+    and (every position in named { position < after.ends.size })
+    and every i in 0..named.size {
+      every j in 0..named.size {
+        keeps_pair(before, old_named[i], old_named[j], after, named[i], named[j])
+      }
+    }
+}
+
+// Two steps are in the order that they were, and in exact mode have the same derivative.
+pub spec fn keeps_pair<N: Scalar>(
+  before: Steps<N>,
+  old_of: Int,
+  old_by: Int,
+  after: Steps<N>,
+  of: Int,
+  by: Int,
+) -> Bool {
+  (of < by) == (old_of < old_by)
+    and (not N.is_exact() or congruent(after.derivative(of, by), before.derivative(old_of, old_by)))
+}
+
+fn trace_and_fold<N: Scalar>(steps: Steps<N>, named: [Position], cut: Size) -> Traced<N> {
+  require cut <= steps.count()
+  claim is_ready(result, named, cut) and result.has_derivatives(steps, named)
+  claim every node in result.order { result.graph.positions[node] < steps.ends.size }
+  claim steps.first_link(cut) + result.graph.link_count <= steps.sources.size
+  claim cut + result.order.size <= steps.ends.size
+
+  var traced = trace_back(steps, named, cut)
+  spec unfolded = traced
+  folding.fold_all(edit traced.graph, edit traced.order, traced.named_count)
+  prove every by in named {
+    every node in traced.order {
+      if N.is_exact() { has_inflow(traced.graph, steps, node, by) }
+    }
+  } by {
+    unnamed_are_balanced(unfolded, steps, named, cut, by)
+    prove has_inflow(unfolded.graph, steps, node, by)
+  }
+
+  traced
 }
 
 // Returns the position of the first step that was dropped or folded, or else the record's size.
@@ -73,17 +138,86 @@ fn write_back<N: Scalar>(
   edit named: [Position],
   cut: Size,
 ) {
+  spec graph = traced.graph
+  proved require is_ready(traced, named, cut)
+  claim is_written(traced, cut, old steps, steps, traced.order.size)
+  claim steps.sources.size <= (old steps).first_link(cut) + graph.link_count
+  claim named.size == old named.size
+  claim every i, position in named {
+    position < steps.ends.size and origin(traced, cut, position) == (old named)[i]
+  }
+
   var positions = copy traced.graph.positions
   steps.truncate(cut)
-  for node in traced.order {
-    for source in traced.graph.neighbors(node, :sources) {
-      steps.add_link(positions[source.node], source.slope)
+  for done, node in traced.order {
+    invariant is_written(traced, cut, old steps, steps, done)
+      and are_moved(traced, cut, positions, done)
+    invariant steps.unfinished().is_empty()
+    invariant steps.sources.size
+      == (old steps).first_link(cut) + graph.links_into(traced.order[..done])
+
+    proof graph.lists_its_links(node, :sources)
+    prove every source in graph.listed(node, :sources) {
+      source.node < positions.size
+        and origin(traced, cut, positions[source.node]) == graph.positions[source.node]
+    } by {
+      source_has_moved(traced, named, cut, positions, done, source.node)
     }
 
-    positions[node] = steps.finish_step()
+    positions[node] = write_step(edit steps, traced.graph, node, positions)
+    prove are_written(traced, cut, graph.listed(node, :sources), steps.terms(cut + done))
   }
 
+  proof graph.counts_links(traced.order)
   for i, node in traced.named_nodes {
+    invariant named.size == old named.size
+    invariant every j, position in named {
+      if j < i {
+        position < steps.ends.size and origin(traced, cut, position) == (old named)[j]
+      } else {
+        position == (old named)[j]
+      }
+    }
+
+    prove if named[i] >= cut { traced.order.has(node) }
     if named[i] >= cut { named[i] = positions[node] }
   }
+}
+
+inline fn write_step<N: Scalar>(
+  edit steps: Steps<N>,
+  graph: Graph<N>,
+  node: Node,
+  positions: [Position],
+) -> Position {
+  spec sources = graph.listed(node, :sources)
+  proved require steps.unfinished().is_empty()
+  claim result == old steps.ends.size
+    and steps.ends.size == Int(result) + 1
+    and steps.unfinished().is_empty()
+  claim steps.sources.size == old steps.sources.size + sources.size
+    and steps.terms(result).size == sources.size
+  claim steps.starts_like(old steps, result)
+  claim every i, source in sources {
+    source.node < positions.size
+      and steps.terms(result)[i]
+        == Term { source: positions[source.node], slope: source.slope.exact() }
+  }
+
+  for source in graph.neighbors(node, :sources) {
+    spec done = steps.unfinished().size
+
+    invariant done <= sources.size and identical(_rest.remaining(), sources[done..])
+    invariant steps.ends.size == old steps.ends.size
+      and steps.sources.size == old steps.sources.size + done
+    invariant steps.starts_like(old steps, steps.ends.size)
+    invariant every i, term in steps.unfinished() {
+      sources[i].node < positions.size
+        and term == Term { source: positions[sources[i].node], slope: sources[i].slope.exact() }
+    }
+
+    steps.add_link(positions[source.node], source.slope)
+  }
+
+  steps.finish_step()
 }

@@ -26,7 +26,9 @@ pub fn fold_all<N: Scalar>(edit graph: Graph<N>, edit order: List<Node>, first_u
   spec all = old order
   proved require graph.is_ascending(order)
   claim graph.link_count <= before.link_count and graph.positions == before.positions
-  claim graph.is_ascending(order) and every node in order { all.has(node) }
+  claim order.size <= all.size
+    and graph.is_ascending(order)
+    and every node in order { all.has(node) }
 
   // A named node stays, and nothing uses one that goes.
   claim every node in all {

@@ -53,6 +53,18 @@ pub spec fn Steps.terms(self, position: Int) -> [Term] {
   @terms_between(@first_link(position), @ends[position])
 }
 
+// The links of the step that's being recorded.
+pub spec fn Steps.unfinished(self) -> [Term] {
+  opaque
+
+  @terms_between(@first_link(@ends.size), @sources.size)
+}
+
+// The first `count` steps have the same links in both records.
+pub spec fn Steps.starts_like(self, other: Steps<N>, count: Int) -> Bool {
+  every position in 0..count { @terms(position) == other.terms(position) }
+}
+
 spec fn Steps.terms_between(self, from: Int, to: Int) -> [Term] {
   require 0 <= from <= to <= @sources.size
 
@@ -90,12 +102,21 @@ pub fn Steps.has_room(self, links: Size) -> Bool {
 // Adds a link to the step that the next `finish_step` will record.
 pub fn Steps.add_link(edit self, source: Position, slope: N) {
   require source < @ends.size
+  claim @ends == old @ends and @starts_like(old self, @ends.size)
+  claim @unfinished() == (old self).unfinished() + [Term { source, slope: slope.exact() }]
+  claim @sources.size == old @sources.size + 1
 
   @sources.push(source)
   @slopes.push(slope)
 }
 
 pub fn Steps.finish_step(edit self) -> Position {
+  claim result == old @ends.size
+    and @ends.size == Int(result) + 1
+    and @starts_like(old self, result)
+  claim @terms(result) == (old self).unfinished() and @unfinished().is_empty()
+  claim @sources.size == old @sources.size
+
   position = Position(@ends.size)
   @ends.push(u32(@sources.size))
   position
@@ -116,6 +137,8 @@ pub fn Steps.size_from(self, position: Size) -> Int {
 // Keeps the first `count` steps.
 pub fn Steps.truncate(edit self, count: Size) {
   require count <= @ends.size
+  claim @ends.size == count and @starts_like(old self, count) and @unfinished().is_empty()
+  claim @sources.size == (old self).first_link(count)
 
   links = @start(count)
   @ends.truncate(count)
@@ -124,6 +147,8 @@ pub fn Steps.truncate(edit self, count: Size) {
 }
 
 pub fn Steps.shrink(edit self) {
+  claim identical(self, old self)
+
   @ends.shrink_to_fit()
   @sources.shrink_to_fit()
   @slopes.shrink_to_fit()

@@ -61,13 +61,16 @@ pub fn trace_back<N: Scalar>(steps: Steps<N>, named: [Position], cut: Size) -> T
   claim result.has_derivatives(steps, named)
 
   // Each step that's folded saves a link.
-  claim result.graph.link_count + (steps.ends.size - cut - result.dropped - result.order.size)
+  spec folded = steps.ends.size - cut - result.dropped - result.order.size
+  claim folded >= 0
+  claim result.graph.link_count + folded
     <= steps.first_link(steps.ends.size) - steps.first_link(cut)
 
   var tracer = Tracer.new(steps, named, cut)
   spec start = tracer
   while not tracer.marks.from_cut.is_empty() {
     invariant tracer.continues(start) and tracer.is_traced(steps, no_node, 0, [])
+    invariant tracer.folded() >= 0
     invariant tracer.link_count(steps) + tracer.folded() <= steps.first_link(steps.ends.size)
 
     tracer.visit(steps)
@@ -125,7 +128,7 @@ fn Tracer.new(steps: Steps<N>, named: [Position], cut: Size) -> Tracer<N> {
   proved require cut <= steps.ends.size
   claim result.marks.cut == cut and result.marks.end() == result.step_count == steps.ends.size
   claim result.traced.has_names(named, cut) and result.is_traced(steps, no_node, 0, [])
-  claim result.link_count(steps) + result.folded() == steps.first_link(steps.ends.size)
+  claim result.folded() == 0 and result.link_count(steps) == steps.first_link(steps.ends.size)
 
   var graph = Graph<N>.new(), named_nodes = List<Node>()
   var marks = List.filled(steps.count() - cut, unreached<N>())
@@ -177,6 +180,7 @@ inline fn Tracer.visit(edit self, steps: Steps<N>) {
   claim @continues(before) and @is_traced(steps, no_node, 0, [])
 
   // Folding a step into its one user loses a link, and nothing else here adds one.
+  claim @folded() >= before.folded()
   claim @link_count(steps) + @folded() <= before.link_count(steps) + before.folded()
 
   (user, slope) = @take_mark(steps)
@@ -217,7 +221,7 @@ inline fn Tracer.take_mark(edit self, steps: Steps<N>) -> (Node, N) {
   spec before = old self
   spec at = before.marks.end() - 1
   proved require @is_traced(steps, no_node, 0, []) and not @marks.from_cut.is_empty()
-  claim @continues(before) and @marks.end() == at
+  claim @continues(before) and @marks.end() == at and @folded() >= before.folded()
   claim @is_traced(steps, result.0, result.1.exact(), steps.terms(at))
   claim result.0 == no_node
     or (result.0 < @traced.graph.positions.size and @traced.graph.positions[result.0] >= at)

@@ -350,3 +350,46 @@ proof fn Graph.lists_no_other_links(self, node: Node, side: Side) {
   prove listed.size == ids.size
     and every i, neighbor in listed { @ids.get(ends(node, side, neighbor.node)) == ids[i] }
 }
+
+spec fn Graph.inward_before(self, count: Int, node: Node) -> Int {
+  if node < count { @listed(node, :sources).size } else { 0 }
+}
+
+proof fn Graph.counts_links_before(self, order: [Node], count: Int) {
+  require @is_ascending(order), 0 <= count <= @nodes.size
+  claim order.sum(node => @inward_before(count, node)) <= inward_total(@nodes[..count])
+
+  if count == 0 {
+    sum_bounds(order, node => @inward_before(count, node), 0, 0)
+    return
+  }
+
+  last = Node(count - 1)
+  @counts_links_before(order, count - 1)
+  prove is_chain(@nodes, @links, last, :sources)
+  prove inward_total(@nodes[..count])
+    == inward_total(@nodes[..count - 1]) + @listed(last, :sources).size
+  if order.find(last) is some(at) {
+    sum_differs_at(
+      order,
+      at,
+      node => @inward_before(count, node),
+      node => @inward_before(count - 1, node),
+    )
+  } else {
+    sum_same(order, node => @inward_before(count, node), node => @inward_before(count - 1, node))
+  }
+}
+
+pub spec fn Graph.links_into(self, nodes: [Node]) -> Int {
+  nodes.sum(node => @listed(node, :sources).size)
+}
+
+// `link_count` leaves no link out.
+pub proof fn Graph.counts_links(self, order: [Node]) {
+  require @is_ascending(order)
+  claim @links_into(order) <= @link_count
+
+  @counts_links_before(order, @nodes.size)
+  sum_same(order, node => @inward_before(@nodes.size, node), node => @listed(node, :sources).size)
+}

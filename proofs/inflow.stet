@@ -83,3 +83,55 @@ pub proof fn Graph.inflow_is_zero(self, user: Node, values: Values) {
 
   prove every count in 0..=no_node { @inflow_from(count, user, values) == 0 }
 }
+
+pub spec fn Graph.listed_inflow(self, user: Node, values: Values) -> Int {
+  @listed(user, :sources).sum(source => source.slope.exact() * @value(source.node, values))
+}
+
+proof fn Graph.inflow_from_is_listed(self, user: Node, values: Values, count: Int) {
+  require 0 <= count <= no_node
+
+  spec listed = @listed(user, :sources)
+  claim @inflow_from(count, user, values)
+    == listed.sum(source => @flow_before(count, source, values))
+
+  if count == 0 {
+    sum_bounds(listed, source => @flow_before(count, source, values), 0, 0)
+    return
+  }
+
+  last = Node(count - 1)
+  @inflow_from_is_listed(user, values, count - 1)
+  @lists_its_links(user, :sources)
+  if @is_linked(last, user) {
+    at = @place(user, :sources, last)
+    prove listed[at].node == last and listed[at].slope.exact() == @slope(last, user)
+    sum_differs_at(
+      listed,
+      at,
+      source => @flow_before(count, source, values),
+      source => @flow_before(count - 1, source, values),
+    )
+  } else {
+    sum_same(
+      listed,
+      source => @flow_before(count, source, values),
+      source => @flow_before(count - 1, source, values),
+    )
+  }
+}
+
+spec fn Graph.flow_before(self, count: Int, source: Neighbor<N>, values: Values) -> Int {
+  if source.node < count { source.slope.exact() * @value(source.node, values) } else { 0 }
+}
+
+pub proof fn Graph.inflow_is_listed(self, user: Node, values: Values) {
+  claim @inflow(user, values) == @listed_inflow(user, values)
+
+  @inflow_from_is_listed(user, values, no_node)
+  sum_same(
+    @listed(user, :sources),
+    source => @flow_before(no_node, source, values),
+    source => source.slope.exact() * @value(source.node, values),
+  )
+}
