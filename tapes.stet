@@ -6,6 +6,7 @@
 pub module
 
 import ./collector { Compacted }
+import ./proofs/linear { congruent }
 import ./residue
 import ./scalar
 import ./steps { Position, Steps }
@@ -63,6 +64,54 @@ pub type Tape<N: Scalar> {
   revisited: Int = 0,
   // The most steps and links that a collection has begun with, since memory was last given back.
   peak_size: Int = 0,
+}
+  claim @first_fresh <= @steps.ends.size
+  claim every position in @inputs { position < @steps.ends.size }
+  claim every serial, position in @survivors {
+    position < @steps.ends.size and serial < @removed + @first_fresh
+  }
+
+  // Whatever is held is on the tape.
+  claim every serial, count in @holds { count > 0 and @step_at(serial) is not none }
+
+// Says whether a value can be used. Any other fails with `not_on_tape`.
+pub spec fn Tape.has(self, value: Value<N>) -> Bool {
+  value.origin is :constant or @step_of(value) is not none
+}
+
+// Says whether a value is a constant or an input, or is held, or is in `keep`.
+pub spec fn Tape.keeps(self, value: Value<N>, keep: [Value<N>]) -> Bool {
+  if value.origin is :step(serial) { @keeps_step(serial, keep) } else { @has(value) }
+}
+
+spec fn Tape.keeps_step(self, serial: Serial, keep: [Value<N>]) -> Bool {
+  @holds.has(serial) or any value in keep { value.origin == :step(serial) }
+}
+
+spec fn Tape.step_of(self, value: Value<N>) -> Position? {
+  match value.origin {
+    :constant => none
+    :input(index) => @inputs.get(index)
+    :step(serial) => @step_at(serial)
+  }
+}
+
+spec fn Tape.step_at(self, serial: Serial) -> Position? {
+  position = serial - @removed
+  if @first_fresh <= position < @steps.ends.size {
+    Position(position)
+  } else {
+    @survivors.get(serial)
+  }
+}
+
+// A value's derivative with respect to the input at an index, in exact mode.
+spec fn Tape.exact_derivative(self, value: Value<N>, index: Int) -> Int {
+  if @step_of(value) is some(of) and @inputs.get(index) is some(by) {
+    @steps.derivative(of, by)
+  } else {
+    0
+  }
 }
 
 // What a collection did. The first two are counts of steps.
@@ -178,6 +227,12 @@ pub fn Tape.cos<N: Real>(edit self, x: Value<N>) -> Value<N> fails Problem {
 
 // Returns the derivative of a value with respect to each input, in the order they were added.
 pub fn Tape.gradient(self, value: Value<N>) -> List<N> fails Problem {
+  claim if @has(value) { succeeds } else { fails :not_on_tape }
+  claim if succeeds { result.size == @inputs.size }
+  claim if succeeds and N.is_exact() {
+    every index, part in result { congruent(part.exact(), @exact_derivative(value, index)) }
+  }
+
   position = @position(value) else return List.filled(@inputs.size, N.from_int(0))
   @steps.gradient(position, @inputs)
 }
@@ -191,6 +246,8 @@ pub fn Tape.derivative(self, value: Value<N>, input: Value<N>) -> N fails Proble
 // Keeps a value through every collection, until it's released as many times as it was held. Inputs
 // and constants are always kept, so holding or releasing one does nothing.
 pub fn Tape.hold(edit self, value: Value<N>) fails Problem {
+  claim succeeds == (old self).has(value) and if succeeds { @keeps(value, []) }
+
   _ = @position(value)
   if value.origin is :step(serial) { @holds.increment(serial) }
 }
@@ -206,14 +263,27 @@ pub fn Tape.release(edit self, value: Value<N>) fails Problem {
 // Drops abandoned steps, and folds unnamed ones. The values in `keep` count as held for this one
 // collection. Afterward, any calculated value that wasn't held fails with `not_on_tape`.
 pub fn Tape.collect(edit self, keep: [Value<N>] = []) -> ignorable Collection fails Problem {
-  var survivors = Map<Serial, Position>()
-  for serial, _ in @holds { survivors[serial] = @step_position(serial) }
-  for value in keep {
-    if @position(value) is some(position) and value.origin is :step(serial) {
-      survivors[serial] = position
+  spec before = old self
+  claim succeeds == every value in keep { before.has(value) }
+  claim @steps.sources.size <= before.steps.sources.size
+    and @steps.ends.size <= before.steps.ends.size
+  claim @inputs.size == before.inputs.size and @holds.entry_list() == before.holds.entry_list()
+
+  // Just the inputs, the constants and what's held or kept can be used afterward.
+  claim every value: Value<N> {
+    if succeeds { @has(value) == before.keeps(value, keep) }
+  }
+
+  // In exact mode, each of those has the derivatives that it had.
+  claim every value: Value<N> {
+    every index in 0..@inputs.size {
+      if succeeds and N.is_exact() and @has(value) {
+        congruent(@exact_derivative(value, index), before.exact_derivative(value, index))
+      }
     }
   }
 
+  var survivors = @kept_steps(keep)
   var first_changed = @first_fresh
   for serial, position in @survivors {
     if not survivors.has(serial) { first_changed = min(first_changed, Int(position)) }
@@ -223,9 +293,18 @@ pub fn Tape.collect(edit self, keep: [Value<N>] = []) -> ignorable Collection fa
   links_before = @steps.link_count()
   @peak_size = max(@peak_size, steps_before + links_before)
   var named = @inputs + survivors.values()
+  spec (kept, old_named) = (survivors, named)
   Compacted { dropped, cut } = collector.compact(edit @steps, edit named, first_changed)
   @inputs.copy_from(named[..@inputs.size])
-  for index, position in named[@inputs.size..] { survivors.value_at(index) = position }
+  move_to(edit survivors, named[@inputs.size..])
+  prove every serial: Serial {
+    if kept.position(serial) is some(index) {
+      kept.get(serial) == old_named[@inputs.size + index]
+        and survivors.get(serial) == named[@inputs.size + index]
+    } else {
+      not kept.has(serial) and not survivors.has(serial)
+    }
+  }
 
   removed = steps_before - @steps.count()
   @survivors = survivors
@@ -240,7 +319,61 @@ pub fn Tape.collect(edit self, keep: [Value<N>] = []) -> ignorable Collection fa
   }
 }
 
+// Returns the positions of the steps that are held or in `keep`.
+fn Tape.kept_steps(self, keep: [Value<N>]) -> Map<Serial, Position> fails Problem {
+  claim succeeds == every value in keep { @has(value) }
+  claim every serial: Serial {
+    if succeeds {
+      result.get(serial) == if @keeps_step(serial, keep) { @step_at(serial) } else { none }
+    }
+  }
+
+  var kept = Map<Serial, Position>()
+  for serial, _ in @holds {
+    invariant every other: Serial {
+      kept.get(other)
+        == if @holds.has(other) and not _rest.has(other) { @step_at(other) } else { none }
+    }
+
+    kept[serial] = @step_position(serial)
+  }
+
+  for done, value in keep {
+    invariant every earlier in keep[..done] { @has(earlier) }
+    invariant every other: Serial {
+      kept.get(other) == if @keeps_step(other, keep[..done]) { @step_at(other) } else { none }
+    }
+
+    if @position(value) is some(position) and value.origin is :step(serial) {
+      kept[serial] = position
+    }
+  }
+
+  kept
+}
+
+// Gives the entries new positions, in their order.
+fn move_to(edit steps: Map<Serial, Position>, positions: [Position]) {
+  proved require positions.size == steps.size
+  claim steps.size == positions.size
+  claim every i, entry in steps.entry_list() {
+    entry.key == (old steps).entry_list()[i].key and entry.value == positions[i]
+  }
+
+  for index, position in positions {
+    invariant steps.size == positions.size
+    invariant every i, entry in steps.entry_list() {
+      entry.key == (old steps).entry_list()[i].key and (i >= index or entry.value == positions[i])
+    }
+
+    steps.value_at(index) = position
+  }
+}
+
 fn Tape.give_memory_back(edit self) {
+  claim identical(self, Tape { ..old self, peak_size: 0, holds: @holds })
+  claim @holds.entry_list() == (old @holds).entry_list()
+
   @steps.shrink()
   @holds.shrink_to_fit()
   @peak_size = 0
@@ -295,6 +428,8 @@ fn Tape.exact_twin<N: Real>(self) -> Tape<Residue> {
 
 // Returns none for a constant.
 inline fn Tape.position(self, value: Value<N>) -> Position? fails Problem {
+  claim if @has(value) { succeeds and result == @step_of(value) } else { fails :not_on_tape }
+
   match value.origin {
     :constant => none
     :input(index) => @inputs.get(index) else fail :not_on_tape
@@ -303,6 +438,12 @@ inline fn Tape.position(self, value: Value<N>) -> Position? fails Problem {
 }
 
 inline fn Tape.step_position(self, serial: Serial) -> Position fails Problem {
+  claim if @step_at(serial) is some(position) {
+    succeeds and result == position
+  } else {
+    fails :not_on_tape
+  }
+
   position = serial - @removed
   if @first_fresh <= position < @steps.count() { return Position(position) }
   @survivors.get(serial) else fail :not_on_tape
