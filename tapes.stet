@@ -66,6 +66,7 @@ pub type Tape<N: Scalar> {
   peak_size: Int = 0,
 }
   claim @first_fresh <= @steps.ends.size
+  claim max(@steps.ends.size, @steps.sources.size) <= @steps.capacity
   claim every position in @inputs { position < @steps.ends.size }
   claim every serial, position in @survivors {
     position < @steps.ends.size and serial < @removed + @first_fresh
@@ -73,6 +74,31 @@ pub type Tape<N: Scalar> {
 
   // Whatever is held is on the tape.
   claim every serial, count in @holds { count > 0 and @step_at(serial) is not none }
+
+  // A call that fails leaves the tape as it was.
+  claim every method {
+    if fails { identical(self, old self) }
+  }
+
+  // No call loses an input or a held value, and only `release` ends a hold.
+  claim every method { @inputs.size >= old @inputs.size }
+  claim every method except [release] {
+    every serial, count in old @holds { (@holds.get(serial) else 0) >= count }
+  }
+
+  // A collected value never comes to mean another step.
+  claim every method {
+    @next_serial() >= (old self).next_serial() and every serial: Serial {
+      if serial < (old self).next_serial() and (old self).step_at(serial) is none {
+        @step_at(serial) is none
+      }
+    }
+  }
+
+  // In exact mode, no call changes the derivatives of a value that it leaves on the tape.
+  claim every method { @has_derivatives_of(old self) }
+
+spec fn Tape.next_serial(self) -> Int { @removed + @steps.ends.size }
 
 // Says whether a value can be used. Any other fails with `not_on_tape`.
 pub spec fn Tape.has(self, value: Value<N>) -> Bool {
@@ -114,6 +140,16 @@ spec fn Tape.exact_derivative(self, value: Value<N>, index: Int) -> Int {
   }
 }
 
+spec fn Tape.has_derivatives_of(self, before: Tape<N>) -> Bool {
+  every value: Value<N> {
+    every index in 0..before.inputs.size {
+      if N.is_exact() and before.has(value) and @has(value) {
+        congruent(@exact_derivative(value, index), before.exact_derivative(value, index))
+      }
+    }
+  }
+}
+
 // What a collection did. The first two are counts of steps.
 pub data Collection { dropped: Size, folded: Size, links_removed: Size }
 
@@ -128,6 +164,7 @@ pub fn Tape.link_count(self) -> Size { @steps.link_count() }
 pub fn Tape.input(edit self, number: N) -> Value<N> fails Problem {
   if not @steps.has_room(0) { fail :full }
   @inputs.push(@steps.finish_step())
+  proof @steps.keeps_earlier_derivatives(old @steps)
   Value { number, origin: :input(@inputs.size - 1) }
 }
 
@@ -136,19 +173,38 @@ pub fn Tape.constant(self, number: N) -> Value<N> { Value { number, origin: :con
 
 // Records any operation, given its result and its derivative with respect to each operand.
 pub fn Tape.record(edit self, number: N, operands: [(Value<N>, N)]) -> Value<N> fails Problem {
+  claim @inputs == old @inputs
+  claim every value: Value<N> {
+    if (old self).has(value) { @has(value) }
+  }
+
   // Every operand is checked first, so that a failure can't leave half a step.
   var links = 0
-  for (operand, _) in operands {
+  for done, (operand, _) in operands {
+    invariant every earlier in operands[..done] { @has(earlier.0) }
+    invariant links == links_for(operands[..done])
+
     if @position(operand) is not none { links += 1 }
   }
 
   if links == 0 { return @constant(number) }
   if not @steps.has_room(links) { fail :full }
-  for (operand, slope) in operands {
+  for done, (operand, slope) in operands {
+    invariant identical(self, Tape { ..old self, steps: @steps })
+    invariant @steps.ends == old @steps.ends and @steps.capacity == old @steps.capacity
+    invariant @steps.starts_like(old @steps, @steps.ends.size)
+    invariant @steps.sources.size == old @steps.sources.size + links_for(operands[..done])
+
     if @position(operand) is some(source) { @steps.add_link(source, slope) }
   }
 
-  Value { number, origin: :step(@removed + @steps.finish_step()) }
+  serial = @removed + @steps.finish_step()
+  proof @steps.keeps_earlier_derivatives(old @steps)
+  Value { number, origin: :step(serial) }
+}
+
+spec fn links_for<N: Scalar>(operands: [(Value<N>, N)]) -> Int {
+  operands.count(operand => operand.0.origin is not :constant)
 }
 
 // The same as `record`, without its loops, for the operations below.
@@ -167,7 +223,9 @@ inline fn Tape.record_two(
   if not @steps.has_room(links) { fail :full }
   if first is some(source) { @steps.add_link(source, by_a) }
   if second is some(source) { @steps.add_link(source, by_b) }
-  Value { number, origin: :step(@removed + @steps.finish_step()) }
+  serial = @removed + @steps.finish_step()
+  proof @steps.keeps_earlier_derivatives(old @steps)
+  Value { number, origin: :step(serial) }
 }
 
 inline fn Tape.record_one(edit self, number: N, x: Value<N>, slope: N) -> Value<N> fails Problem {
@@ -247,13 +305,21 @@ pub fn Tape.derivative(self, value: Value<N>, input: Value<N>) -> N fails Proble
 // and constants are always kept, so holding or releasing one does nothing.
 pub fn Tape.hold(edit self, value: Value<N>) fails Problem {
   claim succeeds == (old self).has(value) and if succeeds { @keeps(value, []) }
+  claim identical(self, Tape { ..old self, holds: @holds })
+  claim if succeeds and value.origin is :step(serial) {
+    @holds.get(serial) == ((old @holds).get(serial) else 0) + 1
+  }
 
   _ = @position(value)
-  if value.origin is :step(serial) { @holds.increment(serial) }
+  if value.origin is :step(serial) { @holds.get_or_insert(serial, 0) += 1 }
 }
 
 // Undoes one `hold`. The value can still be used until the next collection.
 pub fn Tape.release(edit self, value: Value<N>) fails Problem {
+  claim every serial, count in old @holds {
+    (@holds.get(serial) else 0) == count - Int(value.origin == :step(serial))
+  }
+
   :step(serial) = value.origin else return
   edit count = @holds.get(serial) else fail :not_held
   count -= 1
@@ -272,15 +338,6 @@ pub fn Tape.collect(edit self, keep: [Value<N>] = []) -> ignorable Collection fa
   // Just the inputs, the constants and what's held or kept can be used afterward.
   claim every value: Value<N> {
     if succeeds { @has(value) == before.keeps(value, keep) }
-  }
-
-  // In exact mode, each of those has the derivatives that it had.
-  claim every value: Value<N> {
-    every index in 0..@inputs.size {
-      if succeeds and N.is_exact() and @has(value) {
-        congruent(@exact_derivative(value, index), before.exact_derivative(value, index))
-      }
-    }
   }
 
   var survivors = @kept_steps(keep)
@@ -387,6 +444,12 @@ pub fn Tape.collect_if_due(
   keep: [Value<N>] = [],
   min_size: Size = 8192,
 ) -> ignorable Collection? fails Problem {
+  claim @inputs.size == old @inputs.size
+  claim if every value in keep { (old self).has(value) } { succeeds }
+  claim every value in keep {
+    if (old self).has(value) { @has(value) }
+  }
+
   if @steps.size_from(@first_fresh) >= max(min_size, @revisited) { @collect(keep) } else { none }
 }
 

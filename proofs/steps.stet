@@ -27,6 +27,27 @@ pub proof fn Steps.chain_rule(self, of: Int, by: Int) {
   )
 }
 
+proof fn Steps.forward_agrees(self, other: Steps<N>, count: Int, by: Int) {
+  require @starts_like(other, count)
+  claim @forward(count, by) == other.forward(count, by)
+
+  if count > 0 { @forward_agrees(other, count - 1, by) }
+}
+
+// Recording more steps changes no derivative of an earlier one.
+pub proof fn Steps.keeps_earlier_derivatives(self, before: Steps<N>) {
+  require @ends.size >= before.ends.size, @starts_like(before, before.ends.size)
+  claim every of in 0..before.ends.size {
+    every by: Position { @derivative(of, by) == before.derivative(of, by) }
+  } by {
+    unfold @derivatives_by(by)
+    unfold before.derivatives_by(by)
+    @forward_agrees(before, of + 1, by)
+    @forward_grows(@ends.size, by, of)
+    before.forward_grows(before.ends.size, by, of)
+  }
+}
+
 spec fn found<N: Scalar>(derivatives: [N?], position: Int) -> Int {
   if 0 <= position < derivatives.size and derivatives[position] is some(d) { d.exact() } else { 0 }
 }
