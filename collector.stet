@@ -159,6 +159,7 @@ fn write_back<N: Scalar>(
     proof graph.lists_its_links(node, :sources)
     prove every source in graph.listed(node, :sources) {
       source.node < positions.size
+        and positions[source.node] < cut + done
         and origin(traced, cut, positions[source.node]) == graph.positions[source.node]
     } by {
       source_has_moved(traced, named, cut, positions, done, source.node)
@@ -192,6 +193,10 @@ inline fn write_step<N: Scalar>(
 ) -> Position {
   spec sources = graph.listed(node, :sources)
   proved require steps.unfinished().is_empty()
+  proved require every source in sources {
+    source.node < positions.size and positions[source.node] < steps.ends.size
+  }
+
   claim result == old steps.ends.size
     and steps.ends.size == Int(result) + 1
     and steps.unfinished().is_empty()

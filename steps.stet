@@ -101,7 +101,7 @@ pub fn Steps.has_room(self, links: Size) -> Bool {
 
 // Adds a link to the step that the next `finish_step` will record.
 pub fn Steps.add_link(edit self, source: Position, slope: N) {
-  require source < @ends.size
+  proved require source < @ends.size
   claim @ends == old @ends and @starts_like(old self, @ends.size)
   claim @unfinished() == (old self).unfinished() + [Term { source, slope: slope.exact() }]
   claim @sources.size == old @sources.size + 1
