@@ -457,6 +457,11 @@ pub fn Tape.collect_if_due(
 // whether every held value keeps its gradient. It works on a copy, and takes two gradients for each
 // held value. If it passes, any change in a float gradient comes from floating point alone.
 pub fn Tape.folds_exactly<N: Real>(self, keep: [Value<N>] = []) -> Bool fails Problem {
+  // The real collector is never wrong, so no test could tell this from a check that was skipped.
+  claim if succeeds {
+    Tape.collect called and Tape<N>.keeps_gradients returned result
+  }
+
   @keeps_gradients(keep, (edit twin, held) => twin.collect(held))
 }
 
