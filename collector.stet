@@ -43,7 +43,6 @@ pub fn compact<N: Scalar>(
     disturbed = first_disturbed(steps, named, cut, first_removed(traced, cut))
     write_back(traced, edit steps, edit named, cut)
     proof compaction_keeps_names(traced, cut, so_far, names, steps, named)
-    proof keeps_names_twice(old steps, old named, so_far, names, steps, named)
 
     // Each pass goes at least twice as far back as the last, so there are few of them.
     position = disturbed else return Compacted { dropped, cut }
@@ -213,13 +212,6 @@ inline fn write_step<N: Scalar>(
     spec done = steps.unfinished().size
 
     invariant done <= sources.size and identical(_rest.remaining(), sources[done..])
-    invariant steps.ends.size == old steps.ends.size
-      and steps.sources.size == old steps.sources.size + done
-    invariant steps.starts_like(old steps, steps.ends.size)
-    invariant every i, term in steps.unfinished() {
-      sources[i].node < positions.size
-        and term == Term { source: positions[sources[i].node], slope: sources[i].slope.exact() }
-    }
 
     steps.add_link(positions[source.node], source.slope)
   }

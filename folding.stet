@@ -2,8 +2,8 @@
 
 part proofs/folding
 
-import ./proofs/linear { Values, congruent, scale }
 import ./graph { Graph, Neighbor, Node, Side, no_node }
+import ./proofs/linear { Values, congruent, scale }
 import ./scalar { Scalar }
 
 // A stuck node was tested and couldn't be folded, and nothing that the test read has changed since.
@@ -46,7 +46,6 @@ pub fn fold_all<N: Scalar>(edit graph: Graph<N>, edit order: List<Node>, first_u
 
   var folder = Folder<N> { states: List.filled(graph.node_count(), State.named) }
   for done, node in order {
-    invariant folder.states.size == graph.positions.size
     invariant every other, state in folder.states {
       state == :named
         or (state == :queued and other >= first_unnamed and any i in 0..done { order[i] == other })
@@ -55,15 +54,12 @@ pub fn fold_all<N: Scalar>(edit graph: Graph<N>, edit order: List<Node>, first_u
     if node >= first_unnamed { folder.enqueue(graph, node) }
   }
 
-  prove has_folded(before, all, first_unnamed, graph, folder.states)
   while folder.queue.pop() is some((node, queued_rank)) {
-    invariant graph.link_count <= before.link_count and graph.positions == before.positions
     invariant has_folded(before, all, first_unnamed, graph, folder.states)
 
     spec (so_far, states) = (graph, folder.states)
     if rank(graph, node) > queued_rank {
       folder.enqueue(graph, node)
-      proof requeues(before, all, first_unnamed, graph, states, folder.states)
     } else if may_fold(graph, node) {
       folder.fold(edit graph, node)
       proof folds_one_more(before, all, first_unnamed, so_far, states, node, graph, folder.states)
@@ -148,16 +144,13 @@ fn Folder.fold(edit self, edit graph: Graph<N>, node: Node) {
     invariant identical(@sources, sources)
       and identical(@users, users)
       and has_same_fates(states, @states)
-    invariant graph.positions == before.positions and is_part_folded(before, graph, node, i, 0)
     invariant graph.link_count == isolated + unlinked_pairs(before, sources[..i], users)
 
     source = @sources[i]
     spec linked = graph.link_count
     for j in 0..@users.size {
-      invariant identical(@sources, sources)
-        and identical(@users, users)
-        and has_same_fates(states, @states)
-      invariant graph.positions == before.positions and is_part_folded(before, graph, node, i, j)
+      // Each pair so far has gained the path through the node, and the others are as they were.
+      invariant is_part_folded(before, graph, node, i, j)
       invariant graph.link_count == linked + unlinked(before, source.node, users[..j])
 
       user = @users[j]
@@ -172,17 +165,8 @@ fn Folder.fold(edit self, edit graph: Graph<N>, node: Node) {
   }
 
   proof folding_ends(before, graph, node)
-  for i in 0..@sources.size {
-    invariant has_same_fates(states, @states)
-
-    @wake(graph, @sources[i].node)
-  }
-
-  for j in 0..@users.size {
-    invariant has_same_fates(states, @states)
-
-    @wake(graph, @users[j].node)
-  }
+  for i in 0..@sources.size { @wake(graph, @sources[i].node) }
+  for j in 0..@users.size { @wake(graph, @users[j].node) }
 }
 
 inline fn copy_neighbors<N: Scalar>(
@@ -194,11 +178,7 @@ inline fn copy_neighbors<N: Scalar>(
   claim identical(into, graph.listed(node, side))
 
   into.clear()
-  for neighbor in graph.neighbors(node, side) {
-    invariant identical(into + _rest.remaining(), graph.listed(node, side))
-
-    into.push(neighbor)
-  }
+  for neighbor in graph.neighbors(node, side) { into.push(neighbor) }
 }
 
 // A new link makes it cheaper to fold any other node that lies between its two ends.
@@ -207,16 +187,12 @@ fn Folder.wake_between(edit self, graph: Graph<N>, source: Node, user: Node) {
 
   if graph.degree(source, :users) <= graph.degree(user, :sources) {
     for between in graph.neighbors(source, :users) {
-      invariant has_same_fates(old @states, @states)
-
       if @states[between.node] == :stuck and graph.has_link(between.node, user) {
         @wake(graph, between.node)
       }
     }
   } else {
     for between in graph.neighbors(user, :sources) {
-      invariant has_same_fates(old @states, @states)
-
       if @states[between.node] == :stuck and graph.has_link(source, between.node) {
         @wake(graph, between.node)
       }

@@ -129,8 +129,6 @@ pub proof fn Graph.lists_its_links(self, node: Node, side: Side) {
       prove chain(@nodes, node, side).has(id)
         and id < @links.size
         and @links[id].far[Int(side)] == other
-      at = chain(@nodes, node, side).find(id) else 0
-      prove listed[at].node == other
     }
   }
 }
@@ -258,7 +256,6 @@ pub fn Graph.isolate(edit self, node: Node) {
   @remove_all(node, :users)
   prove every other: Node { not @is_linked(other, node) and not @is_linked(node, other) } by {
     unfold is_indexed(@nodes, @links, @ids)
-    prove @ids.get((other, node)) is none and @ids.get((node, other)) is none
   }
 }
 
@@ -306,7 +303,6 @@ fn Graph.add_slope(edit self, id: LinkId, slope: N) {
   }
 
   @links[id].slope = @links[id].slope.plus(slope)
-  proof stays_threaded(@nodes, old @links, @nodes, @links)
 }
 
 fn Graph.make_hub(edit self, node: Node) {
@@ -326,13 +322,6 @@ fn Graph.make_hub(edit self, node: Node) {
   } by {
     prove (old @between_hubs).get([a, b])
       == if joins_hubs(old @nodes, a, b) { @ids.get((a, b)) } else { none }
-    if half_done.get([a, b]) != (old @between_hubs).get([a, b]) {
-      prove joins_hubs(@nodes, a, b) and half_done.get([a, b]) == @ids.get((a, b))
-    }
-
-    if @between_hubs.get([a, b]) != half_done.get([a, b]) {
-      prove joins_hubs(@nodes, a, b) and @between_hubs.get([a, b]) == @ids.get((a, b))
-    }
 
     if @ids.get((a, b)) is some(id) and joins_hubs(@nodes, a, b) {
       prove @links[id].far == [a, b]
@@ -487,7 +476,6 @@ fn attach<N: Scalar>(
   if next != no_link { links[next].previous[list] = id }
   nodes[node].size[list] += 1
   nodes[node].chains = proof_only(nodes[node].chains.with_chain(side, [id] + before))
-  prove is_chain(nodes, links, node, side)
   proof other_chains_stay(old nodes, old links, nodes, links, node, side)
 }
 

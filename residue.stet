@@ -73,7 +73,6 @@ fn inverse(n: Residue) -> Residue {
 
   proof if n.value != 0 {
     fermat(n.value)
-    powers_multiply(n.value, prime - 2, 1)
     prove power_mod(n.value, 1) == n.value
   }
 
@@ -94,7 +93,6 @@ fn raise(n: Residue, exponent: Reduced) -> Residue {
 
   var power = Residue { value: 1 }, square = n, left: Int = exponent
   while left > 0 {
-    invariant left >= 0
     invariant power.value * power_mod(square.value, left) % prime == power_mod(n.value, exponent)
 
     proof squaring(power.value, square.value, left)

@@ -182,7 +182,7 @@ pub fn Steps.gradient(self, of: Position, inputs: [Position]) -> List<N> {
     }
 
     for link in @start(position)..@ends[position] {
-      invariant derivatives.size == Int(of) + 1
+      // The step's derivative is passed on along its links, one at a time.
       invariant @is_swept(
         derivatives,
         position,
@@ -200,6 +200,5 @@ pub fn Steps.gradient(self, of: Position, inputs: [Position]) -> List<N> {
     proof @sweep_leaves(derivatives, position, derivative.exact(), [])
   }
 
-  proof @sweep_ends(derivatives)
   inputs.map(input => if input <= of and derivatives[input] is some(d) { d } else { N.from_int(0) })
 }

@@ -396,7 +396,6 @@ fn Tape.kept_steps(self, keep: [Value<N>]) -> Map<Serial, Position> fails Proble
   }
 
   for done, value in keep {
-    invariant every earlier in keep[..done] { @has(earlier) }
     invariant every other: Serial {
       kept.get(other) == if @keeps_step(other, keep[..done]) { @step_at(other) } else { none }
     }
@@ -417,14 +416,7 @@ fn move_to(edit steps: Map<Serial, Position>, positions: [Position]) {
     entry.key == (old steps).entry_list()[i].key and entry.value == positions[i]
   }
 
-  for index, position in positions {
-    invariant steps.size == positions.size
-    invariant every i, entry in steps.entry_list() {
-      entry.key == (old steps).entry_list()[i].key and (i >= index or entry.value == positions[i])
-    }
-
-    steps.value_at(index) = position
-  }
+  for index, position in positions { steps.value_at(index) = position }
 }
 
 fn Tape.give_memory_back(edit self) {

@@ -134,22 +134,11 @@ fn Tracer.new(steps: Steps<N>, named: [Position], cut: Size) -> Tracer<N> {
   var marks = List.filled(steps.count() - cut, unreached<N>())
   for done, position in named {
     invariant marks.size == steps.ends.size - cut and named_nodes.size == done
-    invariant graph.link_count == 0 and every a: Node {
-      every b: Node { not graph.is_linked(a, b) }
-    }
 
     invariant every at, mark in marks {
       mark.user == no_node
         and (mark.node == no_node
           or (mark.node < graph.positions.size and graph.positions[mark.node] == cut + at))
-    }
-
-    invariant every node, at in graph.positions {
-      cut <= at < steps.ends.size and marks[at - cut].node == node
-    }
-
-    invariant every i, node in named_nodes {
-      named[i] < cut or (node < graph.positions.size and graph.positions[node] == named[i])
     }
 
     if position < cut {
@@ -282,23 +271,17 @@ fn Tracer.flush_before_cut(edit self, steps: Steps<N>) {
   claim every position: Position { @marks.at(position).user == no_node }
 
   for index in 0..@marks.before_cut.size {
-    invariant @continues(before)
-      and @is_traced(steps, no_node, 0, [])
-      and @marks.from_cut.is_empty()
-    invariant @open_links() <= before.open_links() and @folded() == before.folded()
-    invariant @marks.before_cut.size == before.marks.before_cut.size
     invariant every i in 0..index { @marks.before_cut.entry_list()[i].value.user == no_node }
 
-    spec so_far = self
-    position = @flush_at(index)
-    proof @follows_no_link(so_far, steps, position)
+    @flush_at(index)
   }
 }
 
-inline fn Tracer.flush_at(edit self, index: Size) -> Position {
+inline fn Tracer.flush_at(edit self, index: Size) {
   spec before = old self
   proved require index < @marks.before_cut.size
-  claim @has_added(before, result, no_node, 0) and @open_links() <= before.open_links()
+  claim @has_added(before, before.marks.before_cut.entry_list()[index].key, no_node, 0)
+  claim @open_links() <= before.open_links()
   claim @marks.before_cut.size == before.marks.before_cut.size
   claim every i, entry in @marks.before_cut.entry_list() {
     if i == index {
@@ -312,18 +295,7 @@ inline fn Tracer.flush_at(edit self, index: Size) -> Position {
   prove @marks.at(position) == @marks.before_cut.entry_list()[index].value.seen()
   edit mark = @marks.before_cut.value_at(index)
   if mark.user != no_node { flush(edit @traced.graph, edit mark, position) }
-  prove @marks.differs_at(before.marks, position)
-  prove is_marked_again(
-    before.traced.graph,
-    before.marks.at(position),
-    @traced.graph,
-    @marks.at(position),
-    position,
-    no_node,
-    0,
-  )
   proof @marks_again(before, position, no_node, 0)
-  position
 }
 
 inline fn add_path<N: Scalar>(
@@ -347,15 +319,6 @@ inline fn add_path<N: Scalar>(
 
   if mark.user == user {
     mark.slope = mark.slope.plus(slope)
-    prove every values: Values {
-      congruent(
-        values.at(position) * mark.slope.exact(),
-        values.at(position) * ((old mark).slope.exact() + slope.exact()),
-      )
-    } by {
-      scale(values.at(position), mark.slope.exact(), (old mark).slope.exact() + slope.exact())
-    }
-
     return
   }
 

@@ -86,12 +86,6 @@ proof fn source_has_moved<N: Scalar>(
   require traced.graph.is_linked(source, traced.order[count])
   claim source < positions.size and positions[source] < cut + count
   claim origin(traced, cut, positions[source]) == traced.graph.positions[source]
-
-  if traced.graph.positions[source] >= cut {
-    prove traced.order.has(source)
-    at = traced.order.find(source) else 0
-    prove at < count
-  }
 }
 
 // Everything that's known of a record, the graph that was folded from it, and what's written back.
@@ -293,17 +287,4 @@ proof fn unnamed_are_balanced<N: Scalar>(
 
     steps.chain_rule(graph.positions[node], by)
   }
-}
-
-proof fn keeps_names_twice<N: Scalar>(
-  first: Steps<N>,
-  first_named: [Position],
-  second: Steps<N>,
-  second_named: [Position],
-  third: Steps<N>,
-  third_named: [Position],
-) {
-  require keeps_names(first, first_named, second, second_named)
-  require keeps_names(second, second_named, third, third_named)
-  claim keeps_names(first, first_named, third, third_named)
 }

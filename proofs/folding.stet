@@ -22,8 +22,6 @@ proof fn pairs_are_bounded<N: Scalar>(
   users: [Neighbor<N>],
 ) {
   claim unlinked_pairs(graph, sources, users) <= sources.size * users.size
-
-  sum_bounds(sources, source => unlinked(graph, source.node, users), 0, users.size)
 }
 
 // The link from `a` to `b` after a fold, if `is_joined` says whether it has gained the path through
@@ -105,9 +103,6 @@ proof fn folding_starts<N: Scalar>(before: Graph<N>, after: Graph<N>, node: Node
   }
 
   claim is_part_folded(before, after, node, 0, 0)
-
-  before.lists_its_links(node, :sources)
-  before.lists_its_links(node, :users)
 }
 
 proof fn next_pair_is_untouched<N: Scalar>(
@@ -126,7 +121,6 @@ proof fn next_pair_is_untouched<N: Scalar>(
 
   before.lists_its_links(node, :sources)
   before.lists_its_links(node, :users)
-  prove is_folded_at(before, after, node, a, b, is_joined_yet(before, node, a, b, i, j))
 }
 
 proof fn folds_next_pair<N: Scalar>(
@@ -157,15 +151,10 @@ proof fn folds_next_pair<N: Scalar>(
 
   before.lists_its_links(node, :sources)
   before.lists_its_links(node, :users)
-  prove path_slope(before, source.node, node, user.node)
-    == user.slope.exact() * source.slope.exact()
   prove every a: Node {
     every b: Node {
       is_folded_at(before, after, node, a, b, is_joined_yet(before, node, a, b, i, j + 1))
     }
-  } by {
-    prove is_folded_at(before, so_far, node, a, b, is_joined_yet(before, node, a, b, i, j))
-    cases a == source.node and b == user.node
   }
 }
 
@@ -241,10 +230,6 @@ proof fn fold_keeps_inflow<N: Scalar>(
   claim congruent(after.inflow(user, values), before.inflow(user, values))
 
   fold_moves_inflow(before, after, node, user, values, no_node)
-  unfold before.inflow(node, values)
-  unfold before.inflow(user, values)
-  unfold after.inflow(user, values)
-  scale(before.slope(node, user), before.value(node, values), before.inflow(node, values))
 }
 
 // Nodes have only been queued or found to be stuck.
@@ -311,22 +296,6 @@ proof fn folds_one_more<N: Scalar>(
   claim has_folded(before, all, first_unnamed, graph, states)
 
   unfold has_folded(before, all, first_unnamed, so_far, old_states)
-  prove node >= first_unnamed and all.has(node)
-  prove every other: Node {
-    every user: Node {
-      if states.get(other) == :folded { not graph.is_linked(other, user) }
-    }
-  } by {
-    prove other == node or (old_states.get(other) == :folded and is_unused(so_far, other))
-    prove is_folded_at(
-      so_far,
-      graph,
-      node,
-      other,
-      user,
-      so_far.is_linked(other, node) and so_far.is_linked(node, user),
-    )
-  }
 
   prove every values: Values {
     every user: Node {
@@ -335,10 +304,6 @@ proof fn folds_one_more<N: Scalar>(
       }
     }
   } by {
-    prove user != node and old_states.get(user) != :folded
-    prove before.is_balanced(node, values)
-    prove congruent(so_far.inflow(node, values), before.inflow(node, values))
-    prove congruent(so_far.inflow(user, values), before.inflow(user, values))
     fold_keeps_inflow(so_far, graph, node, user, values)
   }
 }

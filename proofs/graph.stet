@@ -198,20 +198,6 @@ spec fn changes_one_chain<N: Scalar>(
     }
 }
 
-proof fn chain_stays<N: Scalar>(
-  old_nodes: [Lists],
-  old_links: [Link<N>],
-  nodes: [Lists],
-  links: [Link<N>],
-  node: Int,
-  side: Side,
-) {
-  require is_chain(old_nodes, old_links, node, side), nodes.size == old_nodes.size
-  require has_same_list(old_nodes, nodes, node, side), links.size >= old_links.size
-  require every id in chain(nodes, node, side) { has_same_place(links[id], old_links[id], side) }
-  claim is_chain(nodes, links, node, side)
-}
-
 proof fn stays_threaded<N: Scalar>(
   old_nodes: [Lists],
   old_links: [Link<N>],
@@ -230,12 +216,6 @@ proof fn stays_threaded<N: Scalar>(
   }
 
   claim is_threaded(nodes, links)
-
-  prove every node in 0..nodes.size {
-    every side: Side { is_chain(nodes, links, node, side) }
-  } by {
-    chain_stays(old_nodes, old_links, nodes, links, node, side)
-  }
 }
 
 proof fn other_chains_stay<N: Scalar>(
@@ -249,14 +229,6 @@ proof fn other_chains_stay<N: Scalar>(
   require is_threaded(old_nodes, old_links), is_chain(nodes, links, node, side)
   require changes_one_chain(old_nodes, old_links, nodes, links, node, side)
   claim is_threaded(nodes, links)
-
-  prove every other in 0..nodes.size {
-    every its_side: Side { is_chain(nodes, links, other, its_side) }
-  } by {
-    if other != node or its_side != side {
-      chain_stays(old_nodes, old_links, nodes, links, other, its_side)
-    }
-  }
 }
 
 proof fn free_list_grows<N: Scalar>(
@@ -313,23 +285,6 @@ proof fn index_changes<N: Scalar>(
 
   spec after = if is_added { ids.with_entry(changed, id) } else { ids.without(changed) }
   claim is_indexed(nodes, links, after)
-
-  prove every node in 0..nodes.size {
-    every side: Side {
-      every other in chain(nodes, node, side) {
-        other < links.size
-          and links[other].far[1 - Int(side)] == node
-          and after.get(links[other].ends()) == other
-      }
-    }
-  } by {
-    prove chain(nodes, Node(node), side).has(other)
-    if chain(old_nodes, Node(node), side).has(other) {
-      prove other < old_links.size
-        and old_links[other].far[1 - Int(side)] == node
-        and ids.get(old_links[other].ends()) == other
-    }
-  }
 }
 
 proof fn Graph.lists_no_other_links(self, node: Node, side: Side) {
@@ -359,16 +314,10 @@ proof fn Graph.counts_links_before(self, order: [Node], count: Int) {
   require @is_ascending(order), 0 <= count <= @nodes.size
   claim order.sum(node => @inward_before(count, node)) <= inward_total(@nodes[..count])
 
-  if count == 0 {
-    sum_bounds(order, node => @inward_before(count, node), 0, 0)
-    return
-  }
+  if count == 0 { return }
 
   last = Node(count - 1)
   @counts_links_before(order, count - 1)
-  prove is_chain(@nodes, @links, last, :sources)
-  prove inward_total(@nodes[..count])
-    == inward_total(@nodes[..count - 1]) + @listed(last, :sources).size
   if order.find(last) is some(at) {
     sum_differs_at(
       order,
@@ -376,8 +325,6 @@ proof fn Graph.counts_links_before(self, order: [Node], count: Int) {
       node => @inward_before(count, node),
       node => @inward_before(count - 1, node),
     )
-  } else {
-    sum_same(order, node => @inward_before(count, node), node => @inward_before(count - 1, node))
   }
 }
 
@@ -391,5 +338,4 @@ pub proof fn Graph.counts_links(self, order: [Node]) {
   claim @links_into(order) <= @link_count
 
   @counts_links_before(order, @nodes.size)
-  sum_same(order, node => @inward_before(@nodes.size, node), node => @listed(node, :sources).size)
 }

@@ -44,7 +44,6 @@ proof fn Graph.inflow_differs(
     last = Node(count - 1)
     @inflow_differs(before, source, user, values, count - 1)
     prove last == source or @agrees_with(before, last, user)
-    prove before.slope(last, user) == 0 or @value(last, values) == before.value(last, values)
   }
 }
 
@@ -53,8 +52,6 @@ pub proof fn Graph.inflow_stays(self, before: Graph<N>, user: Node, values: Valu
   require before.positions.is_prefix_of(@positions)
   require every source: Node { @agrees_with(before, source, user) }
   claim @inflow(user, values) == before.inflow(user, values)
-
-  @inflow_differs(before, no_node, user, values, no_node)
 }
 
 pub proof fn Graph.inflow_grows(
@@ -74,14 +71,11 @@ pub proof fn Graph.inflow_grows(
   )
 
   @inflow_differs(before, source, user, values, no_node)
-  scale(@value(source, values), @slope(source, user) - before.slope(source, user), slope)
 }
 
 pub proof fn Graph.inflow_is_zero(self, user: Node, values: Values) {
   require every source: Node { not @is_linked(source, user) }
   claim @inflow(user, values) == 0
-
-  prove every count in 0..=no_node { @inflow_from(count, user, values) == 0 }
 }
 
 pub spec fn Graph.listed_inflow(self, user: Node, values: Values) -> Int {
@@ -95,10 +89,7 @@ proof fn Graph.inflow_from_is_listed(self, user: Node, values: Values, count: In
   claim @inflow_from(count, user, values)
     == listed.sum(source => @flow_before(count, source, values))
 
-  if count == 0 {
-    sum_bounds(listed, source => @flow_before(count, source, values), 0, 0)
-    return
-  }
+  if count == 0 { return }
 
   last = Node(count - 1)
   @inflow_from_is_listed(user, values, count - 1)
@@ -106,18 +97,6 @@ proof fn Graph.inflow_from_is_listed(self, user: Node, values: Values, count: In
   if @is_linked(last, user) {
     at = @place(user, :sources, last)
     prove listed[at].node == last and listed[at].slope.exact() == @slope(last, user)
-    sum_differs_at(
-      listed,
-      at,
-      source => @flow_before(count, source, values),
-      source => @flow_before(count - 1, source, values),
-    )
-  } else {
-    sum_same(
-      listed,
-      source => @flow_before(count, source, values),
-      source => @flow_before(count - 1, source, values),
-    )
   }
 }
 
@@ -129,9 +108,4 @@ pub proof fn Graph.inflow_is_listed(self, user: Node, values: Values) {
   claim @inflow(user, values) == @listed_inflow(user, values)
 
   @inflow_from_is_listed(user, values, no_node)
-  sum_same(
-    @listed(user, :sources),
-    source => @flow_before(no_node, source, values),
-    source => source.slope.exact() * @value(source.node, values),
-  )
 }

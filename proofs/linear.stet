@@ -7,8 +7,6 @@ pub spec fn congruent(a: Int, b: Int) -> Bool { (a - b) % prime == 0 }
 pub proof fn scale(factor: Int, a: Int, b: Int) {
   require congruent(a, b)
   claim congruent(factor * a, factor * b)
-
-  prove factor * a - factor * b == factor * ((a - b) / prime) * prime
 }
 
 // A number for each step of a record, such as its derivative with respect to some input.

@@ -24,8 +24,6 @@ fn checked_factor(value: Int) -> Factor {
   base = Residue { value: generator }
   if raise(base, period).value != 1 { panic("the period isn't a cycle") }
   for turns in 1..value {
-    invariant every earlier in 1..turns { not is_cycle(period / value * earlier) }
-
     if raise(base, period / value * turns).value == 1 { panic("there's a shorter cycle") }
   }
 
@@ -39,15 +37,6 @@ proof fn powers_multiply(base: Int, m: Int, n: Int) {
   claim power_mod(base, m + n) == power_mod(base, m) * power_mod(base, n) % prime
 
   power_of_sum(base, m, n)
-  power_of_remainder(base, m, prime)
-  power_of_remainder(base, n, prime)
-  remainders_multiply(base.power(m), base.power(n))
-}
-
-proof fn remainders_multiply(a: Int, b: Int) {
-  require a >= 0, b >= 0
-  claim (a % prime) * (b % prime) % prime == a * b % prime
-  claim (a % prime) * b % prime == a * b % prime
 }
 
 proof fn powers_nest(base: Int, m: Int, n: Int) {
@@ -55,7 +44,6 @@ proof fn powers_nest(base: Int, m: Int, n: Int) {
   claim power_mod(power_mod(base, m), n) == power_mod(base, m * n)
 
   power_of_power(base, m, n)
-  power_of_remainder(base, m, prime)
   power_of_remainder(base.power(m), n, prime)
 }
 
@@ -79,15 +67,9 @@ proof fn has_factor(length: Int, known: Int, factor: Factor) {
   q = factor.value
   turns = length / known
   rest = period / (known * q)
-  prove length == known * turns
-  prove period == known * rest * q
   division_is_unique(period, q, known * rest, 0)
-  prove turns == q * (turns / q) + turns % q
-  prove length * rest == period * (turns / q) + period / q * (turns % q)
   cycles_repeat(length, rest, 0)
   cycles_repeat(period, turns / q, period / q * (turns % q))
-  prove turns % q == 0
-  division_is_unique(length, known * q, turns / q, 0)
 }
 
 spec fn product_of_factors(count: Int) -> Int {
@@ -119,7 +101,6 @@ proof fn powers_differ(low: Int, high: Int) {
     period_is_a_cycle(factors[0])
     powers_multiply(generator, low, period - high)
     powers_multiply(generator, high, period - high)
-    prove product_of_factors(14) == period by { unfold product_of_factors(14) 15 }
     has_factors(period - high + low, 14)
   }
 }
@@ -145,7 +126,6 @@ proof fn fermat(n: Int) {
   }
 
   pigeonhole_in_range(exponents, k => power_mod(generator, k), 1, prime)
-  prove any k in exponents { power_mod(generator, k) == n }
   prove every k in 0..period { power_mod(power_mod(generator, k), period) == 1 } by {
     period_is_a_cycle(factors[0])
     powers_nest(generator, k, period)
@@ -163,12 +143,5 @@ proof fn squaring(power: Int, square: Int, left: Int) {
   prove power_mod(square, 2) == square * square % prime by { unfold square.power(2) 3 }
 
   powers_nest(square, 2, left / 2)
-  if left % 2 == 1 {
-    half = power_mod(square, left - 1)
-    powers_multiply(square, 1, left - 1)
-    prove power_mod(square, 1) == square % prime
-    remainders_multiply(square, half)
-    remainders_multiply(square * half, power)
-    remainders_multiply(power * square, half)
-  }
+  if left % 2 == 1 { powers_multiply(square, 1, left - 1) }
 }

@@ -13,10 +13,8 @@ pub proof fn Steps.chain_rule(self, of: Int, by: Int) {
   require 0 <= of < @ends.size
   claim @derivative(of, by) == Int(of == by) + inflow(@terms(of), @derivatives_by(by))
 
-  unfold @derivatives_by(by)
   @forward_grows(@ends.size, by, of)
   prove every earlier in 0..of { @forward(of, by).at(earlier) == @derivative(earlier, by) } by {
-    @forward_grows(of, by, earlier)
     @forward_grows(@ends.size, by, earlier)
   }
 
@@ -27,22 +25,12 @@ pub proof fn Steps.chain_rule(self, of: Int, by: Int) {
   )
 }
 
-proof fn Steps.forward_agrees(self, other: Steps<N>, count: Int, by: Int) {
-  require @starts_like(other, count)
-  claim @forward(count, by) == other.forward(count, by)
-
-  if count > 0 { @forward_agrees(other, count - 1, by) }
-}
-
 // Recording more steps changes no derivative of an earlier one.
 pub proof fn Steps.keeps_earlier_derivatives(self, before: Steps<N>) {
   require @ends.size >= before.ends.size, @starts_like(before, before.ends.size)
   claim every of in 0..before.ends.size {
     every by: Position { @derivative(of, by) == before.derivative(of, by) }
   } by {
-    unfold @derivatives_by(by)
-    unfold before.derivatives_by(by)
-    @forward_agrees(before, of + 1, by)
     @forward_grows(@ends.size, by, of)
     before.forward_grows(before.ends.size, by, of)
   }
@@ -108,7 +96,6 @@ proof fn Steps.sweep_starts(self, derivatives: [N?]) {
   if N.is_exact() {
     prove every by: Position { @is_swept_by(derivatives, derivatives.size, 0, [], by) } by {
       nothing_weighs_nothing(derivatives, last, @derivatives_by(by))
-      scale(@derivatives_by(by).at(last), found(derivatives, last), 1)
     }
   }
 }
@@ -123,7 +110,6 @@ proof fn Steps.sweep_enters(self, derivatives: [N?], position: Int) {
     prove every by: Position {
       @is_swept_by(derivatives, position, factor, @terms(position), by)
     } by {
-      prove @is_swept_by(derivatives, position + 1, 0, [], by)
       @chain_rule(position, by)
     }
   }
@@ -151,7 +137,6 @@ proof fn Steps.sweep_follows(
   claim @is_swept(after, position, factor, rest)
 
   all = @terms_between(link, @ends[position])
-  prove all == [Term { source, slope }] + rest
   if N.is_exact() {
     prove every by: Position { @is_swept_by(after, position, factor, rest, by) } by {
       values = @derivatives_by(by)
@@ -166,21 +151,4 @@ proof fn Steps.sweep_follows(
 proof fn Steps.sweep_leaves(self, derivatives: [N?], position: Int, factor: Int, rest: [Term]) {
   require @is_swept(derivatives, position, factor, rest), factor == 0 or rest.is_empty()
   claim @is_swept(derivatives, position, 0, [])
-
-  if N.is_exact() {
-    prove every by: Position { @is_swept_by(derivatives, position, 0, [], by) } by {
-      prove @is_swept_by(derivatives, position, factor, rest, by)
-    }
-  }
-}
-
-proof fn Steps.sweep_ends(self, derivatives: [N?]) {
-  require 0 < derivatives.size <= @ends.size, @is_swept(derivatives, 0, 0, [])
-  claim every by: Position {
-    if N.is_exact() {
-      congruent(found(derivatives, by), @derivative(derivatives.size - 1, by))
-    }
-  } by {
-    prove @is_swept_by(derivatives, 0, 0, [], by)
-  }
 }

@@ -196,41 +196,14 @@ proof fn pending_changes<N: Scalar>(
   spec change = Int(after.at(position).user != no_node) - Int(before.at(position).user != no_node)
   claim after.pending(count) == before.pending(count) + if position < count { change } else { 0 }
 
-  if count > 0 {
-    pending_changes(before, after, position, count - 1)
-    prove count - 1 == position or after.at(Position(count - 1)) == before.at(Position(count - 1))
-  }
-}
-
-proof fn owed_changes<N: Scalar>(
-  before: Marks<N>,
-  after: Marks<N>,
-  position: Position,
-  count: Int,
-  user: Node,
-  values: Values,
-) {
-  require after.differs_at(before, position), count <= 1 << 32
-
-  spec value = values.at(position)
-  spec change = after.at(position).owed(user, value) - before.at(position).owed(user, value)
-  claim after.owed(count, user, values)
-    == before.owed(count, user, values) + if position < count { change } else { 0 }
-
-  if count > 0 {
-    owed_changes(before, after, position, count - 1, user, values)
-    prove count - 1 == position or after.at(Position(count - 1)) == before.at(Position(count - 1))
-  }
+  if count > 0 { pending_changes(before, after, position, count - 1) }
 }
 
 proof fn nothing_is_owed<N: Scalar>(marks: Marks<N>, count: Int, user: Node, values: Values) {
   require count <= 1 << 32, every position: Position { marks.at(position).user == no_node }
   claim marks.pending(count) == 0 and (user == no_node or marks.owed(count, user, values) == 0)
 
-  if count > 0 {
-    nothing_is_owed(marks, count - 1, user, values)
-    prove marks.at(Position(count - 1)).user == no_node
-  }
+  if count > 0 { nothing_is_owed(marks, count - 1, user, values) }
 }
 
 proof fn Tracer.total_changes(
@@ -249,8 +222,6 @@ proof fn Tracer.total_changes(
     == before.total(node, values)
       - before.traced.graph.inflow(node, values)
       - before.marks.at(position).owed(node, value)
-
-  owed_changes(before.marks, @marks, position, 1 << 32, node, values)
 }
 
 proof fn Tracer.marks_again(self, before: Tracer<N>, position: Position, user: Node, slope: Int) {
@@ -269,17 +240,6 @@ proof fn Tracer.marks_again(self, before: Tracer<N>, position: Position, user: N
   claim @open_links() <= before.open_links() + Int(user != no_node)
 
   pending_changes(before.marks, @marks, position, 1 << 32)
-  prove every values: Values {
-    every node: Node {
-      node == no_node
-        or congruent(
-          @total(node, values),
-          before.total(node, values) + Seen { user, slope }.owed(node, values.at(position)),
-        )
-    }
-  } by {
-    @total_changes(before, position, node, values)
-  }
 }
 
 proof fn Tracer.trace_starts(self, steps: Steps<N>) {
@@ -397,28 +357,9 @@ proof fn Tracer.follows_link(
   }
 }
 
-proof fn Tracer.follows_no_link(self, before: Tracer<N>, steps: Steps<N>, position: Position) {
-  require before.is_traced(steps, no_node, 0, []), @has_added(before, position, no_node, 0)
-  claim @is_traced(steps, no_node, 0, [])
-
-  prove every by: Position {
-    every node: Node { @is_traced_at(steps, no_node, 0, [], by, node) }
-  } by {
-    values = steps.derivatives_by(by)
-    prove before.is_traced_at(steps, no_node, 0, [], by, node) and before.may_be_named(by)
-    prove @expected(steps, node, values) == before.expected(steps, node, values)
-  }
-}
-
 proof fn Tracer.passes_over(self, steps: Steps<N>, user: Node, factor: Int, rest: [Term]) {
   require @is_traced(steps, user, factor, rest), user == no_node or rest.is_empty()
   claim @is_traced(steps, no_node, 0, [])
-
-  prove every by: Position {
-    every node: Node { @is_traced_at(steps, no_node, 0, [], by, node) }
-  } by {
-    prove @is_traced_at(steps, user, factor, rest, by, node)
-  }
 }
 
 proof fn Tracer.trace_ends(self, steps: Steps<N>, named: [Position]) {
