@@ -115,3 +115,14 @@ test "steps that earlier collections kept are dropped once they're abandoned" {
 
   expect tape.collect() == Collection { dropped: 120, folded: 0, links_removed: 360 }
 }
+
+test "keeping another tape's value doesn't disturb the input that has its place on this one" {
+  var other = Tape<F64>.new(), tape = Tape<F64>.new()
+  foreign = other.neg(other.neg(other.input(1.0)))
+  early = tape.input(2.0)
+  _ = tape.neg(early)
+  late = tape.input(5.0)
+  tape.collect([foreign])
+  expect tape.step_count() == 2
+  expect tape.gradient(tape.mul(early, late)) == [5.0, 2.0]
+}
