@@ -50,18 +50,32 @@ These times are for recording, collecting and one gradient, on one core, from be
 | Pendulum, two variables | 10 million | 60 million | under 4,000 | 10 s | under 15 MB |
 | Lorenz system, three variables | 10 million | 140 million | 30 million | 14 s | 1.4 GB |
 
-On the tape, a step takes 4 bytes and a link 12. A collection briefly needs several times that for the part that it goes over, which is what's new and as far back as anything changed. So collect as you go, and not just at the end. A tape has room for about 2^32 steps and as many links, and then fails with `full`.
+On the tape, a step takes 4 bytes and a link 12. A collection briefly needs several times that for the part that it goes over, which is what's new and as far back as anything changed. So collect as you go, and not just at the end. Once a large tape has shrunk to half its peak, a collection gives the memory back. A tape has room for about 2^32 steps and as many links, and then fails with `full`.
 
-## What's proved, checked and tested
-**Proved**
-- Exact mode's addition, negation and multiplication are those of the integers modulo 2^61 - 1, and regrouping its sums and products never changes them. Its division is refused exactly when the divisor is zero. The quotient itself is only tested.
+## What's proved and tested
+**Proved, in exact mode**
+- Every input, and every value that's held or in `keep`, has the same gradient before and after a collection. No other call changes a value's derivatives either.
+- A gradient is what the chain rule gives for the links and slopes on the tape.
+- Addition, negation, multiplication and division are those of the integers modulo 2^61 - 1. Division is refused exactly when the divisor is zero.
 
-**Checked on every call**
-- The tape stays in dependency order. Each link is checked as it's recorded or written back by a collection, and it's proved that nothing else can break the order.
-- Folding a step that has several users doesn't increase the number of links. A step with one user hands its links to that user and loses one, so that fold has no check.
+**Proved, in both modes**
+- After a collection, just the inputs, the constants and the values that were held or in `keep` are on the tape. The gradient of any other fails with `not_on_tape`, and no later call brings it back. A collection only fails if something in `keep` isn't on the tape.
+- No fold increases the number of links, whether its step has one user or several, and nor does a whole collection.
+- The tape stays in dependency order.
+- A call that fails leaves the tape as it was, and a tape never has more steps or links than it has room for.
+
+proved.stet states the main rules in terms of the package's own calls. Each function's claims are at its top, and the lemmas are in proofs/.
+
+**Where the proofs stop**
+- They say nothing about the arithmetic of floats, or of a `Scalar` of your own.
+- They cover the calls that return. That a call ends, and doesn't panic, is only tested. Indexes and sums that aren't proved safe are checked as they run.
+- A collector that removed nothing from the record would meet them too. How much goes is only tested.
 
 **Only tested**
-- Gradients are right, and in exact mode every held value has the same one before and after a collection. Random calculations are compared with a separate forward-mode model.
-- Inputs and held values survive, and a collected value is refused.
-- A collection leaves no abandoned step, no parallel links, and no step that could still be folded.
-- Float gradients survive a collection to within rounding, and a million rounds of each of eight shapes of tape finish in good time, at the expected size.
+- Each operation records the right number, links and slopes, and returns the value for that step. Random exact calculations are compared with a separate forward-mode model, and the functions of floats with finite differences. `derivative` picks the right part of the gradient.
+- A collection leaves no abandoned step, no parallel links, and no step that could still be folded, and its counts are right.
+- Float gradients survive a collection to within rounding.
+- `folds_exactly` says no if a collector loses a link, moves it or gets its slope wrong. It's proved that it runs the real collector.
+- A call fails with `full` just when its step or its links don't fit. The tests use a tape with room for a few steps.
+- A million rounds of each of eight shapes of tape finish in good time, at the expected size (test/long-runs.sh).
+- Five million rounds of the logistic map hold under 8 MB, and a tape gives its memory back, whether it shrinks at once or a little at a time (test/memory.stet).
