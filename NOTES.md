@@ -24,5 +24,5 @@
 - Derivatives are only taken with respect to inputs. Asking for another fails with `not_an_input`.
 - Dividing by zero fails with `division_by_zero` in exact mode. Floats give an infinity or NaN.
 - A call fails with `full` only if its own step, or its links to operands that aren't constants, don't fit.
-- A tape may keep the memory for twice its steps and links, and for 65,536 more. A collection gives back the rest.
+- A collection gives memory back once the tape's peak, in steps and links, is over twice what's left plus 65,536.
 - A call that fails leaves the tape as it was.
