@@ -91,6 +91,15 @@ test "each function of floats gives its own result" {
   expect results == [2.0, 32.0, four.exp(), four.ln(), four.sin(), four.cos()]
 }
 
+test "a huge angle has a sine and a cosine, and so do their slopes" {
+  var tape = Tape<F64>.new()
+  x = tape.input(1e22)
+  (sine, cosine) = (-0.8522008497671888, 0.5232147853951389)
+  expect tape.sin(x).number.is_near(sine, 1e-15) and tape.cos(x).number.is_near(cosine, 1e-15)
+  expect tape.derivative(tape.sin(x), x).is_near(cosine, 1e-15)
+  expect tape.derivative(tape.cos(x), x).is_near(-sine, 1e-15)
+}
+
 test "a power of zero is flat, even at zero" {
   var tape = Tape<F64>.new()
   one = tape.pow(tape.input(0.0), 0.0)
