@@ -276,12 +276,16 @@ pub fn Tape.ln<N: Real>(edit self, x: Value<N>) -> Value<N> fails Problem {
 }
 
 pub fn Tape.sin<N: Real>(edit self, x: Value<N>) -> Value<N> fails Problem {
-  @record_one(x.number.sin(), x, x.number.cos())
+  @record_one(sine(x.number), x, cosine(x.number))
 }
 
 pub fn Tape.cos<N: Real>(edit self, x: Value<N>) -> Value<N> fails Problem {
-  @record_one(x.number.cos(), x, -x.number.sin())
+  @record_one(cosine(x.number), x, -sine(x.number))
 }
+
+// A float's plain `sin` and `cos` give NaN past 2^53.
+fn sine<N: Real>(angle: N) -> N { N(F64(angle).sin_full_range()) }
+fn cosine<N: Real>(angle: N) -> N { N(F64(angle).cos_full_range()) }
 
 // Returns the derivative of a value with respect to each input, in the order they were added.
 pub fn Tape.gradient(self, value: Value<N>) -> List<N> fails Problem {
