@@ -132,3 +132,17 @@ test "a whole power of zero or a negative number has its usual slope" {
     expect y.number == number and tape.derivative(y, x) == slope
   }
 }
+
+test "a tiny divisor or base has a finite slope, if that fits in a float" {
+  var tape = Tape<F64>.new()
+  x = tape.input(1e-310)
+  expect tape.derivative(tape.div(tape.constant(0.0), x), x) == 0.0
+  expect tape.derivative(tape.div(tape.constant(1e-313), x), x).is_near(-1e307, 1e298)
+  expect tape.derivative(tape.pow(x, 0.001), x).is_near(4.897788193684e306, 1e297)
+}
+
+test "a huge even power falls where its base is negative" {
+  var tape = Tape<F64>.new()
+  x = tape.input(-1.0)
+  expect tape.derivative(tape.pow(x, 1e16), x) == -1e16
+}
