@@ -247,8 +247,11 @@ pub fn Tape.mul(edit self, a: Value<N>, b: Value<N>) -> Value<N> fails Problem {
 // Dividing by zero fails in exact mode. With floats it gives an infinity or NaN, as `/` does.
 pub fn Tape.div(edit self, a: Value<N>, b: Value<N>) -> Value<N> fails Problem {
   quotient = a.number.over(b.number) else fail :division_by_zero
-  reciprocal = N.from_int(1).over(b.number) else fail :division_by_zero
-  @record_two(quotient, a, reciprocal, b, quotient.times(reciprocal).negated())
+  by_a = N.from_int(1).over(b.number) else fail :division_by_zero
+
+  // This doesn't multiply by `by_a`, which can overflow where the product wouldn't.
+  by_b = quotient.negated().over(b.number) else fail :division_by_zero
+  @record_two(quotient, a, by_a, b, by_b)
 }
 
 pub fn Tape.neg(edit self, x: Value<N>) -> Value<N> fails Problem {
@@ -261,9 +264,19 @@ pub fn Tape.sqrt<N: Real>(edit self, x: Value<N>) -> Value<N> fails Problem {
 }
 
 pub fn Tape.pow<N: Real>(edit self, x: Value<N>, exponent: N) -> Value<N> fails Problem {
+  power = x.number.pow(exponent)
+  @record_one(power, x, N(power_slope(F64(x.number), F64(exponent), F64(power))))
+}
+
+// Returns the derivative of `power`, which is `base` to the `exponent`.
+fn power_slope(base: F64, exponent: F64, power: F64) -> F64 {
   // The usual formula would give NaN for the slope of x^0 at 0.
-  slope = if exponent == 0.0 { N(0) } else { exponent * x.number.pow(exponent - 1.0) }
-  @record_one(x.number.pow(exponent), x, slope)
+  if exponent == 0.0 { return 0.0 }
+
+  // It also goes wrong if only its power overflows, or if the exponent is too large to lower by 1.
+  usual = exponent * base.pow(exponent - 1.0)
+  is_sound = usual.is_finite() and exponent.abs() < F64(1 << 53)
+  if is_sound or base == 0.0 or not power.is_finite() { usual } else { exponent * power / base }
 }
 
 pub fn Tape.exp<N: Real>(edit self, x: Value<N>) -> Value<N> fails Problem {
