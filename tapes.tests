@@ -247,6 +247,17 @@ test "the exact check says no if any link of a held or a kept value comes out wr
   })
 }
 
+test "the exact check sees a wrong link behind slopes of 4 and -1, or one that's nearly 2" {
+  var tape = Tape<F64>.new()
+  product = tape.mul(tape.input(3.0), tape.input(0.5))
+  slopes = each(List.filled(1, 1.9999999999999996), [4.0, -1.0])
+  y = tape.record(1.0, slopes.map(slope => (product, slope)))
+  expect not tape.keeps_gradients([y], (edit twin, held) => {
+    twin.steps = with_slip(twin.steps, :loses_it, 0)
+    twin.collect(held)
+  })
+}
+
 test "the exact twin has the same links, with each slope's bits" {
   var tape = Tape<F64>.new()
   x = tape.input(3.0)
