@@ -258,6 +258,22 @@ test "the exact check sees a wrong link behind slopes of 4 and -1, or one that's
   })
 }
 
+test "the exact check sees a wrong link on any path, whatever the slopes" (slopes: [F64; 5]) {
+  var tape = Tape<F64>.new()
+  (x, y) = (tape.input(3.0), tape.input(0.5))
+  first = tape.record(1.0, [(x, slopes[0]), (y, slopes[1])])
+  last = tape.record(1.0, [(first, slopes[2]), (first, slopes[3]), (y, slopes[4])])
+  expect tape.folds_exactly([last])
+  for slip in Slip.all {
+    for link in [0, 1, 4] {
+      expect not tape.keeps_gradients([last], (edit twin, held) => {
+        twin.steps = with_slip(twin.steps, slip, link)
+        twin.collect(held)
+      })
+    }
+  }
+}
+
 test "the exact twin has the same links, with each slope's bits" {
   var tape = Tape<F64>.new()
   x = tape.input(3.0)
