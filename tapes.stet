@@ -5,6 +5,8 @@
 
 pub module
 
+import random
+
 import ./collector { Compacted }
 import ./proofs/linear { congruent }
 import ./residue
@@ -491,10 +493,12 @@ fn Tape.keeps_gradients<N: Real>(
   before == held.map(value => twin.gradient(value))
 }
 
-// The folds don't depend on the slopes, so each float's bits can stand in for it.
+// The folds don't depend on the slopes, so any numbers can stand in for them. Scrambled ones are
+// best, since a wrong link wouldn't show behind slopes that were zero, or that canceled.
 fn Tape.exact_twin<N: Real>(self) -> Tape<Residue> {
+  var rng = random.new(0)
   Tape {
-    steps: @steps.map(slope => Residue(Int.wrap(F64(slope).bits()))),
+    steps: @steps.map(_ => Residue(rng.below(prime))),
     inputs: @inputs,
     holds: @holds,
     survivors: @survivors,

@@ -274,14 +274,13 @@ test "the exact check sees a wrong link on any path, whatever the slopes" (slope
   }
 }
 
-test "the exact twin has the same links, with each slope's bits" {
+test "the exact twin has the same links, each with a slope of its own" {
   var tape = Tape<F64>.new()
   x = tape.input(3.0)
-  _ = tape.record(1.0, [(x, 1.0), (x, 0.1), (x, -2.0), (x, 0.0)])
+  _ = tape.record(1.0, [(x, 1.0), (x, 1.0), (x, -2.0), (x, 0.0)])
   twin = tape.exact_twin()
   expect twin.steps.ends == tape.steps.ends and twin.steps.sources == tape.steps.sources
-  expect twin.steps.slopes
-    == [0x3ff0_0000_0000_0000, 0x3fb9_9999_9999_999a, -(1 << 62), 0].map(bits => Residue(bits))
+  expect Set.of(twin.steps.slopes.map(slope => slope.value)).size == 4
 }
 
 test "the exact check refuses a collected value" {
