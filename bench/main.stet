@@ -1,5 +1,5 @@
-// Times recording and collecting on tapes of several shapes. The argument is how many rounds to
-// run.
+// Times recording and collecting on tapes of several shapes. The first argument is how many rounds
+// to run. With --check, it also times the exact check of each finished tape.
 
 import tapes { Tape, Value }
 
@@ -138,12 +138,13 @@ fn trail(edit tape: Tape<F64>, rounds: Int) -> Number {
 fn main() -> u8 {
   args = Env.args()
   rounds = args.first()?.to_int() else {
-    Log.line("usage: bench ROUNDS [SHAPE...]")
+    Log.line("usage: bench ROUNDS [--check] [SHAPE...]")
     return 2
   }
 
+  is_checked = args.any(arg => arg == "--check")
   for shape in Shape.all {
-    if args.size > 1 and not args.any(arg => arg == shape.name) { continue }
+    if args.size > 1 + Int(is_checked) and not args.any(arg => arg == shape.name) { continue }
     start = Clock.monotonic()
     var tape = Tape<F64>.new()
     result = run(shape, edit tape, rounds)
@@ -152,6 +153,12 @@ fn main() -> u8 {
     Console.print(
       "{shape.name} {size} slope={slope.to_fixed(4)} ms={(Clock.monotonic() - start).ms()}"
     )
+
+    if is_checked {
+      check_start = Clock.monotonic()
+      is_exact = tape.folds_exactly([result])
+      Console.print("{shape.name} exact={is_exact} ms={(Clock.monotonic() - check_start).ms()}")
+    }
   }
 
   0

@@ -26,3 +26,5 @@ check dense 0.0200 25000        # Every item is the mean of 50.
 check total 1.0000 1500000
 check fit -10.0000 1000004      # -2 * (6 - 1)
 check trail 1000000.0000 1500000
+
+timeout 60 tmp/long-runs 1000000 --check trail | grep exact=true
