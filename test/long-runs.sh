@@ -1,17 +1,17 @@
 #!/bin/sh
-# Runs each of the benchmark's shapes for a million rounds, and checks its slope and its tape's size.
-# A shape that took quadratic time would run into the timeout.
+# Runs each of the benchmark's shapes for a million rounds, and checks its slope, its tape's size
+# and its folds. A shape that took quadratic time at any stage would run into the timeout.
 set -e
 mkdir -p tmp
 stet build bench/main.stet -o tmp/long-runs
 
 # check SHAPE SLOPE MOST_STEPS
 check() {
-  line=$(timeout 60 tmp/long-runs 1000000 "$1")
+  line=$(timeout 60 tmp/long-runs 1000000 --check "$1")
   echo "$line"
   case "$line" in
-    *" slope=$2"*) ;;
-    *) echo "expected a slope of $2"; exit 1 ;;
+    *" slope=$2"*" exact=true "*) ;;
+    *) echo "expected a slope of $2, and exact folds"; exit 1 ;;
   esac
 
   steps=${line#*steps=}
@@ -26,5 +26,3 @@ check dense 0.0200 25000        # Every item is the mean of 50.
 check total 1.0000 1500000
 check fit -10.0000 1000004      # -2 * (6 - 1)
 check trail 1000000.0000 1500000
-
-timeout 60 tmp/long-runs 1000000 --check trail | grep exact=true
