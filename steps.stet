@@ -159,6 +159,17 @@ pub fn Steps.map<N: Scalar, M: Scalar>(self, convert: fn(N) -> M) -> Steps<M> {
   Steps { ends: @ends, sources: @sources, slopes: @slopes.map(convert), capacity: @capacity }
 }
 
+// Adds to each step's rate of change what flows into it from its sources, by the chain rule.
+pub fn Steps.sweep_forward(self, edit rates: [N]) {
+  require rates.size == @ends.size
+
+  for position, end in @ends {
+    for link in @start(position)..end {
+      rates[position] = rates[position].plus(@slopes[link].times(rates[@sources[link]]))
+    }
+  }
+}
+
 // Returns the derivative of one step with respect to each of some others.
 pub fn Steps.gradient(self, of: Position, inputs: [Position]) -> List<N> {
   require of < @ends.size

@@ -465,8 +465,8 @@ pub fn Tape.collect_if_due(
 }
 
 // Checks in exact mode the very folds that `collect(keep)` would make on a tape of floats, and says
-// whether every held value keeps its gradient. It works on a copy, and takes two gradients for each
-// held value. If it passes, any change in a float gradient comes from floating point alone.
+// whether every held value keeps its gradient. It works on a copy, and takes about as long as the
+// collection would. If it passes, any change in a float gradient comes from floating point alone.
 pub fn Tape.folds_exactly<N: Real>(self, keep: [Value<N>] = []) -> Bool fails Problem {
   // The real collector is never wrong, so no test could tell this from a check that was skipped.
   claim if succeeds {
@@ -488,9 +488,21 @@ fn Tape.keeps_gradients<N: Real>(
     held.push(Value { number: Residue(0), origin: :step(serial) })
   }
 
-  before = held.map(value => twin.gradient(value))
+  // Two gradients that differ agree along just one direction in 2^61, so a scrambled one will do.
+  var rng = random.new(1)
+  direction = @inputs.map(_ => Residue(rng.below(prime)))
+  before = twin.derivatives_along(direction, held)
   collect(edit twin, held)
-  before == held.map(value => twin.gradient(value))
+  before == twin.derivatives_along(direction, held)
+}
+
+// Returns how fast each value changes, if the inputs change at these rates. One sweep finds them
+// all, where their gradients would take one each.
+fn Tape.derivatives_along(self, direction: [N], values: [Value<N>]) -> List<N> fails Problem {
+  var rates = List.filled(@steps.count(), N.from_int(0))
+  for index, position in @inputs { rates[position] = direction[index] }
+  @steps.sweep_forward(edit rates)
+  values.map(value => if @position(value) is some(at) { rates[at] } else { N.from_int(0) })
 }
 
 // The folds don't depend on the slopes, so any numbers can stand in for them. Scrambled ones are

@@ -178,6 +178,26 @@ test "the same holds of frequent collections, on a tape that mostly can't be fol
   }
 }
 
+test "derivatives along a direction are the gradients, weighted by it" (seed: u32) {
+  var run = Run { rng: random.new(seed), tape: Tape.new() }
+  run.add_constant()
+  for _ in 0..max_inputs {
+    run.add_input()
+    for _ in 0..run.rng.below(10) { run.calculate(5) }
+  }
+
+  weights = List.filled_by(max_inputs, _ => run.rng.below(modulus))
+  values = run.known.map(known => known.value)
+  for i, rate in run.tape.derivatives_along(weights.map(weight => Residue(weight)), values) {
+    var expected = 0
+    for j, part in run.known[i].gradient {
+      expected = reduced(expected + product(weights[j], part))
+    }
+
+    expect rate.value == expected
+  }
+}
+
 test "floats are folded just as their exact twin is, and keep their gradients" (seed: u32) {
   var rng = random.new(seed), tape = Tape<F64>.new(), uncollected = Tape<F64>.new()
   var xs = List.filled_by(4, i => tape.input(F64(i)))
