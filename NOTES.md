@@ -1,6 +1,7 @@
 # Notes
 
 ## Open questions
+- **May a collection skip a fold that costs far more than it saves?** SPEC.md folds "whenever that makes the record smaller", and we follow it. On some tapes only one step can be folded at a time, and each fold moves all the links so far to save one or a few. So a three-term recurrence can take 20 s for 20,000 rounds, and half a day for a million (README.md, "When it's slow"). A limit on a collection's work would bring that down to seconds. It would give up rule 6, and a tape with very many inputs that now stays small could grow.
 - **Should a group of steps be folded together?** SPEC.md judges one step at a time. In an iteration whose three or more variables all feed each other, each step can have three links in and three out, so folding it would turn six links into nine, although folding a whole round would save links. We follow SPEC.md, so such a tape shrinks by a constant factor, and still grows with the iteration.
 - **Is a fold that leaves the number of links unchanged "smaller"?** We say yes, since the tape loses a step.
 

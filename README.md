@@ -52,6 +52,15 @@ These times are for recording, collecting and one gradient, on one core, from be
 
 On the tape, a step takes 4 bytes and a link 12. A collection briefly needs several times that for the part that it goes over, which is what's new and as far back as anything changed. So collect as you go, and not just at the end. Once a large tape has shrunk to half its peak, a collection gives the memory back. A tape has room for about 2^32 steps and as many links, and then fails with `full`.
 
+## When it's slow
+A gradient takes time in proportion to the tape up to its value.
+
+A collection makes every fold that it may, and on a few tapes that takes quadratic time. Each fold there makes the next one possible, and passes ever more links on to it. It happens to a recurrence that uses its last three values, in two cases:
+- It starts from constants, and has a new input in every round.
+- You hold a reading from every round, and then collect without keeping all three values.
+
+20,000 such rounds take 20 to 30 s. To prevent the first case, hold all three values of one early round. To prevent the second, go on keeping all three of the last round. A million rounds then take a second or two, and leave twice as many steps.
+
 ## What's proved and tested
 **Proved, in exact mode**
 - Every input, and every value that's held or in `keep`, has the same gradient before and after a collection. No other call changes a value's derivatives either.

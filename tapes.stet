@@ -449,7 +449,8 @@ fn Tape.give_memory_back(edit self) {
 
 // Collects once at least `min_size` steps and links have been recorded since the last collection.
 // Call it each time around a loop. It waits longer after a collection that had much to go over, so
-// the total cost stays in proportion to what's recorded. The default keeps the work in the cache.
+// going over the tape costs in proportion to what's recorded. The folds themselves can cost more,
+// as README.md says. The default keeps the work in the cache.
 pub fn Tape.collect_if_due(
   edit self,
   keep: [Value<N>] = [],

@@ -116,6 +116,21 @@ test "steps that earlier collections kept are dropped once they're abandoned" {
   expect tape.collect() == Collection { dropped: 120, folded: 0, links_removed: 360 }
 }
 
+test "each fold of a recurrence makes the next possible, until a round whose values are held" {
+  var tape = Tape<F64>.new(), xs = List.filled(3, tape.constant(0.0))
+  is_held = each(false, true)
+  for round in 1..=100 {
+    operands = xs.map(x => (x, 0.25)) + [(tape.input(1.0), 1.0)]
+    xs = [xs[1], xs[2], tape.record(1.0, operands)]
+    if is_held and round == 10 {
+      for x in xs { tape.hold(x) }
+    }
+  }
+
+  // Only the earliest unnamed step can ever be folded, and it has a link from each input so far.
+  expect tape.collect(xs).folded == if is_held { 7 } else { 97 }
+}
+
 test "keeping another tape's value doesn't disturb the input that has its place on this one" {
   var other = Tape<F64>.new(), tape = Tape<F64>.new()
   foreign = other.neg(other.neg(other.input(1.0)))
