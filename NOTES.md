@@ -2,6 +2,8 @@
 
 ## Open questions
 - **May a collection skip a fold that costs far more than it saves?** SPEC.md folds "whenever that makes the record smaller", and we follow it. On some tapes only one step can be folded at a time, and each fold moves all the links so far to save one or a few. So a three-term recurrence can take 20 s for 20,000 rounds, and half a day for a million (README.md, "When it's slow"). A limit on a collection's work would bring that down to seconds. It would give up rule 6, and a tape with very many inputs that now stays small could grow.
+- **Should a tape refuse another tape's values?** It can't tell them from its own. So `x * x` at 3, passed to a tape that holds `sin(10)` in that place, gets the gradient -0.84, and releasing it ends the hold on the sine. Rules 1, 3 and 7 assume that nobody does this. To refuse it, each tape would need an id: a random one, which every importing program would have to grant, or one that the caller passes to `Tape.new`. Neither would tell a tape from its copy.
+- **Does a float gradient have to survive where a product of slopes overflows?** SPEC.md only promises exact mode. A gradient multiplies from the result backward, and collecting as you go multiplies forward, so either can overflow or underflow where the other doesn't. After 1,300 chaotic rounds of the logistic map and 500 calm ones, a gradient of -2e211 becomes -Infinity. Giving each slope an exponent of its own would prevent that, with larger links and slower folds.
 - **Should a group of steps be folded together?** SPEC.md judges one step at a time. In an iteration whose three or more variables all feed each other, each step can have three links in and three out, so folding it would turn six links into nine, although folding a whole round would save links. We follow SPEC.md, so such a tape shrinks by a constant factor, and still grows with the iteration.
 - **Is a fold that leaves the number of links unchanged "smaller"?** We say yes, since the tape loses a step.
 
@@ -24,6 +26,8 @@
 - Holding or releasing an input or a constant does nothing. Releasing any other value that isn't held fails with `not_held`. A released value can be used until the next collection.
 - Derivatives are only taken with respect to inputs. Asking for another fails with `not_an_input`.
 - Dividing by zero fails with `division_by_zero` in exact mode. Floats give an infinity or NaN.
+- `ln` has the slope 1 / x even where x is negative and its result is NaN. At -0.0, the infinite slopes of `ln` and `sqrt` are negative.
+- `collect_if_due` only looks at `keep` when it collects, so it can be late to refuse a collected value there.
 - A call fails with `full` only if its own step, or its links to operands that aren't constants, don't fit.
 - A collection gives memory back once the tape's peak, in steps and links, is over twice what's left plus 65,536.
 - A call that fails leaves the tape as it was.

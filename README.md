@@ -35,7 +35,9 @@ demo/main.stet runs the same iteration with floats and in exact mode. Build it w
 | `folds_exactly(keep)` | Checks in exact mode the folds that `collect(keep)` would make on a tape of floats. |
 | `step_count()`, `link_count()` | Returns the tape's size. |
 
-Inputs and constants are always kept. Any other value that wasn't held during a collection fails with `not_on_tape` from then on. Use a value only with the tape that made it: one from another tape is refused only if this tape has no such step.
+Inputs and constants are always kept. Any other value that wasn't held during a collection fails with `not_on_tape` from then on.
+
+**Use a value only with the tape that made it.** If you start a new tape, carry a value over by `tape.input(value.number)`. One from another tape is taken for this tape's own input or step in the same place, if there is one. You then get a wrong gradient, or release the wrong value, with no error. A copy of a tape counts as another tape for any value that's made after the copy.
 
 **Exact mode** is a `Tape<Residue>`, whose numbers are integers modulo the prime 2^61 - 1, written `Residue(5)`. There a collection changes no gradient at all. With floats, it multiplies and adds in another order, so rounding can differ, and so can the point at which a product overflows or underflows. The folds never depend on the numbers, so both modes make the same ones.
 
@@ -65,10 +67,10 @@ A collection makes every fold that it may, and on a few tapes that takes quadrat
 **Proved, in exact mode**
 - Every input, and every value that's held or in `keep`, has the same gradient before and after a collection. No other call changes a value's derivatives either.
 - A gradient is what the chain rule gives for the links and slopes on the tape.
-- Addition, negation, multiplication and division are those of the integers modulo 2^61 - 1. Division is refused exactly when the divisor is zero.
+- A `Residue`'s own addition, negation, multiplication and division are those of the integers modulo the prime, and it has a quotient exactly when the divisor isn't zero. That a tape's `add`, `div` and the rest use them rightly is only tested.
 
 **Proved, in both modes**
-- After a collection, just the inputs, the constants and the values that were held or in `keep` are on the tape. The gradient of any other fails with `not_on_tape`, and no later call brings it back. A collection only fails if something in `keep` isn't on the tape.
+- After a collection, just the inputs, the constants and the values that were held or in `keep` can be used. The gradient of any other fails with `not_on_tape`, and no later call brings it back. A collection only fails if something in `keep` isn't on the tape.
 - No fold increases the number of links, whether its step has one user or several, and nor does a whole collection.
 - The tape stays in dependency order.
 - A call that fails leaves the tape as it was, and a tape never has more steps or links than it has room for.
@@ -77,14 +79,15 @@ proved.stet states the main rules in terms of the package's own calls. Each func
 
 **Where the proofs stop**
 - They say nothing about the arithmetic of floats, or of a `Scalar` of your own.
+- They can't tell a value of another tape from one of this tape's.
 - They cover the calls that return. That a call ends, and doesn't panic, is only tested. Indexes and sums that aren't proved safe are checked as they run.
 - A collector that removed nothing from the record would meet them too. How much goes is only tested.
 
 **Only tested**
-- Each operation records the right number, links and slopes, and returns the value for that step. Random exact calculations are compared with a separate forward-mode model, and the functions of floats with finite differences. `derivative` picks the right part of the gradient.
+- Each operation records the right number, links and slopes, and returns the value for that step. Random exact calculations are compared with a separate forward-mode model, and the functions of floats with finite differences. The slopes of floats are also tried on numbers of every size. `derivative` picks the right part of the gradient.
 - A collection leaves no abandoned step, no parallel links, and no step that could still be folded, and its counts are right.
-- Float gradients survive a collection to within rounding.
-- `folds_exactly` says no if a collector loses a link, moves it or gets its slope wrong. It's proved that it runs the real collector.
+- Float gradients survive a collection to within rounding, where no product of slopes overflows or underflows.
+- `folds_exactly` says no if a collector loses a link, moves it or gets its slope wrong, whatever the tape's numbers are. It uses scrambled numbers in their place, so it could miss a fault by a vanishingly small chance. It's proved that it runs the real collector.
 - A call fails with `full` just when its step or its links don't fit. The tests use a tape with room for a few steps.
-- A million rounds of each of eight shapes of tape finish in good time, at the expected size (test/long-runs.sh).
+- A million rounds of each of eight shapes of tape finish in good time, at the expected size, and pass `folds_exactly` (test/long-runs.sh).
 - Five million rounds of the logistic map hold under 8 MB, and a tape gives its memory back, whether it shrinks at once or a little at a time (test/memory.stet).
