@@ -1,7 +1,6 @@
 # Notes
 
 ## Open questions
-- **May a collection skip a fold that costs far more than it saves?** SPEC.md folds "whenever that makes the record smaller", and we follow it. On some tapes only one step can be folded at a time, and each fold moves all the links so far to save one or a few. So a three-term recurrence can take 20 s for 20,000 rounds, and half a day for a million (README.md, "When it's slow"). A limit on a collection's work would bring that down to seconds. It would give up rule 6, and a tape with very many inputs that now stays small could grow.
 - **Should a tape refuse another tape's values?** It can't tell them from its own. So `x * x` at 3, passed to a tape that holds `sin(10)` in that place, gets the gradient -0.84, and releasing it ends the hold on the sine. Rules 1, 3 and 7 assume that nobody does this. To refuse it, each tape would need an id: a random one, which every importing program would have to grant, or one that the caller passes to `Tape.new`. Neither would tell a tape from its copy.
 - **Does a float gradient have to survive where a product of slopes overflows?** SPEC.md only promises exact mode. A gradient multiplies from the result backward, and collecting as you go multiplies forward, so either can overflow or underflow where the other doesn't. After 1,300 chaotic rounds of the logistic map and 500 calm ones, a gradient of -2e211 becomes -Infinity. Giving each slope an exponent of its own would prevent that, with larger links and slower folds.
 - **Should a group of steps be folded together?** SPEC.md judges one step at a time. In an iteration whose three or more variables all feed each other, each step can have three links in and three out, so folding it would turn six links into nine, although folding a whole round would save links. We follow SPEC.md, so such a tape shrinks by a constant factor, and still grows with the iteration.
@@ -9,12 +8,14 @@
 
 ## Rules that must always hold
 1. My gradient is the derivative of what I calculated, and a calculation that I abandoned has no effect on it.
-2. In exact mode, every value that I hold has the same gradient before and after a collection.
+2. In exact mode, every value that I hold has the same gradient before and after a collection, however many folds it leaves unmade.
 3. My inputs and the values that I hold are never folded away or dropped.
 4. No fold increases the number of links.
 5. The tape stays in dependency order: a step links only to earlier steps.
-6. A collection leaves no step that I've abandoned, and none that could still be folded.
+6. A collection leaves no step that I've abandoned, and no parallel links. If it begins with at most 1,000 steps and links together, it makes every fold. Otherwise it may leave costly ones, but a costly part of my tape never stops the cheap folds in another part, then or later.
 7. If I use a value that has been collected, I'm told so, and never get another value's gradient.
+8. Whatever I've recorded, a collection's work is about in proportion to the tape's size, and a loop that calls `collect_if_due` costs about in proportion to what it records. A logarithm's factor is allowed.
+9. Which folds are made depends only on my calls, and never on the numbers, a clock or chance.
 
 ## Other rules
 - A step is "unnamed" if it's neither an input, nor held, nor in the collection's `keep` list.

@@ -1,5 +1,5 @@
 # tapes
-Automatic differentiation of long iterations, on a tape that doesn't have to outgrow memory. The tape records each operation with its local derivatives. A collection traces back from the values that you still hold, drops the steps that you've abandoned, and folds unnamed steps into their neighbors whenever that doesn't add links. The smaller tape gives the same gradients.
+Automatic differentiation of long iterations, on a tape that doesn't have to outgrow memory. The tape records each operation with its local derivatives. A collection traces back from the values that you still hold, drops the steps that you've abandoned, and folds unnamed steps into their neighbors whenever that doesn't add links or take too long. The smaller tape gives the same gradients.
 
 Add it to a Stet project with `stet add PATH/TO/THIS/FOLDER course/tapes`, and then:
 
@@ -54,18 +54,23 @@ These times are for recording, collecting and one gradient, on one core, from be
 
 On the tape, a step takes 4 bytes and a link 12. A collection briefly needs several times that for the part that it goes over, which is what's new and as far back as anything changed. So collect as you go, and not just at the end. Once a large tape has shrunk to half its peak, a collection gives the memory back. A tape has room for about 2^32 steps and as many links, and then fails with `full`.
 
-## When it's slow
-A gradient takes time in proportion to the tape up to its value.
+## Time, and when folds are left
+A gradient takes time in proportion to the tape up to its value. A collection takes time about in proportion to the tape, whatever its shape, and a loop that calls `collect_if_due` about in proportion to what it records.
 
-A collection makes every fold that it may, and on a few tapes that takes quadratic time. Each fold there makes the next one possible, and passes ever more links on to it. It happens to a recurrence that uses its last three values, in two cases:
-- It starts from constants, and has a new input in every round.
+To keep to that, a collection that begins with more than 1,000 steps and links may leave costly folds unmade. The tape is then larger than it could be, and gives the same gradients. A fold's work is its step's links in times its links out.
+- Work of up to 64 is always allowed.
+- Beyond that, a step has an allowance of 16 for itself and 16 for each of its links. A folded step passes on what it didn't use to its unnamed neighbors. No other step can spend it, so a costly part of the tape doesn't stop the cheap folds in another.
+- Anything more comes out of a shared reserve, of 4 for each step and link that's being worked on, cheapest fold first. If that's too little, the fold is left.
+
+Testing whether a step may be folded is paid for in the same way, and so is searching for the steps that a new link has made foldable. Only the calls that you made decide all this. Abandoned steps are always dropped, parallel links are always merged, and a step with just one user is folded into it however wide it is. Folds that were left are tried again when a later collection goes over their steps, or begins with at most 1,000 steps and links.
+
+Folds are typically left in a recurrence that uses its last three values, where each fold makes the next one possible and passes ever more links on to it. Such a tape keeps about one step for each round if:
+- It starts from constants, and has a new input in every round, or takes more than about 35 inputs in turn.
 - You hold a reading from every round, and then collect without keeping all three values.
-
-20,000 such rounds take 20 to 30 s. To prevent the first case, hold all three values of one early round. To prevent the second, go on keeping all three of the last round. A million rounds then take a second or two, and leave twice as many steps.
 
 ## What's proved and tested
 **Proved, in exact mode**
-- Every input, and every value that's held or in `keep`, has the same gradient before and after a collection. No other call changes a value's derivatives either.
+- Every input, and every value that's held or in `keep`, has the same gradient before and after a collection, whichever folds it leaves unmade. No other call changes a value's derivatives either.
 - A gradient is what the chain rule gives for the links and slopes on the tape.
 - A `Residue`'s own addition, negation, multiplication and division are those of the integers modulo the prime, and it has a quotient exactly when the divisor isn't zero. That a tape's `add`, `div` and the rest use them rightly is only tested.
 
@@ -81,11 +86,12 @@ proved.stet states the main rules in terms of the package's own calls. Each func
 - They say nothing about the arithmetic of floats, or of a `Scalar` of your own.
 - They can't tell a value of another tape from one of this tape's.
 - They cover the calls that return. That a call ends, and doesn't panic, is only tested. Indexes and sums that aren't proved safe are checked as they run.
-- A collector that removed nothing from the record would meet them too. How much goes is only tested.
+- A collector that removed nothing from the record would meet them too. How much goes, and how long that takes, are only tested.
 
 **Only tested**
 - Each operation records the right number, links and slopes, and returns the value for that step. Random exact calculations are compared with a separate forward-mode model, and the functions of floats with finite differences. The slopes of floats are also tried on numbers of every size. `derivative` picks the right part of the gradient.
-- A collection leaves no abandoned step, no parallel links, and no step that could still be folded, and its counts are right.
+- A collection leaves no abandoned step and no parallel links, and its counts are right. On a small tape it leaves no step that could still be folded, and on a large one it folds a cheap part beside a costly one.
+- Collecting takes time in proportion to the tape, on long recurrences (test/recurrences.stet), and on 100 random loops and four shapes that are meant to be costly (test/any-shape.stet).
 - Float gradients survive a collection to within rounding, where no product of slopes overflows or underflows.
 - `folds_exactly` says no if a collector loses a link, moves it or gets its slope wrong, whatever the tape's numbers are. It uses scrambled numbers in their place, so it could miss a fault by a vanishingly small chance. It's proved that it runs the real collector.
 - A call fails with `full` just when its step or its links don't fit. The tests use a tape with room for a few steps.

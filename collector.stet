@@ -12,24 +12,29 @@ import ./scalar { Scalar }
 import ./steps { Position, Steps }
 import ./tracing { Traced, has_inflow, trace_back }
 
-// The steps before `cut` were left as they were.
-pub data Compacted { dropped: Size, cut: Size }
+// The steps before `cut` were left as they were. If `has_left_folds` is false, every fold from
+// there on has been made.
+pub data Compacted { dropped: Size, cut: Size, has_left_folds: Bool }
 
 // Compacts the record, and updates `named` to where those steps are now.
 //
 // The last compaction left the steps before `first_changed`. Since then, none of them has lost its
 // name, and only named ones have gained users. So they're only looked at if a removal disturbs
 // them, and a long tape that can't be folded isn't copied into a graph again and again.
+//
+// If it's limited, its work stays about in proportion to what it goes over, and it may leave costly
+// folds unmade.
 pub fn compact<N: Scalar>(
   edit steps: Steps<N>,
   edit named: [Position],
   first_changed: Size,
+  is_limited: Bool,
 ) -> Compacted {
   proved require every position in named { position < steps.ends.size }
   claim keeps_names(old steps, old named, steps, named)
   claim steps.sources.size <= old steps.sources.size and steps.ends.size <= old steps.ends.size
 
-  var cut = first_changed, dropped = 0
+  var cut = first_changed, dropped = 0, has_left_folds = false
   loop {
     invariant keeps_names(old steps, old named, steps, named)
     invariant steps.sources.size <= old steps.sources.size
@@ -38,15 +43,18 @@ pub fn compact<N: Scalar>(
     // A link across the cut costs a hash lookup, so it isn't worth leaving out just a few steps.
     if 8 * steps.size_from(cut) >= 7 * steps.size_from(0) { cut = 0 }
     spec (so_far, names) = (steps, named)
-    traced = trace_and_fold(steps, named, cut)
+    (traced, is_costly) = trace_and_fold(steps, named, cut, is_limited)
+    has_left_folds = has_left_folds or is_costly
     dropped += traced.dropped
     disturbed = first_disturbed(steps, named, cut, first_removed(traced, cut))
     write_back(traced, edit steps, edit named, cut)
     proof compaction_keeps_names(traced, cut, so_far, names, steps, named)
 
-    // Each pass goes at least twice as far back as the last, so there are few of them.
-    position = disturbed else return Compacted { dropped, cut }
-    cut = max(0, min(Int(position), cut - (first_changed - cut)))
+    // Each pass goes at least twice as far back as the last, so there are few of them. One that
+    // ran out of budget would do so again, so then the next also covers at least twice the size.
+    position = disturbed else return Compacted { dropped, cut, has_left_folds }
+    further = max(first_changed - cut, if is_costly { steps.size_from(cut) } else { 0 })
+    cut = max(0, min(Int(position), cut - further))
   }
 }
 
@@ -79,16 +87,23 @@ pub spec fn keeps_pair<N: Scalar>(
     and (not N.is_exact() or congruent(after.derivative(of, by), before.derivative(old_of, old_by)))
 }
 
-fn trace_and_fold<N: Scalar>(steps: Steps<N>, named: [Position], cut: Size) -> Traced<N> {
+// Also says whether folds may have been left unmade.
+fn trace_and_fold<N: Scalar>(
+  steps: Steps<N>,
+  named: [Position],
+  cut: Size,
+  is_limited: Bool,
+) -> (Traced<N>, Bool) {
   require cut <= steps.count()
-  claim is_ready(result, named, cut) and result.has_derivatives(steps, named)
-  claim every node in result.order { result.graph.positions[node] < steps.ends.size }
-  claim steps.first_link(cut) + result.graph.link_count <= steps.sources.size
-  claim cut + result.order.size <= steps.ends.size
+  claim is_ready(result.0, named, cut) and result.0.has_derivatives(steps, named)
+  claim every node in result.0.order { result.0.graph.positions[node] < steps.ends.size }
+  claim steps.first_link(cut) + result.0.graph.link_count <= steps.sources.size
+  claim cut + result.0.order.size <= steps.ends.size
 
   var traced = trace_back(steps, named, cut)
   spec unfolded = traced
-  folding.fold_all(edit traced.graph, edit traced.order, traced.named_count)
+  has_left_folds =
+    folding.fold_all(edit traced.graph, edit traced.order, traced.named_count, is_limited)
   prove every by in named {
     every node in traced.order {
       if N.is_exact() { has_inflow(traced.graph, steps, node, by) }
@@ -98,7 +113,7 @@ fn trace_and_fold<N: Scalar>(steps: Steps<N>, named: [Position], cut: Size) -> T
     prove has_inflow(unfolded.graph, steps, node, by)
   }
 
-  traced
+  (traced, has_left_folds)
 }
 
 // Returns the position of the first step that was dropped or folded, or else the record's size.

@@ -1,27 +1,39 @@
-// Folds the steps that have several users, until none is left that may be folded.
+// Folds the steps that have several users, until none is left that may be folded and that the
+// budget can pay for.
 
 part proofs/folding
 
+import ./budget { Budget }
 import ./graph { Graph, Neighbor, Node, Side, no_node }
 import ./proofs/linear { Values, congruent, scale }
 import ./scalar { Scalar }
 
-// A stuck node was tested and couldn't be folded, and nothing that the test read has changed since.
+// A stuck node was tested and couldn't be folded, or its test couldn't be paid for. Nothing that
+// the test reads is known to have changed since.
 type State = named | queued | stuck | folded
 
 type Folder<N: Scalar> {
   states: List<State>,
+  budget: Budget,
   queue: Queue = Queue {},
   stuck_count: Size = 0,
   // The neighbors of the node that's being folded. They're here so that their memory is reused.
   sources: List<Neighbor<N>> = [],
   users: List<Neighbor<N>> = [],
+  // Those of them that have no name.
+  heirs: List<Node> = [],
 }
   claim every node: Node { @queue.times(node) <= Int(@states.get(node) == :queued) }
 
 // Folds what it can of the nodes from `first_unnamed` on, and removes those from `order`, which has
-// every node in dependency order.
-pub fn fold_all<N: Scalar>(edit graph: Graph<N>, edit order: List<Node>, first_unnamed: Size) {
+// every node in dependency order. Returns true if it may have left folds unmade to save time, which
+// it only does if it's limited.
+pub fn fold_all<N: Scalar>(
+  edit graph: Graph<N>,
+  edit order: List<Node>,
+  first_unnamed: Size,
+  is_limited: Bool,
+) -> Bool {
   spec before = old graph
   spec all = old order
   proved require graph.is_ascending(order)
@@ -44,7 +56,11 @@ pub fn fold_all<N: Scalar>(edit graph: Graph<N>, edit order: List<Node>, first_u
     }
   }
 
-  var folder = Folder<N> { states: List.filled(graph.node_count(), State.named) }
+  var folder = Folder<N> {
+    states: List.filled(graph.node_count(), State.named),
+    budget: Budget.new(graph, is_limited),
+  }
+
   for done, node in order {
     invariant every other, state in folder.states {
       state == :named
@@ -60,7 +76,7 @@ pub fn fold_all<N: Scalar>(edit graph: Graph<N>, edit order: List<Node>, first_u
     spec (so_far, states) = (graph, folder.states)
     if rank(graph, node) > queued_rank {
       folder.enqueue(graph, node)
-    } else if may_fold(graph, node) {
+    } else if pay_for_fold(edit folder.budget, graph, node) {
       folder.fold(edit graph, node)
       proof folds_one_more(before, all, first_unnamed, so_far, states, node, graph, folder.states)
     } else {
@@ -71,6 +87,7 @@ pub fn fold_all<N: Scalar>(edit graph: Graph<N>, edit order: List<Node>, first_u
   }
 
   order.retain(node => folder.states[node] != :folded)
+  folder.budget.has_refused
 }
 
 pub spec fn is_unused<N: Scalar>(graph: Graph<N>, node: Node) -> Bool {
@@ -94,13 +111,25 @@ spec fn links_gained<N: Scalar>(graph: Graph<N>, node: Node) -> Int {
   unlinked_pairs(graph, sources, users) - sources.size - users.size
 }
 
-fn may_fold<N: Scalar>(graph: Graph<N>, node: Node) -> Bool {
-  claim result == (links_gained(graph, node) <= 0)
+// Says whether to fold a node now, and pays for the test, or for the fold.
+fn pay_for_fold<N: Scalar>(edit budget: Budget, graph: Graph<N>, node: Node) -> Bool {
+  claim if result { links_gained(graph, node) <= 0 }
 
-  var spare = graph.degree(node, :sources) + graph.degree(node, :users)
+  paths = paths_through(graph, node)
+  if not budget.approves(node, paths) { return false }
+  (may_fold, pairs_tested) = test_fold(graph, node)
+  budget.spend(node, if may_fold { paths } else { pairs_tested })
+  may_fold
+}
+
+// Says whether a node may be folded, and how many pairs of its neighbors it took to find out.
+fn test_fold<N: Scalar>(graph: Graph<N>, node: Node) -> (Bool, Int) {
+  claim result.0 == (links_gained(graph, node) <= 0)
+
+  var spare = graph.degree(node, :sources) + graph.degree(node, :users), pairs = 0
   spec users = graph.listed(node, :users)
   proof pairs_are_bounded(graph, graph.listed(node, :sources), users)
-  if paths_through(graph, node) <= spare { return true }
+  if paths_through(graph, node) <= spare { return (true, pairs) }
   for source in graph.neighbors(node, :sources) {
     invariant 0
       <= spare
@@ -111,12 +140,13 @@ fn may_fold<N: Scalar>(graph: Graph<N>, node: Node) -> Bool {
     for user in graph.neighbors(node, :users) {
       invariant 0 <= spare == after_source + unlinked(graph, source.node, _rest.remaining())
 
+      pairs += 1
       if not graph.has_link(source.node, user.node) { spare -= 1 }
-      if spare < 0 { return false }
+      if spare < 0 { return (false, pairs) }
     }
   }
 
-  true
+  (true, pairs)
 }
 
 fn Folder.fold(edit self, edit graph: Graph<N>, node: Node) {
@@ -165,8 +195,17 @@ fn Folder.fold(edit self, edit graph: Graph<N>, node: Node) {
   }
 
   proof folding_ends(before, graph, node)
-  for i in 0..@sources.size { @wake(graph, @sources[i].node) }
-  for j in 0..@users.size { @wake(graph, @users[j].node) }
+  @heirs.clear()
+  for i in 0..@sources.size { @add_heir(@sources[i].node) }
+  for j in 0..@users.size { @add_heir(@users[j].node) }
+
+  // The node's links have gone to its neighbors, whose own folds may now cost more.
+  @budget.pass_on(node, @heirs)
+  for i in 0..@heirs.size { @wake(graph, @heirs[i]) }
+}
+
+inline fn Folder.add_heir(edit self, node: Node) {
+  if @states[node] != :named { @heirs.push(node) }
 }
 
 inline fn copy_neighbors<N: Scalar>(
@@ -185,7 +224,11 @@ inline fn copy_neighbors<N: Scalar>(
 fn Folder.wake_between(edit self, graph: Graph<N>, source: Node, user: Node) {
   claim has_same_fates(old @states, @states)
 
-  if graph.degree(source, :users) <= graph.degree(user, :sources) {
+  (forward, backward) = (graph.degree(source, :users), graph.degree(user, :sources))
+  (searched, work) = if forward <= backward { (source, forward) } else { (user, backward) }
+  if not @budget.approves(searched, work) { return }
+  @budget.spend(searched, work)
+  if forward <= backward {
     for between in graph.neighbors(source, :users) {
       if @states[between.node] == :stuck and graph.has_link(between.node, user) {
         @wake(graph, between.node)

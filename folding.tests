@@ -42,7 +42,7 @@ test "a node may be folded exactly when that doesn't increase the links" (seed: 
   links = random_links(edit rng, order)
   graph = graph_of(order, links)
   for node in order {
-    expect may_fold(graph, node) == (links_after_folding(links, node).size <= links.size)
+    expect test_fold(graph, node).0 == (links_after_folding(links, node).size <= links.size)
   }
 }
 
@@ -51,9 +51,9 @@ test "folding goes on until no unnamed node may be folded" (seed: u32) {
   rng.shuffle(edit order)
   named = rng.below(20)
   var graph = graph_of(order, random_links(edit rng, order))
-  fold_all(edit graph, edit order, named)
+  expect not fold_all(edit graph, edit order, named, is_limited: false)
   expect order.count(node => node < named) == named
-  expect order.all(node => node < named or not may_fold(graph, node))
+  expect order.all(node => node < named or not test_fold(graph, node).0)
 }
 
 // Nodes 0 to 2 are inputs, 3 to 6 are results, and 7 and 8 are unnamed. Node 7 always has three
@@ -62,7 +62,7 @@ fn is_crossing_folded(more: [(Node, Node)]) -> Bool {
   var links: Links = Set.of([(0, 7), (1, 7), (2, 7), (7, 3), (7, 4), (7, 5)])
   links.extend(more)
   var order: List<Node> = [0, 1, 2, 8, 7, 3, 4, 5, 6], graph = graph_of(order, links)
-  fold_all(edit graph, edit order, 7)
+  _ = fold_all(edit graph, edit order, 7, is_limited: true)
   not order.has(7)
 }
 

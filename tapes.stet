@@ -51,6 +51,9 @@ type Serial = Int
 // A tape may keep the memory for twice its steps and links, and for this many more.
 const spare_room = 1 << 16
 
+// A collection that begins with at most this many steps and links makes every fold.
+const small_size = 1000
+
 pub type Tape<N: Scalar> {
   steps: Steps<N> = Steps.new(),
   inputs: List<Position> = [],
@@ -66,6 +69,8 @@ pub type Tape<N: Scalar> {
   revisited: Int = 0,
   // The most steps and links that a collection has begun with, since memory was last given back.
   peak_size: Int = 0,
+  // Whether any collection has left folds unmade, since the last one that made them all.
+  has_left_folds: Bool = false,
 }
   claim @first_fresh <= @steps.ends.size
   claim max(@steps.ends.size, @steps.sources.size) <= @steps.capacity
@@ -346,7 +351,8 @@ pub fn Tape.release(edit self, value: Value<N>) fails Problem {
 }
 
 // Drops abandoned steps, and folds unnamed ones. The values in `keep` count as held for this one
-// collection. Afterward, any calculated value that wasn't held fails with `not_on_tape`.
+// collection. Afterward, any calculated value that wasn't held fails with `not_on_tape`. A large
+// tape's costly folds may be left unmade, as README.md says.
 pub fn Tape.collect(edit self, keep: [Value<N>] = []) -> ignorable Collection fails Problem {
   spec before = old self
   claim succeeds == every value in keep { before.has(value) }
@@ -368,9 +374,14 @@ pub fn Tape.collect(edit self, keep: [Value<N>] = []) -> ignorable Collection fa
   steps_before = @steps.count()
   links_before = @steps.link_count()
   @peak_size = max(@peak_size, steps_before + links_before)
+  is_limited = steps_before + links_before > small_size
+
+  // The folds that were left could be anywhere on the tape.
+  if @has_left_folds and not is_limited { first_changed = 0 }
   var named = @inputs + survivors.values()
   spec (kept, old_named) = (survivors, named)
-  Compacted { dropped, cut } = collector.compact(edit @steps, edit named, first_changed)
+  Compacted { dropped, cut, has_left_folds } =
+    collector.compact(edit @steps, edit named, first_changed, is_limited)
   @inputs.copy_from(named[..@inputs.size])
   move_to(edit survivors, named[@inputs.size..])
   prove every serial: Serial {
@@ -386,6 +397,7 @@ pub fn Tape.collect(edit self, keep: [Value<N>] = []) -> ignorable Collection fa
   @survivors = survivors
   @removed += removed
   @first_fresh = @steps.count()
+  @has_left_folds = is_limited and (@has_left_folds or has_left_folds)
   @revisited = max(named.size, @steps.size_from(cut))
   if @peak_size > 2 * @steps.size_from(0) + spare_room { @give_memory_back() }
   Collection {
@@ -449,8 +461,7 @@ fn Tape.give_memory_back(edit self) {
 
 // Collects once at least `min_size` steps and links have been recorded since the last collection.
 // Call it each time around a loop. It waits longer after a collection that had much to go over, so
-// going over the tape costs in proportion to what's recorded. The folds themselves can cost more,
-// as README.md says. The default keeps the work in the cache.
+// the loop costs about in proportion to what it records. The default keeps the work in the cache.
 pub fn Tape.collect_if_due(
   edit self,
   keep: [Value<N>] = [],
@@ -517,6 +528,7 @@ fn Tape.exact_twin<N: Real>(self) -> Tape<Residue> {
     survivors: @survivors,
     first_fresh: @first_fresh,
     removed: @removed,
+    has_left_folds: @has_left_folds,
   }
 }
 

@@ -369,3 +369,19 @@ test "a full tape still takes constants, and has room again after a collection" 
 test "a tape has room for as many steps and links as 32 bits can count" {
   expect Tape<F64>.new().steps.capacity == 4_294_967_295
 }
+
+test "floats leave the same folds unmade as their exact twin, and then make the same ones" {
+  var tape = Tape<F64>.new(), xs = List.filled(3, tape.constant(0.0))
+  for _ in 0..180 {
+    operands = xs.map(x => (x, 0.25)) + [(tape.input(1.0), 1.0)]
+    xs = [xs[1], xs[2], tape.record(1.0, operands)]
+  }
+
+  for leaves_folds in [true, false] {
+    var twin = tape.exact_twin()
+    twin.collect(xs.map(x => Value { number: Residue(0), origin: x.origin }))
+    tape.collect(xs)
+    expect tape.has_left_folds == leaves_folds
+    expect twin.steps.ends == tape.steps.ends and twin.steps.sources == tape.steps.sources
+  }
+}
