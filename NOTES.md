@@ -1,7 +1,6 @@
 # Notes
 
 ## Open questions
-- **Should a tape refuse another tape's values?** It can't tell them from its own. So `x * x` at 3, passed to a tape that holds `sin(10)` in that place, gets the gradient -0.84, and releasing it ends the hold on the sine. Rules 1, 3 and 7 assume that nobody does this. To refuse it, each tape would need an id: a random one, which every importing program would have to grant, or one that the caller passes to `Tape.new`. Neither would tell a tape from its copy.
 - **Does a float gradient have to survive where a product of slopes overflows?** SPEC.md only promises exact mode. A gradient multiplies from the result backward, and collecting as you go multiplies forward, so either can overflow or underflow where the other doesn't. After 1,300 chaotic rounds of the logistic map and 500 calm ones, a gradient of -2e211 becomes -Infinity. Giving each slope an exponent of its own would prevent that, with larger links and slower folds.
 - **Should a group of steps be folded together?** SPEC.md judges one step at a time. In an iteration whose three or more variables all feed each other, each step can have three links in and three out, so folding it would turn six links into nine, although folding a whole round would save links. We follow SPEC.md, so such a tape shrinks by a constant factor, and still grows with the iteration.
 - **Is a fold that leaves the number of links unchanged "smaller"?** We say yes, since the tape loses a step.
@@ -16,6 +15,8 @@
 7. If I use a value that has been collected, I'm told so, and never get another value's gradient.
 8. Whatever I've recorded, a collection's work is about in proportion to the tape's size, and a loop that calls `collect_if_due` costs about in proportion to what it records. A logarithm's factor is allowed.
 9. Which folds are made depends only on my calls, and never on the numbers, a clock or chance.
+10. A separately made tape's input or calculated value is refused with `not_on_tape`, and never mistaken for one of this tape's. A constant works on any tape.
+11. Randomness is only used to tell tapes apart.
 
 ## Other rules
 - A step is "unnamed" if it's neither an input, nor held, nor in the collection's `keep` list.
@@ -24,11 +25,11 @@
 - A link whose slope is zero stays, so that the folds never depend on the numbers.
 - Until a collection merges them, `x * x` counts as two links.
 - A calculation on constants alone is a constant, and isn't recorded.
-- Holding or releasing an input or a constant does nothing. Releasing any other value that isn't held fails with `not_held`. A released value can be used until the next collection.
-- Derivatives are only taken with respect to inputs. Asking for another fails with `not_an_input`.
+- Holding or releasing a constant, or one of the tape's own inputs, does nothing. Releasing any other value of its own that isn't held fails with `not_held`. A released value can be used until the next collection.
+- Derivatives are only taken with respect to inputs. Asking for a constant or one of the tape's own steps fails with `not_an_input`.
 - Dividing by zero fails with `division_by_zero` in exact mode. Floats give an infinity or NaN.
 - `ln` has the slope 1 / x even where x is negative and its result is NaN. At -0.0, the infinite slopes of `ln` and `sqrt` are negative.
-- `collect_if_due` only looks at `keep` when it collects, so it can be late to refuse a collected value there.
+- `collect_if_due` only looks at `keep` when it collects, so it can be late to refuse a collected value or another tape's there.
 - A call fails with `full` only if its own step, or its links to operands that aren't constants, don't fit.
 - A collection gives memory back once the tape's peak, in steps and links, is over twice what's left plus 65,536.
 - A call that fails leaves the tape as it was.

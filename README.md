@@ -1,7 +1,14 @@
 # tapes
 Automatic differentiation of long iterations, on a tape that doesn't have to outgrow memory. The tape records each operation with its local derivatives. A collection traces back from the values that you still hold, drops the steps that you've abandoned, and folds unnamed steps into their neighbors whenever that doesn't add links or take too long. The smaller tape gives the same gradients.
 
-Add it to a Stet project with `stet add PATH/TO/THIS/FOLDER course/tapes`, and then:
+Add it to a Stet project with `stet add PATH/TO/THIS/FOLDER course/tapes`. `Tape.new` draws a random id to tell tapes apart, which is the package's only use of randomness. Grant that by adding a line below the package's entry in your package.stet:
+
+```
+package course/tapes sha384:…
+  may use Random
+```
+
+Then:
 
 ```stet
 import course/tapes { Tape }
@@ -37,7 +44,9 @@ demo/main.stet runs the same iteration with floats and in exact mode. Build it w
 
 Inputs and constants are always kept. Any other value that wasn't held during a collection fails with `not_on_tape` from then on.
 
-**Use a value only with the tape that made it.** If you start a new tape, carry a value over by `tape.input(value.number)`. One from another tape is taken for this tape's own input or step in the same place, if there is one. You then get a wrong gradient, or release the wrong value, with no error. A copy of a tape counts as another tape for any value that's made after the copy.
+**A value belongs to the tape that made it.** Any other tape refuses it with `not_on_tape`, unless it's a constant. If you start a new tape, carry a value over by `tape.input(value.number)`. Ids have 63 bits, so two tapes get the same one by a chance of one in 2^63.
+
+**A copy of a tape isn't told from its original.** It accepts the values that were made before the copy. Use a later value only with the one that made it, since the other may take it for its own input or step in the same place, and give a wrong gradient or release the wrong value with no error.
 
 **Exact mode** is a `Tape<Residue>`, whose numbers are integers modulo the prime 2^61 - 1, written `Residue(5)`. There a collection changes no gradient at all. With floats, it multiplies and adds in another order, so rounding can differ, and so can the point at which a product overflows or underflows. The folds never depend on the numbers, so both modes make the same ones.
 
@@ -79,12 +88,13 @@ Folds are typically left in a recurrence that uses its last three values, where 
 - No fold increases the number of links, whether its step has one user or several, and nor does a whole collection.
 - The tape stays in dependency order.
 - A call that fails leaves the tape as it was, and a tape never has more steps or links than it has room for.
+- A value that has another tape's id can't be used, and no call changes a tape's id. With floats, each call that's given one fails and changes nothing, except that `collect_if_due` is only tested, and `record`, `collect` and `folds_exactly` are proved for lists of two. That each new tape gets an id of its own, and puts it on its values, is only tested.
 
 proved.stet states the main rules in terms of the package's own calls. Each function's claims are at its top, and the lemmas are in proofs/.
 
 **Where the proofs stop**
 - They say nothing about the arithmetic of floats, or of a `Scalar` of your own.
-- They can't tell a value of another tape from one of this tape's.
+- They tell tapes apart by their ids, so they take a copy's later values for the original's.
 - They cover the calls that return. That a call ends, and doesn't panic, is only tested. Indexes and sums that aren't proved safe are checked as they run.
 - A collector that removed nothing from the record would meet them too. How much goes, and how long that takes, are only tested.
 

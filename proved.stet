@@ -59,3 +59,59 @@ pub fn survives_if_held(
   tape.collect()
   tape.gradient(value)
 }
+
+// The calls that take a value.
+pub type Call =
+  | add
+  | sub
+  | mul
+  | div
+  | neg
+  | sqrt
+  | pow
+  | exp
+  | ln
+  | sin
+  | cos
+  | record
+  | gradient
+  | derivative
+  | hold
+  | release
+  | collect
+  | folds_exactly
+
+// Every call refuses a value that has another tape's id, as either of two arguments, and changes
+// nothing. A call that takes just one value is given `a`. `derivative` may instead say that its own
+// `b` isn't an input.
+pub fn refuses_a_foreign_value(edit tape: Tape<F64>, call: Call, a: Value<F64>, b: Value<F64>)
+    fails Problem {
+  spec takes_two =
+    call is :add | :sub | :mul | :div | :record | :derivative | :collect | :folds_exactly
+  claim if (old tape).is_foreign(a) or (takes_two and (old tape).is_foreign(b)) {
+    identical(tape, old tape)
+      and (fails :not_on_tape
+        or (call == :derivative and not (old tape).is_foreign(b) and fails :not_an_input))
+  }
+
+  match call {
+    :add => _ = tape.add(a, b)
+    :sub => _ = tape.sub(a, b)
+    :mul => _ = tape.mul(a, b)
+    :div => _ = tape.div(a, b)
+    :neg => _ = tape.neg(a)
+    :sqrt => _ = tape.sqrt(a)
+    :pow => _ = tape.pow(a, b.number)
+    :exp => _ = tape.exp(a)
+    :ln => _ = tape.ln(a)
+    :sin => _ = tape.sin(a)
+    :cos => _ = tape.cos(a)
+    :record => _ = tape.record(a.number, [(a, b.number), (b, a.number)])
+    :gradient => _ = tape.gradient(a)
+    :derivative => _ = tape.derivative(a, b)
+    :hold => tape.hold(a)
+    :release => tape.release(a)
+    :collect => tape.collect([a, b])
+    :folds_exactly => _ = tape.folds_exactly([a, b])
+  }
+}

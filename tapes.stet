@@ -5,6 +5,7 @@
 
 pub module
 
+import clock { random_id }
 import random
 
 import ./collector { Compacted }
@@ -38,11 +39,14 @@ Problem is Shown {
   }
 }
 
-// A number, and where it is on a tape. Use it only with the tape that it came from.
+// A number, and where it is on a tape. Any other tape refuses it, unless it's a constant.
 pub type Value<N: Scalar> { pub readonly number: N, origin: Origin }
 
 // An input has its index in the gradient.
-type Origin = constant | input(Size) | step(Serial)
+type Origin = constant | input(TapeId, Size) | step(TapeId, Serial)
+
+// Tells a tape from any that was made separately. It's random, so nothing else may depend on it.
+type TapeId = Int
 
 // Counts the steps that were recorded before this one. Unlike a position, it never changes, and
 // never comes to mean another step.
@@ -55,6 +59,7 @@ const spare_room = 1 << 16
 const small_size = 1000
 
 pub type Tape<N: Scalar> {
+  id: TapeId,
   steps: Steps<N> = Steps.new(),
   inputs: List<Position> = [],
   // How many times each held step is held.
@@ -87,6 +92,8 @@ pub type Tape<N: Scalar> {
     if fails { identical(self, old self) }
   }
 
+  claim every method { @id == old @id }
+
   // No call loses an input or a held value, and only `release` ends a hold.
   claim every method { @inputs.size >= old @inputs.size }
   claim every method except [release] {
@@ -112,20 +119,32 @@ pub spec fn Tape.has(self, value: Value<N>) -> Bool {
   value.origin is :constant or @step_of(value) is not none
 }
 
+// Says whether a value is an input or a step of a tape with another id.
+internal spec fn Tape.is_foreign(self, value: Value<N>) -> Bool {
+  match value.origin {
+    :constant => false
+    :input(id, _) | :step(id, _) => id != @id
+  }
+}
+
 // Says whether a value is a constant or an input, or is held, or is in `keep`.
 pub spec fn Tape.keeps(self, value: Value<N>, keep: [Value<N>]) -> Bool {
-  if value.origin is :step(serial) { @keeps_step(serial, keep) } else { @has(value) }
+  if value.origin is :step(id, serial) {
+    id == @id and @keeps_step(serial, keep)
+  } else {
+    @has(value)
+  }
 }
 
 spec fn Tape.keeps_step(self, serial: Serial, keep: [Value<N>]) -> Bool {
-  @holds.has(serial) or any value in keep { value.origin == :step(serial) }
+  @holds.has(serial) or any value in keep { value.origin == :step(@id, serial) }
 }
 
 spec fn Tape.step_of(self, value: Value<N>) -> Position? {
   match value.origin {
-    :constant => none
-    :input(index) => @inputs.get(index)
-    :step(serial) => @step_at(serial)
+    :input(id, index) if id == @id => @inputs.get(index)
+    :step(id, serial) if id == @id => @step_at(serial)
+    else => none
   }
 }
 
@@ -160,7 +179,8 @@ spec fn Tape.has_derivatives_of(self, before: Tape<N>) -> Bool {
 // What a collection did. The first two are counts of steps.
 pub data Collection { dropped: Size, folded: Size, links_removed: Size }
 
-pub fn Tape.new() -> Tape<N> { Tape {} }
+// This is the package's only use of a port, so an importing program has to grant `Random`.
+pub fn Tape.new() -> Tape<N> uses Random { Tape { id: random_id(Int.max_value()) } }
 
 // The number of steps on the tape, including its inputs.
 pub fn Tape.step_count(self) -> Size { @steps.count() }
@@ -172,7 +192,7 @@ pub fn Tape.input(edit self, number: N) -> Value<N> fails Problem {
   if not @steps.has_room(0) { fail :full }
   @inputs.push(@steps.finish_step())
   proof @steps.keeps_earlier_derivatives(old @steps)
-  Value { number, origin: :input(@inputs.size - 1) }
+  Value { number, origin: :input(@id, @inputs.size - 1) }
 }
 
 // A constant takes no room on the tape, and nor does anything calculated from constants alone.
@@ -207,7 +227,7 @@ pub fn Tape.record(edit self, number: N, operands: [(Value<N>, N)]) -> Value<N> 
 
   serial = @removed + @steps.finish_step()
   proof @steps.keeps_earlier_derivatives(old @steps)
-  Value { number, origin: :step(serial) }
+  Value { number, origin: :step(@id, serial) }
 }
 
 spec fn links_for<N: Scalar>(operands: [(Value<N>, N)]) -> Int {
@@ -232,7 +252,7 @@ inline fn Tape.record_two(
   if second is some(source) { @steps.add_link(source, by_b) }
   serial = @removed + @steps.finish_step()
   proof @steps.keeps_earlier_derivatives(old @steps)
-  Value { number, origin: :step(serial) }
+  Value { number, origin: :step(@id, serial) }
 }
 
 inline fn Tape.record_one(edit self, number: N, x: Value<N>, slope: N) -> Value<N> fails Problem {
@@ -321,7 +341,8 @@ pub fn Tape.gradient(self, value: Value<N>) -> List<N> fails Problem {
 
 // Returns one part of the gradient. That takes as long as finding all of it.
 pub fn Tape.derivative(self, value: Value<N>, input: Value<N>) -> N fails Problem {
-  :input(index) = input.origin else fail :not_an_input
+  @check_owner(input)
+  :input(_, index) = input.origin else fail :not_an_input
   @gradient(value).get(index) else fail :not_on_tape
 }
 
@@ -330,21 +351,22 @@ pub fn Tape.derivative(self, value: Value<N>, input: Value<N>) -> N fails Proble
 pub fn Tape.hold(edit self, value: Value<N>) fails Problem {
   claim succeeds == (old self).has(value) and if succeeds { @keeps(value, []) }
   claim identical(self, Tape { ..old self, holds: @holds })
-  claim if succeeds and value.origin is :step(serial) {
+  claim if succeeds and value.origin is :step(_, serial) {
     @holds.get(serial) == ((old @holds).get(serial) else 0) + 1
   }
 
   _ = @position(value)
-  if value.origin is :step(serial) { @holds.get_or_insert(serial, 0) += 1 }
+  if value.origin is :step(_, serial) { @holds.get_or_insert(serial, 0) += 1 }
 }
 
 // Undoes one `hold`. The value can still be used until the next collection.
 pub fn Tape.release(edit self, value: Value<N>) fails Problem {
   claim every serial, count in old @holds {
-    (@holds.get(serial) else 0) == count - Int(value.origin == :step(serial))
+    (@holds.get(serial) else 0) == count - Int(value.origin == :step(@id, serial))
   }
 
-  :step(serial) = value.origin else return
+  @check_owner(value)
+  :step(_, serial) = value.origin else return
   edit count = @holds.get(serial) else fail :not_held
   count -= 1
   if count == 0 { @holds.swap_remove(serial) }
@@ -431,7 +453,7 @@ fn Tape.kept_steps(self, keep: [Value<N>]) -> Map<Serial, Position> fails Proble
       kept.get(other) == if @keeps_step(other, keep[..done]) { @step_at(other) } else { none }
     }
 
-    if @position(value) is some(position) and value.origin is :step(serial) {
+    if @position(value) is some(position) and value.origin is :step(_, serial) {
       kept[serial] = position
     }
   }
@@ -497,7 +519,7 @@ fn Tape.keeps_gradients<N: Real>(
   var twin = @exact_twin()
   var held = keep.map(value => Value { number: Residue(0), origin: value.origin })
   for serial, _ in @holds {
-    held.push(Value { number: Residue(0), origin: :step(serial) })
+    held.push(Value { number: Residue(0), origin: :step(@id, serial) })
   }
 
   // Two gradients that differ agree along just one direction in 2^61, so a scrambled one will do.
@@ -511,6 +533,8 @@ fn Tape.keeps_gradients<N: Real>(
 // Returns how fast each value changes, if the inputs change at these rates. One sweep finds them
 // all, where their gradients would take one each.
 fn Tape.derivatives_along(self, direction: [N], values: [Value<N>]) -> List<N> fails Problem {
+  claim if every value in values { @has(value) } { succeeds } else { fails :not_on_tape }
+
   var rates = List.filled(@steps.count(), N.from_int(0))
   for index, position in @inputs { rates[position] = direction[index] }
   @steps.sweep_forward(edit rates)
@@ -522,6 +546,7 @@ fn Tape.derivatives_along(self, direction: [N], values: [Value<N>]) -> List<N> f
 fn Tape.exact_twin<N: Real>(self) -> Tape<Residue> {
   var rng = random.new(0)
   Tape {
+    id: @id,
     steps: @steps.map(_ => Residue(rng.below(prime))),
     inputs: @inputs,
     holds: @holds,
@@ -536,10 +561,18 @@ fn Tape.exact_twin<N: Real>(self) -> Tape<Residue> {
 inline fn Tape.position(self, value: Value<N>) -> Position? fails Problem {
   claim if @has(value) { succeeds and result == @step_of(value) } else { fails :not_on_tape }
 
+  @check_owner(value)
   match value.origin {
     :constant => none
-    :input(index) => @inputs.get(index) else fail :not_on_tape
-    :step(serial) => @step_position(serial)
+    :input(_, index) => @inputs.get(index) else fail :not_on_tape
+    :step(_, serial) => @step_position(serial)
+  }
+}
+
+inline fn Tape.check_owner(self, value: Value<N>) fails Problem {
+  match value.origin {
+    :constant => {}
+    :input(id, _) | :step(id, _) => if id != @id { fail :not_on_tape }
   }
 }
 

@@ -105,7 +105,7 @@ fn Run.collect(edit self, kept: Int) {
   expect @tape.link_count() == links_before - report.links_removed
 
   for index, known in @known.take() {
-    if known.holds > 0 or index >= first_kept or known.value.origin is not :step(_) {
+    if known.holds > 0 or index >= first_kept or known.value.origin is not :step(_, _) {
       @known.push(known)
     } else {
       expect @tape.gradient(known.value) fails :not_on_tape
@@ -310,7 +310,7 @@ test "the exact check refuses a collected value" {
   expect tape.folds_exactly([gone]) fails :not_on_tape
 }
 
-fn tape_with_room(capacity: u32) -> Tape<F64> { Tape { steps: Steps.new(capacity) } }
+fn tape_with_room(capacity: u32) -> Tape<F64> { Tape { id: 0, steps: Steps.new(capacity) } }
 
 // Each call that records a step, and how many links it needs.
 table Call    | links: Int {

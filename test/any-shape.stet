@@ -12,7 +12,7 @@ type Number = Value<Residue>
 const time_per_item = 20us
 
 // A run that doesn't collect gives the size and the gradient to compare with.
-type Run { tape: Tape<Residue> = Tape.new(), rng: random.Rng = random.new(0), is_collected: Bool }
+type Run { tape: Tape<Residue>, rng: random.Rng = random.new(0), is_collected: Bool }
 
 fn Run.inputs(edit self, count: Int) -> List<Number> {
   List.filled_by(count, _ => @tape.input(Residue(1)))
@@ -122,7 +122,7 @@ type Shape = iteration(Loop) | crossings | stuck_crossings | hubs | unraveling
 
 // Returns the gradient of a sum of the shape's results, and the size that the tape ends at.
 fn run(shape: Shape, is_collected: Bool) -> (List<Residue>, Int) {
-  var recording = Run { is_collected }
+  var recording = Run { tape: Tape.new(), is_collected }
   results = match shape {
     :iteration(plan) => recording.iterate(plan)
     :crossings => recording.crossings(700, is_stuck: false)

@@ -131,8 +131,8 @@ test "each fold of a recurrence makes the next possible, until a round whose val
   expect tape.collect(xs).folded == if is_held { 7 } else { 97 }
 }
 
-test "keeping another tape's value doesn't disturb the input that has its place on this one" {
-  var other = Tape<F64>.new(), tape = Tape<F64>.new()
+test "keeping a copy's later value doesn't disturb the input that has its place on the original" {
+  var tape = Tape<F64>.new(), other = copy tape
   foreign = other.neg(other.neg(other.input(1.0)))
   early = tape.input(2.0)
   _ = tape.neg(early)

@@ -50,7 +50,7 @@ test "only an input can be differentiated by" {
 }
 
 test "a value that the tape never had is refused, and leaves no half step" {
-  var other = Tape<F64>.new(), tape = Tape<F64>.new()
+  var tape = Tape<F64>.new(), other = if each(false, true) { copy tape } else { Tape<F64>.new() }
   far_input = [1.0, 2.0].map(number => other.input(number))[1]
   far_step = other.neg(far_input)
   x = tape.input(1.0)
