@@ -1,12 +1,10 @@
 # Notes
 
 ## Open questions
-- **Does a float gradient have to survive where a product of slopes overflows?** SPEC.md only promises exact mode. A gradient multiplies from the result backward, and collecting as you go multiplies forward, so either can overflow or underflow where the other doesn't. After 1,300 chaotic rounds of the logistic map and 500 calm ones, a gradient of -2e211 becomes -Infinity. Giving each slope an exponent of its own would prevent that, with larger links and slower folds.
-- **Should a group of steps be folded together?** SPEC.md judges one step at a time. In an iteration whose three or more variables all feed each other, each step can have three links in and three out, so folding it would turn six links into nine, although folding a whole round would save links. We follow SPEC.md, so such a tape shrinks by a constant factor, and still grows with the iteration.
-- **Is a fold that leaves the number of links unchanged "smaller"?** We say yes, since the tape loses a step.
+None.
 
 ## Rules that must always hold
-1. My gradient is the derivative of what I calculated, and a calculation that I abandoned has no effect on it.
+1. My gradient is the derivative of what I calculated, and a calculation that I abandoned has no effect on it. With floats, it needn't survive where a product of slopes overflows or underflows.
 2. In exact mode, every value that I hold has the same gradient before and after a collection, however many folds it leaves unmade.
 3. My inputs and the values that I hold are never folded away or dropped.
 4. No fold increases the number of links.
@@ -21,6 +19,8 @@
 ## Other rules
 - A step is "unnamed" if it's neither an input, nor held, nor in the collection's `keep` list.
 - A fold's cost counts merging: a new link is free if its two steps are linked already.
+- A fold that leaves the number of links unchanged is allowed.
+- Steps are judged one at a time, even where folding a group would save links.
 - Cheap folds are made first. Another order could leave a different tape, and the smallest isn't promised.
 - A link whose slope is zero stays, so that the folds never depend on the numbers.
 - Until a collection merges them, `x * x` counts as two links.

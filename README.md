@@ -48,7 +48,7 @@ Inputs and constants are always kept. Any other value that wasn't held during a 
 
 **A copy of a tape isn't told from its original.** It accepts the values that were made before the copy. Use a later value only with the one that made it, since the other may take it for its own input or step in the same place, and give a wrong gradient or release the wrong value with no error.
 
-**Exact mode** is a `Tape<Residue>`, whose numbers are integers modulo the prime 2^61 - 1, written `Residue(5)`. There a collection changes no gradient at all. With floats, it multiplies and adds in another order, so rounding can differ, and so can the point at which a product overflows or underflows. The folds never depend on the numbers, so both modes make the same ones.
+**Exact mode** is a `Tape<Residue>`, whose numbers are integers modulo the prime 2^61 - 1, written `Residue(5)`. There a collection changes no gradient at all. With floats, it multiplies and adds in another order, so rounding can differ, and a gradient needn't survive where a product of slopes overflows or underflows. The folds never depend on the numbers, so both modes make the same ones.
 
 ## How small the tape gets
 An iteration of one or two variables usually folds to a fixed size. If three or more all feed each other, folding any one of them would add links, so only the temporaries go. That tape still grows, by about one step for each variable in each round.
