@@ -36,6 +36,7 @@ pub fn compact<N: Scalar>(
 
   var cut = first_changed, dropped = 0, has_left_folds = false
   loop {
+    // Each pass keeps the names and their derivatives, so any number of passes does.
     invariant keeps_names(old steps, old named, steps, named)
     invariant steps.sources.size <= old steps.sources.size
       and steps.ends.size <= old steps.ends.size
@@ -110,7 +111,6 @@ fn trace_and_fold<N: Scalar>(
     }
   } by {
     unnamed_are_balanced(unfolded, steps, named, cut, by)
-    prove has_inflow(unfolded.graph, steps, node, by)
   }
 
   (traced, has_left_folds)

@@ -82,7 +82,6 @@ pub fn fold_all<N: Scalar>(
     } else {
       folder.states[node] = :stuck
       folder.stuck_count += 1
-      proof requeues(before, all, first_unnamed, graph, states, folder.states)
     }
   }
 

@@ -71,10 +71,7 @@ fn multiply(a: Residue, b: Residue) -> Residue {
 fn inverse(n: Residue) -> Residue {
   claim if n.value != 0 { result.value * n.value % prime == 1 }
 
-  proof if n.value != 0 {
-    fermat(n.value)
-    prove power_mod(n.value, 1) == n.value
-  }
+  proof if n.value != 0 { fermat(n.value) }
 
   raise(n, prime - 2)
 }

@@ -187,10 +187,7 @@ pub fn Steps.gradient(self, of: Position, inputs: [Position]) -> List<N> {
     invariant derivatives.size == Int(of) + 1 and @is_swept(derivatives, position, 0, [])
 
     proof @sweep_enters(derivatives, position)
-    derivative = derivatives[position] else {
-      proof @sweep_leaves(derivatives, position, 0, @terms(position))
-      continue
-    }
+    derivative = derivatives[position] else continue
 
     for link in @start(position)..@ends[position] {
       // The step's derivative is passed on along its links, one at a time.
@@ -207,8 +204,6 @@ pub fn Steps.gradient(self, of: Position, inputs: [Position]) -> List<N> {
       total = if total is some(so_far) { so_far.plus(term) } else { term }
       proof @sweep_follows(before, derivatives, position, derivative.exact(), link)
     }
-
-    proof @sweep_leaves(derivatives, position, derivative.exact(), [])
   }
 
   inputs.map(input => if input <= of and derivatives[input] is some(d) { d } else { N.from_int(0) })

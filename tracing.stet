@@ -69,6 +69,7 @@ pub fn trace_back<N: Scalar>(steps: Steps<N>, named: [Position], cut: Size) -> T
   var tracer = Tracer.new(steps, named, cut)
   spec start = tracer
   while not tracer.marks.from_cut.is_empty() {
+    // Each visit keeps the derivatives, and each step that it folds saves a link.
     invariant tracer.continues(start) and tracer.is_traced(steps, no_node, 0, [])
     invariant tracer.folded() >= 0
     invariant tracer.link_count(steps) + tracer.folded() <= steps.first_link(steps.ends.size)
@@ -132,15 +133,7 @@ fn Tracer.new(steps: Steps<N>, named: [Position], cut: Size) -> Tracer<N> {
 
   var graph = Graph<N>.new(), named_nodes = List<Node>()
   var marks = List.filled(steps.count() - cut, unreached<N>())
-  for done, position in named {
-    invariant marks.size == steps.ends.size - cut and named_nodes.size == done
-
-    invariant every at, mark in marks {
-      mark.user == no_node
-        and (mark.node == no_node
-          or (mark.node < graph.positions.size and graph.positions[mark.node] == cut + at))
-    }
-
+  for position in named {
     if position < cut {
       named_nodes.push(no_node)
       continue
@@ -184,6 +177,7 @@ inline fn Tracer.visit(edit self, steps: Steps<N>) {
   for link in steps.start(position)..steps.ends[position] {
     spec done = link - steps.first_link(position)
 
+    // The links that haven't been followed yet are still owed to the user.
     invariant @continues(taken) and @marks.end() == position and @folded() == taken.folded()
     invariant @is_traced(steps, user, slope.exact(), terms[done..])
     invariant @link_count(steps) <= taken.link_count(steps) + done
@@ -200,8 +194,6 @@ inline fn Tracer.visit(edit self, steps: Steps<N>) {
       path_slope.exact(),
     )
   }
-
-  proof @passes_over(steps, user, slope.exact(), [])
 }
 
 // Returns the node that the step's links should lead to, and the slope on the way there. That's the
@@ -219,8 +211,6 @@ inline fn Tracer.take_mark(edit self, steps: Steps<N>) -> (Node, N) {
 
   var mark = @marks.from_cut.pop() else panic("a step is left")
   position = Position(@marks.cut + @marks.from_cut.size)
-  prove mark.seen() == before.marks.at(position) and is_valid(@traced.graph, mark.seen(), position)
-  prove @marks.differs_at(before.marks, position)
   proof pending_changes(before.marks, @marks, position, 1 << 32)
   if mark.node != no_node {
     if mark.user != no_node { flush(edit @traced.graph, edit mark, position) }

@@ -103,14 +103,6 @@ spec fn is_compacted<N: Scalar>(
     and is_written(traced, cut, before, after, traced.order.size)
 }
 
-proof fn origins_ascend<N: Scalar>(traced: Traced<N>, cut: Int, a: Int, b: Int) {
-  require traced.graph.is_ascending(traced.order),
-    every node in traced.order { cut <= traced.graph.positions[node] }
-  require 0 <= a < cut + traced.order.size, 0 <= b < cut + traced.order.size
-  claim (a < b) == (origin(traced, cut, a) < origin(traced, cut, b))
-  claim (a == b) == (origin(traced, cut, a) == origin(traced, cut, b))
-}
-
 proof fn sums_agree<A: Exact, B: Exact>(xs: [A], f: fn(A) -> Int, ys: [B], g: fn(B) -> Int) {
   require xs.size == ys.size, every i in 0..xs.size { congruent(f(xs[i]), g(ys[i])) }
   claim congruent(xs.sum(f), ys.sum(g))
@@ -147,40 +139,19 @@ proof fn keeps_next_derivative<N: Scalar>(
   terms = after.terms(position)
   after.chain_rule(position, by)
   before.chain_rule(old_position, old_by)
-  origins_ascend(traced, cut, position, by)
-  prove every term in terms {
-    congruent(
-      term.slope * values.at(term.source),
-      term.slope * old_values.at(origin(traced, cut, term.source)),
-    )
-  } by {
-    scale(term.slope, values.at(term.source), old_values.at(origin(traced, cut, term.source)))
-  }
 
   if position < cut {
-    prove terms == before.terms(old_position)
     sums_agree(
       terms,
       term => term.slope * values.at(term.source),
       terms,
       term => term.slope * old_values.at(term.source),
     )
-    prove congruent(inflow(terms, values), inflow(before.terms(old_position), old_values))
   } else {
     graph = traced.graph
     node = traced.order[position - cut]
     sources = graph.listed(node, :sources)
     prove are_written(traced, cut, sources, terms) and has_inflow(graph, before, node, old_by)
-    prove every i, source in sources {
-      congruent(
-        terms[i].slope * values.at(terms[i].source),
-        source.slope.exact() * graph.value(source.node, old_values),
-      )
-    } by {
-      prove terms[i].slope == source.slope.exact()
-      prove graph.value(source.node, old_values)
-        == old_values.at(origin(traced, cut, terms[i].source))
-    }
 
     sums_agree(
       terms,
@@ -189,7 +160,6 @@ proof fn keeps_next_derivative<N: Scalar>(
       source => source.slope.exact() * graph.value(source.node, old_values),
     )
     graph.inflow_is_listed(node, old_values)
-    prove congruent(inflow(terms, values), inflow(before.terms(old_position), old_values))
   }
 }
 
@@ -240,7 +210,6 @@ proof fn compaction_keeps_names<N: Scalar>(
       keeps_pair(before, old_named[i], old_named[j], after, named[i], named[j])
     }
   } by {
-    origins_ascend(traced, cut, named[i], named[j])
     if N.is_exact() {
       keeps_derivatives(
         traced,
@@ -277,14 +246,6 @@ proof fn unnamed_are_balanced<N: Scalar>(
   prove every node in traced.order {
     node < traced.named_count or graph.is_balanced(node, steps.derivatives_by(by))
   } by {
-    prove has_inflow(graph, steps, node, by)
-    prove graph.positions[node] != by by {
-      if by >= cut {
-        name = traced.named_nodes[named.find(by) else 0]
-        prove name < traced.named_count and graph.positions[name] == by and traced.order.has(name)
-      }
-    }
-
     steps.chain_rule(graph.positions[node], by)
   }
 }

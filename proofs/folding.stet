@@ -193,7 +193,6 @@ proof fn fold_moves_inflow<N: Scalar>(
 
   if count > 0 {
     source = Node(count - 1)
-    value = before.value(source, values)
     fold_moves_inflow(before, after, node, user, values, count - 1)
     prove is_folded_at(
       before,
@@ -203,17 +202,6 @@ proof fn fold_moves_inflow<N: Scalar>(
       user,
       before.is_linked(source, node) and before.is_linked(node, user),
     )
-    prove after.value(source, values) == value
-    if source == node {
-      prove after.slope(source, user) == 0 and before.slope(source, node) == 0
-    } else {
-      prove path_slope(before, source, node, user) == slope * before.slope(source, node)
-      scale(
-        value,
-        after.slope(source, user),
-        before.slope(source, user) + slope * before.slope(source, node),
-      )
-    }
   }
 }
 
@@ -264,19 +252,6 @@ spec fn has_folded<N: Scalar>(
         }
       }
     }
-}
-
-proof fn requeues<N: Scalar>(
-  before: Graph<N>,
-  all: [Node],
-  first_unnamed: Int,
-  graph: Graph<N>,
-  old_states: [State],
-  states: [State],
-) {
-  require has_folded(before, all, first_unnamed, graph, old_states),
-    has_same_fates(old_states, states)
-  claim has_folded(before, all, first_unnamed, graph, states)
 }
 
 proof fn folds_one_more<N: Scalar>(

@@ -141,14 +141,8 @@ proof fn Steps.sweep_follows(
     prove every by: Position { @is_swept_by(after, position, factor, rest, by) } by {
       values = @derivatives_by(by)
       prove @is_swept_by(before, position, factor, all, by)
-      prove inflow(all, values) == slope * values.at(source) + inflow(rest, values)
       weight_changes(before, after, source, position, values)
       scale(values.at(source), found(after, source) - found(before, source), factor * slope)
     }
   }
-}
-
-proof fn Steps.sweep_leaves(self, derivatives: [N?], position: Int, factor: Int, rest: [Term]) {
-  require @is_swept(derivatives, position, factor, rest), factor == 0 or rest.is_empty()
-  claim @is_swept(derivatives, position, 0, [])
 }

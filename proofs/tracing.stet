@@ -255,9 +255,7 @@ proof fn Tracer.trace_starts(self, steps: Steps<N>) {
   prove every by: Position {
     every node: Node { @is_traced_at(steps, no_node, 0, [], by, node) }
   } by {
-    nothing_is_owed(@marks, 1 << 32, node, steps.derivatives_by(by))
     @traced.graph.inflow_is_zero(node, steps.derivatives_by(by))
-    unfold @total(node, steps.derivatives_by(by))
   }
 }
 
@@ -291,8 +289,6 @@ proof fn Tracer.keeps_step(self, before: Tracer<N>, steps: Steps<N>, one: Int) {
     prove before.is_traced_at(steps, no_node, 0, [], by, node) and before.may_be_named(by)
     @total_changes(before, position, node, values)
     prove congruent(@total(node, values), before.total(node, values))
-    prove (@traced.graph.positions.get(node) == position) == (node == mark.node)
-    scale(inflow(steps.terms(position), values), one, 1)
   }
 }
 
@@ -309,7 +305,6 @@ proof fn Tracer.removes_step(self, before: Tracer<N>, steps: Steps<N>, slope: In
 
   claim @is_traced(steps, mark.user, slope, steps.terms(position))
 
-  prove every at in @traced.graph.positions { at != position }
   prove every by: Position {
     every node: Node {
       @is_traced_at(steps, mark.user, slope, steps.terms(position), by, node)
@@ -319,7 +314,6 @@ proof fn Tracer.removes_step(self, before: Tracer<N>, steps: Steps<N>, slope: In
     prove before.is_traced_at(steps, no_node, 0, [], by, node)
       and before.may_be_named(by)
       and by != position
-    prove @expected(steps, node, values) == before.expected(steps, node, values)
     @total_changes(before, position, node, values)
     steps.chain_rule(position, by)
   }
@@ -344,16 +338,7 @@ proof fn Tracer.follows_link(
   prove every by: Position {
     every node: Node { @is_traced_at(steps, user, factor, rest[1..], by, node) }
   } by {
-    values = steps.derivatives_by(by)
-    value = values.at(rest[0].source)
     prove before.is_traced_at(steps, user, factor, rest, by, node) and before.may_be_named(by)
-    prove @expected(steps, node, values) == before.expected(steps, node, values)
-    prove congruent(
-      @total(node, values),
-      before.total(node, values) + if node == user { value * slope } else { 0 },
-    )
-    prove inflow(rest, values) == rest[0].slope * value + inflow(rest[1..], values)
-    scale(value, slope, factor * rest[0].slope)
   }
 }
 
@@ -374,6 +359,5 @@ proof fn Tracer.trace_ends(self, steps: Steps<N>, named: [Position]) {
   } by {
     prove @is_traced_at(steps, no_node, 0, [], by, node) and @may_be_named(by)
     nothing_is_owed(@marks, 1 << 32, node, steps.derivatives_by(by))
-    unfold @total(node, steps.derivatives_by(by))
   }
 }
