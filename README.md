@@ -71,7 +71,7 @@ To keep to that, a collection that begins with more than 1,000 steps and links m
 - Beyond that, a step has an allowance of 16 for itself and 16 for each of its links. A folded step passes on what it didn't use to its unnamed neighbors. No other step can spend it, so a costly part of the tape doesn't stop the cheap folds in another.
 - Anything more comes out of a shared reserve, of 4 for each step and link that's being worked on, cheapest fold first. If that's too little, the fold is left.
 
-Testing whether a step may be folded is paid for in the same way, and so is searching for the steps that a new link has made foldable. Only the calls that you made decide all this. Abandoned steps are always dropped, parallel links are always merged, and a step with just one user is folded into it however wide it is. Folds that were left are tried again when a later collection goes over their steps, or begins with at most 1,000 steps and links.
+Testing whether a step may be folded is paid for in the same way, and so is searching for the steps that a new link has made foldable. Only the calls that you made decide all this. Abandoned steps are always dropped, parallel links are always merged, and an unnamed step that only one other was calculated from is folded however many links it has. Folds that were left are tried again when a later collection goes over their steps, or begins with at most 1,000 steps and links.
 
 Folds are typically left in a recurrence that uses its last three values, where each fold makes the next one possible and passes ever more links on to it. Such a tape keeps about one step for each round if:
 - It starts from constants, and has a new input in every round, or takes more than about 35 inputs in turn.
