@@ -5,22 +5,27 @@ None.
 
 ## Rules that must always hold
 1. My gradient is the derivative of what I calculated, and a calculation that I abandoned has no effect on it. With floats, it needn't survive where a product of slopes overflows or underflows.
-2. In exact mode, every value that I hold has the same gradient before and after a collection, however many folds it leaves unmade.
+2. In exact mode, every value that I hold has the same gradient before and after a collection, whatever its width, and however many folds it leaves unmade.
 3. My inputs and the values that I hold are never folded away or dropped.
-4. No fold increases the number of links.
+4. No fold increases the number of links, whether it's of one step or of a group as a whole.
 5. The tape stays in dependency order: a step links only to earlier steps.
 6. A collection leaves no step that I've abandoned, and no parallel links. If it begins with at most 1,000 steps and links together, it makes every fold. Otherwise it may leave costly ones, but a costly part of my tape never stops the cheap folds in another part, then or later.
 7. If I use a value that has been collected, I'm told so, and never get another value's gradient.
-8. Whatever I've recorded, a collection's work is about in proportion to the tape's size, and a loop that calls `collect_if_due` costs about in proportion to what it records. A logarithm's factor is allowed.
+8. Whatever I've recorded, a collection's work is about in proportion to the tape's size, and a loop that calls `collect_if_due` costs about in proportion to what it records. A logarithm's factor is allowed, and so is a factor of the width, or of the number of held and kept values if that's less.
 9. Which folds are made depends only on my calls, and never on the numbers, a clock or chance.
 10. A separately made tape's input or calculated value is refused with `not_on_tape`, and never mistaken for one of this tape's. A constant works on any tape.
 11. Randomness is only used to tell tapes apart.
+12. A collection with a width never leaves more links than it would have left on the same tape without one.
+13. When a collection ends, a part with at most the width's number of held and kept values has no unnamed step, unless folding them all would add links.
+14. If the width covers what my loop carries, more rounds alone never make my tape keep growing. It may grow by a bounded amount for each value that I hold and each input that I make.
+15. An infinite or NaN slope doesn't spread to a derivative that has no path through it.
 
 ## Other rules
 - A step is "unnamed" if it's neither an input, nor held, nor in the collection's `keep` list.
 - A fold's cost counts merging: a new link is free if its two steps are linked already.
 - A fold that leaves the number of links unchanged is allowed.
-- Steps are judged one at a time, even where folding a group would save links.
+- With no width, steps are judged one at a time, even where folding a group would save links.
+- A value counts once toward its part's held and kept values, however often it's held or listed. Inputs and constants don't count.
 - Cheap folds are made first. Another order could leave a different tape, and the smallest isn't promised.
 - A link whose slope is zero stays, so that the folds never depend on the numbers.
 - Until a collection merges them, `x * x` counts as two links.
