@@ -16,6 +16,9 @@ import ./tracing { Traced, has_inflow, trace_back }
 // there on has been made.
 pub data Compacted { dropped: Size, cut: Size, has_left_folds: Bool }
 
+// All the unnamed steps from `start` on, except for the bystanders.
+pub data Group { start: Size, bystanders: List<Position> }
+
 // Compacts the record, and updates `named` to where those steps are now.
 //
 // The last compaction left the steps before `first_changed`. Since then, none of them has lost its
@@ -57,6 +60,29 @@ pub fn compact<N: Scalar>(
     further = max(first_changed - cut, if is_costly { steps.size_from(cut) } else { 0 })
     cut = max(0, min(Int(position), cut - further))
   }
+}
+
+// Folds a group of unnamed steps together, and drops the abandoned steps from its first one on. It
+// does nothing if that would add links.
+//
+// Returns the first step that has changed, or may have become abandoned or foldable.
+pub fn fold_group<N: Scalar>(edit steps: Steps<N>, edit named: [Position], group: Group) -> Size {
+  proved require every position in named { position < steps.ends.size }
+  claim keeps_names(old steps, old named, steps, named)
+  claim steps.sources.size <= old steps.sources.size and steps.ends.size <= old steps.ends.size
+
+  var staying = named + group.bystanders
+  spec old_staying = staying
+  traced = trace_and_fold_together(steps, staying, group.start)
+  if steps.start(group.start) + traced.graph.link_count > steps.link_count() {
+    return steps.count()
+  }
+
+  disturbed = first_disturbed(steps, named, group.start, group.start)
+  write_back(traced, edit steps, edit staying, group.start)
+  proof compaction_keeps_names(traced, group.start, old steps, old_staying, steps, staying)
+  named.copy_from(staying[..named.size])
+  if disturbed is some(position) { position } else { group.start }
 }
 
 // Each name still has a step, and each two of those are to each other as they were.
@@ -114,6 +140,26 @@ fn trace_and_fold<N: Scalar>(
   }
 
   (traced, has_left_folds)
+}
+
+fn trace_and_fold_together<N: Scalar>(steps: Steps<N>, named: [Position], cut: Size) -> Traced<N> {
+  require cut <= steps.count()
+  claim is_ready(result, named, cut) and result.has_derivatives(steps, named)
+  claim every node in result.order { result.graph.positions[node] < steps.ends.size }
+  claim cut + result.order.size <= steps.ends.size
+
+  var traced = trace_back(steps, named, cut)
+  spec unfolded = traced
+  folding.fold_together(edit traced.graph, edit traced.order, traced.named_count)
+  prove every by in named {
+    every node in traced.order {
+      if N.is_exact() { has_inflow(traced.graph, steps, node, by) }
+    }
+  } by {
+    unnamed_are_balanced(unfolded, steps, named, cut, by)
+  }
+
+  traced
 }
 
 // Returns the position of the first step that was dropped or folded, or else the record's size.

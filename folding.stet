@@ -1,5 +1,5 @@
 // Folds the steps that have several users, until none is left that may be folded and that the
-// budget can pay for.
+// budget can pay for. It can also fold a whole group, without judging its steps one at a time.
 
 part proofs/folding
 
@@ -17,13 +17,13 @@ type Folder<N: Scalar> {
   budget: Budget,
   queue: Queue = Queue {},
   stuck_count: Size = 0,
-  // The neighbors of the node that's being folded. They're here so that their memory is reused.
-  sources: List<Neighbor<N>> = [],
-  users: List<Neighbor<N>> = [],
-  // Those of them that have no name.
+  // The unnamed neighbors of the node that's being folded.
   heirs: List<Node> = [],
 }
   claim every node: Node { @queue.times(node) <= Int(@states.get(node) == :queued) }
+
+// The neighbors of the node that's being folded. They're here so that their memory is reused.
+type Crossing<N: Scalar> { sources: List<Neighbor<N>> = [], users: List<Neighbor<N>> = [] }
 
 // Folds what it can of the nodes from `first_unnamed` on, and removes those from `order`, which has
 // every node in dependency order. Returns true if it may have left folds unmade to save time, which
@@ -56,6 +56,7 @@ pub fn fold_all<N: Scalar>(
     }
   }
 
+  var crossing = Crossing<N> {}
   var folder = Folder<N> {
     states: List.filled(graph.node_count(), State.named),
     budget: Budget.new(graph, is_limited),
@@ -77,7 +78,7 @@ pub fn fold_all<N: Scalar>(
     if rank(graph, node) > queued_rank {
       folder.enqueue(graph, node)
     } else if pay_for_fold(edit folder.budget, graph, node) {
-      folder.fold(edit graph, node)
+      folder.fold(edit graph, node, edit crossing)
       proof folds_one_more(before, all, first_unnamed, so_far, states, node, graph, folder.states)
     } else {
       folder.states[node] = :stuck
@@ -87,6 +88,45 @@ pub fn fold_all<N: Scalar>(
 
   order.retain(node => folder.states[node] != :folded)
   folder.budget.has_refused
+}
+
+// Folds every node from `first_unnamed` on, whatever that does to the number of links, and removes
+// them from `order`.
+pub fn fold_together<N: Scalar>(edit graph: Graph<N>, edit order: List<Node>, first_unnamed: Size) {
+  spec before = old graph
+  spec all = old order
+  proved require graph.is_ascending(order)
+  claim graph.positions == before.positions
+  claim order.size <= all.size
+    and graph.is_ascending(order)
+    and every node in order { all.has(node) }
+  claim every node in all {
+    order.has(node) or (node >= first_unnamed and is_unused(graph, node))
+  }
+
+  claim every values: Values {
+    if are_balanced(before, all, first_unnamed, values) {
+      every node in order {
+        congruent(graph.inflow(node, values), before.inflow(node, values))
+      }
+    }
+  }
+
+  var states = List.filled(graph.node_count(), State.named), crossing = Crossing<N> {}
+
+  // Going backward, a node's users are all named when its turn comes, and it has gained no sources.
+  // So the work is at most the links times the named nodes that they lead to.
+  for node in reverse order {
+    invariant has_folded(before, all, first_unnamed, graph, states)
+
+    if node < first_unnamed { continue }
+    spec (so_far, old_states) = (graph, states)
+    crossing.bypass(edit graph, node, (_, _, _) => {})
+    states[node] = :folded
+    proof folds_one_more(before, all, first_unnamed, so_far, old_states, node, graph, states)
+  }
+
+  order.retain(node => states[node] != :folded)
 }
 
 pub spec fn is_unused<N: Scalar>(graph: Graph<N>, node: Node) -> Bool {
@@ -148,7 +188,7 @@ fn test_fold<N: Scalar>(graph: Graph<N>, node: Node) -> (Bool, Int) {
   (true, pairs)
 }
 
-fn Folder.fold(edit self, edit graph: Graph<N>, node: Node) {
+fn Folder.fold(edit self, edit graph: Graph<N>, node: Node, edit crossing: Crossing<N>) {
   spec before = old graph
   proved require links_gained(before, node) <= 0 and @queue.times(node) == 0
   proved require node < @states.size
@@ -159,20 +199,44 @@ fn Folder.fold(edit self, edit graph: Graph<N>, node: Node) {
   claim graph.positions == before.positions and is_folded(before, graph, node)
   claim has_same_fates((old @states).with_item_at(node, :folded), @states)
 
+  @states[node] = :folded
+  spec states = @states
+  crossing.bypass(edit graph, node, (so_far, source, user) => {
+    invariant has_same_fates(states, @states)
+
+    if @stuck_count > 0 { @wake_between(so_far, source, user) }
+  })
+
+  @heirs.clear()
+  for source in crossing.sources { @add_heir(source.node) }
+  for user in crossing.users { @add_heir(user.node) }
+
+  // The node's links have gone to its neighbors, whose own folds may now cost more.
+  @budget.pass_on(node, @heirs)
+  for i in 0..@heirs.size { @wake(graph, @heirs[i]) }
+}
+
+// Removes a node's links, and links each of its sources to each of its users.
+fn Crossing.bypass(
+  edit self,
+  edit graph: Graph<N>,
+  node: Node,
+  on_new_link: fn(Graph<N>, Node, Node),
+) {
+  spec before = old graph
+  claim graph.link_count == before.link_count + links_gained(before, node)
+  claim graph.positions == before.positions and is_folded(before, graph, node)
+
   copy_neighbors(graph, node, :sources, edit @sources)
   copy_neighbors(graph, node, :users, edit @users)
   graph.isolate(node)
-  @states[node] = :folded
 
   spec sources = before.listed(node, :sources)
   spec users = before.listed(node, :users)
   spec isolated = graph.link_count
-  spec states = @states
   proof folding_starts(before, graph, node)
   for i in 0..@sources.size {
-    invariant identical(@sources, sources)
-      and identical(@users, users)
-      and has_same_fates(states, @states)
+    invariant identical(@sources, sources) and identical(@users, users)
     invariant graph.link_count == isolated + unlinked_pairs(before, sources[..i], users)
 
     source = @sources[i]
@@ -187,20 +251,13 @@ fn Folder.fold(edit self, edit graph: Graph<N>, node: Node) {
       proof next_pair_is_untouched(before, graph, node, i, j)
       is_new = graph.add_link(source.node, user.node, user.slope.times(source.slope))
       proof folds_next_pair(before, so_far, graph, node, i, j)
-      if is_new and @stuck_count > 0 { @wake_between(graph, source.node, user.node) }
+      if is_new { on_new_link(graph, source.node, user.node) }
     }
 
     proof folds_next_source(before, graph, node, i)
   }
 
   proof folding_ends(before, graph, node)
-  @heirs.clear()
-  for i in 0..@sources.size { @add_heir(@sources[i].node) }
-  for j in 0..@users.size { @add_heir(@users[j].node) }
-
-  // The node's links have gone to its neighbors, whose own folds may now cost more.
-  @budget.pass_on(node, @heirs)
-  for i in 0..@heirs.size { @wake(graph, @heirs[i]) }
 }
 
 inline fn Folder.add_heir(edit self, node: Node) {
