@@ -7,19 +7,45 @@ part proofs/collector
 
 import ./folding
 import ./graph { Graph, Neighbor, Node }
+import ./parts { narrow_parts }
 import ./proofs/linear { Term, congruent, inflow, scale }
 import ./scalar { Scalar }
 import ./steps { Position, Steps }
 import ./tracing { Traced, has_inflow, trace_back }
 
-// The steps before `cut` were left as they were. If `has_left_folds` is false, every fold from
-// there on has been made.
+// The steps before `cut` weren't looked at. If `has_left_folds` is false, no fold of a single step
+// was left unmade to save time.
 pub data Compacted { dropped: Size, cut: Size, has_left_folds: Bool }
 
 // All the unnamed steps from `start` on, except for the bystanders.
 pub data Group { start: Size, bystanders: List<Position> }
 
-// Compacts the record, and updates `named` to where those steps are now.
+// Compacts the record, and updates `named` to where those steps are now. With a width, it also
+// folds groups, which it searches the whole record for.
+pub fn compact<N: Scalar>(
+  edit steps: Steps<N>,
+  edit named: [Position],
+  first_changed: Size,
+  is_limited: Bool,
+  width: Int,
+) -> Compacted {
+  proved require every position in named { position < steps.ends.size }
+  claim keeps_names(old steps, old named, steps, named)
+  claim steps.sources.size <= old steps.sources.size and steps.ends.size <= old steps.ends.size
+
+  compacted = fold_singly(edit steps, edit named, first_changed, is_limited)
+  if width == 0 { return compacted }
+
+  // This comes last, since other folds can split a part or make it smaller. Folding one part whole
+  // changes nothing in any other.
+  if narrow_parts(steps, named, width) is some(group) {
+    _ = fold_group(edit steps, edit named, group)
+  }
+
+  Compacted { ..compacted, cut: 0 }
+}
+
+// Drops the abandoned steps, and folds unnamed ones one at a time.
 //
 // The last compaction left the steps before `first_changed`. Since then, none of them has lost its
 // name, and only named ones have gained users. So they're only looked at if a removal disturbs
@@ -27,7 +53,7 @@ pub data Group { start: Size, bystanders: List<Position> }
 //
 // If it's limited, its work stays about in proportion to what it goes over, and it may leave costly
 // folds unmade.
-pub fn compact<N: Scalar>(
+fn fold_singly<N: Scalar>(
   edit steps: Steps<N>,
   edit named: [Position],
   first_changed: Size,
@@ -66,7 +92,7 @@ pub fn compact<N: Scalar>(
 // does nothing if that would add links.
 //
 // Returns the first step that has changed, or may have become abandoned or foldable.
-pub fn fold_group<N: Scalar>(edit steps: Steps<N>, edit named: [Position], group: Group) -> Size {
+fn fold_group<N: Scalar>(edit steps: Steps<N>, edit named: [Position], group: Group) -> Size {
   proved require every position in named { position < steps.ends.size }
   claim keeps_names(old steps, old named, steps, named)
   claim steps.sources.size <= old steps.sources.size and steps.ends.size <= old steps.ends.size

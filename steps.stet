@@ -129,6 +129,10 @@ pub fn Steps.start(self, position: Int) -> u32 {
   if position == 0 { 0 } else { @ends[position - 1] }
 }
 
+pub fn Steps.sources_of(self, position: Int) -> [Position] {
+  @sources[@start(position)..@ends[position]]
+}
+
 // Counts the steps from a position on, and their links.
 pub fn Steps.size_from(self, position: Size) -> Int {
   @ends.size - position + @sources.size - @start(position)

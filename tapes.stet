@@ -176,6 +176,10 @@ spec fn Tape.has_derivatives_of(self, before: Tape<N>) -> Bool {
   }
 }
 
+// How many calculated values a loop carries from round to round. With a width above 0, a collection
+// also folds groups of steps, and can take about that many times as long.
+pub type Width = Int where it >= 0
+
 // What a collection did. The first two are counts of steps.
 pub data Collection { dropped: Size, folded: Size, links_removed: Size }
 
@@ -375,7 +379,8 @@ pub fn Tape.release(edit self, value: Value<N>) fails Problem {
 // Drops abandoned steps, and folds unnamed ones. The values in `keep` count as held for this one
 // collection. Afterward, any calculated value that wasn't held fails with `not_on_tape`. A large
 // tape's costly folds may be left unmade, as README.md says.
-pub fn Tape.collect(edit self, keep: [Value<N>] = []) -> ignorable Collection fails Problem {
+pub fn Tape.collect(edit self, keep: [Value<N>] = [], width: Width = 0) -> ignorable Collection
+    fails Problem {
   spec before = old self
   claim succeeds == every value in keep { before.has(value) }
   claim @steps.sources.size <= before.steps.sources.size
@@ -403,7 +408,7 @@ pub fn Tape.collect(edit self, keep: [Value<N>] = []) -> ignorable Collection fa
   var named = @inputs + survivors.values()
   spec (kept, old_named) = (survivors, named)
   Compacted { dropped, cut, has_left_folds } =
-    collector.compact(edit @steps, edit named, first_changed, is_limited)
+    collector.compact(edit @steps, edit named, first_changed, is_limited, width)
   @inputs.copy_from(named[..@inputs.size])
   move_to(edit survivors, named[@inputs.size..])
   prove every serial: Serial {
@@ -488,6 +493,7 @@ pub fn Tape.collect_if_due(
   edit self,
   keep: [Value<N>] = [],
   min_size: Size = 8192,
+  width: Width = 0,
 ) -> ignorable Collection? fails Problem {
   claim @inputs.size == old @inputs.size
   claim if every value in keep { (old self).has(value) } { succeeds }
@@ -495,19 +501,25 @@ pub fn Tape.collect_if_due(
     if (old self).has(value) { @has(value) }
   }
 
-  if @steps.size_from(@first_fresh) >= max(min_size, @revisited) { @collect(keep) } else { none }
+  if @steps.size_from(@first_fresh) >= max(min_size, @revisited) {
+    @collect(keep, width)
+  } else {
+    none
+  }
 }
 
-// Checks in exact mode the very folds that `collect(keep)` would make on a tape of floats, and says
-// whether every held value keeps its gradient. It works on a copy, and takes about as long as the
-// collection would. If it passes, any change in a float gradient comes from floating point alone.
-pub fn Tape.folds_exactly<N: Real>(self, keep: [Value<N>] = []) -> Bool fails Problem {
+// Checks in exact mode the very folds that `collect(keep, width)` would make on a tape of floats,
+// and says whether every held value keeps its gradient. It works on a copy, and takes about as long
+// as the collection would. If it passes, any change in a float gradient comes from floating point
+// alone.
+pub fn Tape.folds_exactly<N: Real>(self, keep: [Value<N>] = [], width: Width = 0) -> Bool
+    fails Problem {
   // The real collector is never wrong, so no test could tell this from a check that was skipped.
   claim if succeeds {
-    Tape.collect called and Tape<N>.keeps_gradients returned result
+    Tape.collect(width: width) called and Tape<N>.keeps_gradients returned result
   }
 
-  @keeps_gradients(keep, (edit twin, held) => twin.collect(held))
+  @keeps_gradients(keep, (edit twin, held) => twin.collect(held, width))
 }
 
 // Says whether a collector leaves each held value its gradient. Tests pass it faulty ones.
