@@ -96,11 +96,15 @@ fn Run.expect_gradients(self) {
 }
 
 // Collects, keeping the last few values as well as those that are held.
-fn Run.collect(edit self, kept: Int) {
+fn Run.collect(edit self, kept: Int, width: Width = 0) {
   first_kept = @known.size - min(kept, @known.size)
   steps_before = @tape.step_count()
   links_before = @tape.link_count()
-  report = @tape.collect(@known[first_kept..].map(known => known.value))
+  keep = @known[first_kept..].map(known => known.value)
+  var without_width = copy @tape
+  report = @tape.collect(keep, width)
+  expect report.dropped == without_width.collect(keep).dropped
+  expect @tape.link_count() <= without_width.link_count()
   expect @tape.step_count() == steps_before - report.dropped - report.folded
   expect @tape.link_count() == links_before - report.links_removed
 
@@ -113,7 +117,64 @@ fn Run.collect(edit self, kept: Int) {
   }
 
   @expect_gradients()
-  expect_compact(@tape.steps, @known.filter_map(known => @tape.position(known.value)))
+  named = @known.filter_map(known => @tape.position(known.value))
+  expect_compact(@tape.steps, named)
+  if width > 0 { expect_narrow_parts_folded(@tape, named, width) }
+}
+
+type Links = Set<(Position, Position)>
+
+fn links_of(steps: Steps<Residue>) -> Links {
+  var links = Links()
+  for user in 0..steps.count() {
+    for link in steps.start(user)..steps.ends[user] {
+      links.add((steps.sources[link], Position(user)))
+    }
+  }
+
+  links
+}
+
+// All the calculated steps that links join to this one without going through an input.
+fn part_of(step: Position, links: Links, inputs: [Position]) -> Set<Position> {
+  var part = Set.of([step]), size = 0
+  while part.size > size {
+    size = part.size
+    for (source, user) in links {
+      if not inputs.has(source) and (part.has(source) or part.has(user)) {
+        part.extend([source, user])
+      }
+    }
+  }
+
+  part
+}
+
+fn links_after_folding(links: Links, step: Position) -> Links {
+  var after = links.filter(link => link.0 != step and link.1 != step)
+  outward = links.filter(link => link.0 == step)
+  for (source, _) in links.filter(link => link.1 == step) {
+    for (_, user) in outward { after.add((source, user)) }
+  }
+
+  after
+}
+
+fn expect_narrow_parts_folded(tape: Tape<Residue>, named: [Position], width: Int) {
+  links = links_of(tape.steps)
+  var seen = Set.of(named)
+  for step in Position(0)..Position(tape.step_count()) {
+    if seen.has(step) { continue }
+    part = part_of(step, links, tape.inputs)
+    seen.add_all(part)
+    if part.count(other => named.has(other)) > width { continue }
+    var if_folded = copy links
+    for other in part {
+      if not named.has(other) { if_folded = links_after_folding(if_folded, other) }
+    }
+
+    expect if_folded.size > links.size
+  }
 }
 
 fn expect_compact(steps: Steps<Residue>, named: [Position]) {
@@ -178,6 +239,27 @@ test "the same holds of frequent collections, on a tape that mostly can't be fol
   }
 }
 
+test "the same holds with any widths, which fold the parts that they cover" (seed: u32) {
+  var run = Run { rng: random.new(seed), tape: Tape.new() }
+  window = 3 + run.rng.below(5)
+  for _ in 0..3 { run.add_input() }
+  for _ in 0..8 {
+    for _ in 0..run.rng.below(20) {
+      match run.rng.below(20) {
+        0 if run.inputs < max_inputs => run.add_input()
+        1 => run.hold_or_release()
+        2 => run.calculate(run.known.size)
+        3..=6 => run.calculate(window)
+        // What comes next starts from the inputs again, and so is a new part.
+        7 => run.known.extend(List.filled_by(window, i => Known { ..run.known[i % 3], holds: 0 }))
+        else => run.mix(window)
+      }
+    }
+
+    run.collect(1 + run.rng.below(window), width: run.rng.below(10))
+  }
+}
+
 test "derivatives along a direction are the gradients, weighted by it" (seed: u32) {
   var run = Run { rng: random.new(seed), tape: Tape.new() }
   run.add_constant()
@@ -202,6 +284,7 @@ test "floats are folded just as their exact twin is, and keep their gradients" (
   var rng = random.new(seed), tape = Tape<F64>.new(), uncollected = Tape<F64>.new()
   var xs = List.filled_by(4, i => tape.input(F64(i)))
   var plain_xs = List.filled_by(4, i => uncollected.input(F64(i)))
+  width = each(0, 4, 100)
   for _ in 0..4 {
     for _ in 0..rng.below(30) {
       (to, a, b) = (rng.below(4), rng.below(4), rng.below(4))
@@ -211,10 +294,10 @@ test "floats are folded just as their exact twin is, and keep their gradients" (
     }
 
     tape.hold(xs[0])
-    expect tape.folds_exactly(xs)
+    expect tape.folds_exactly(xs, width)
     var twin = tape.exact_twin()
-    twin.collect(xs.map(x => Value { number: Residue(0), origin: x.origin }))
-    tape.collect(xs)
+    twin.collect(xs.map(x => Value { number: Residue(0), origin: x.origin }), width)
+    tape.collect(xs, width)
     expect twin.steps.ends == tape.steps.ends and twin.steps.sources == tape.steps.sources
 
     for i, x in xs {
