@@ -11,6 +11,7 @@ import ./parts { narrow_parts }
 import ./proofs/linear { Term, congruent, inflow, scale }
 import ./scalar { Scalar }
 import ./steps { Position, Steps }
+import ./stretches { stretches }
 import ./tracing { Traced, has_inflow, trace_back }
 
 // The steps before `cut` weren't looked at. If `has_left_folds` is false, no fold of a single step
@@ -33,8 +34,21 @@ pub fn compact<N: Scalar>(
   claim keeps_names(old steps, old named, steps, named)
   claim steps.sources.size <= old steps.sources.size and steps.ends.size <= old steps.ends.size
 
-  compacted = fold_singly(edit steps, edit named, first_changed, is_limited)
+  // Single folds blur the narrow places between a loop's rounds, so its stretches have to be folded
+  // before them. That's done on a copy, which is only kept if it ends up with fewer links.
+  rival = if width == 0 {
+    none
+  } else {
+    fold_stretches(steps, named, first_changed, is_limited, width)
+  }
+
+  var compacted = fold_singly(edit steps, edit named, first_changed, is_limited)
   if width == 0 { return compacted }
+  if take rival is some(better) and better.steps.link_count() < steps.link_count() {
+    named.copy_from(better.named)
+    compacted.has_left_folds = better.has_left_folds
+    steps = take better.steps
+  }
 
   // This comes last, since other folds can split a part or make it smaller. Folding one part whole
   // changes nothing in any other.
@@ -43,6 +57,30 @@ pub fn compact<N: Scalar>(
   }
 
   Compacted { ..compacted, cut: 0 }
+}
+
+type Rival<N: Scalar> { steps: Steps<N>, named: List<Position>, has_left_folds: Bool }
+
+// Compacts a copy of the record, starting with its stretches. Returns none if it has none to fold.
+fn fold_stretches<N: Scalar>(
+  original: Steps<N>,
+  old_named: [Position],
+  first_changed: Size,
+  is_limited: Bool,
+  width: Int,
+) -> Rival<N>? {
+  proved require every position in old_named { position < original.ends.size }
+  claim if result is some(rival) {
+    keeps_names(original, old_named, rival.steps, rival.named)
+      and rival.steps.ends.size <= original.ends.size
+      and rival.steps.capacity == original.capacity
+  }
+
+  group = try stretches(original, old_named, width)
+  var steps = copy original, named = copy old_named
+  disturbed = fold_group(edit steps, edit named, group)
+  compacted = fold_singly(edit steps, edit named, min(first_changed, disturbed), is_limited)
+  Rival { steps, named, has_left_folds: compacted.has_left_folds }
 }
 
 // Drops the abandoned steps, and folds unnamed ones one at a time.

@@ -124,3 +124,19 @@ test "an infinite or NaN slope in a group only reaches the derivatives with a pa
   expect tape.gradient(total)[..3] == [121.0, 121.0, 121.0]
   expect not tape.derivative(total, extra).is_finite()
 }
+
+test "a loop grows with the values that are held on the way, and not with the rounds between them" {
+  (rounds, width, min_size) = (each(5, 100), each(3, 1000), each(0, 300, 100_000))
+  var tape = Tape<Residue>.new(), xs = inputs(edit tape, 3)
+  for _ in 0..40 {
+    for _ in 0..rounds {
+      xs = couple(edit tape, xs, 1)
+      tape.collect_if_due(xs, min_size, width)
+    }
+
+    tape.hold(xs[0])
+  }
+
+  tape.collect(xs, width)
+  expect tape.step_count() <= 40 * 4 and tape.link_count() <= 40 * 12
+}
