@@ -1,6 +1,6 @@
 // Collects tapes of many shapes in exact mode. Each has to take a time in proportion to its size,
 // and keep its gradient. Loops are drawn at random, and the other shapes each aim at one kind of
-// work that a collection does.
+// work that a collection does. Each is collected with no width, and with one.
 
 import random
 import tapes { Residue, Tape, Value }
@@ -12,7 +12,7 @@ type Number = Value<Residue>
 const time_per_item = 20us
 
 // A run that doesn't collect gives the size and the gradient to compare with.
-type Run { tape: Tape<Residue>, rng: random.Rng = random.new(0), is_collected: Bool }
+type Run { tape: Tape<Residue>, rng: random.Rng = random.new(0), is_collected: Bool, width: Int }
 
 fn Run.inputs(edit self, count: Int) -> List<Number> {
   List.filled_by(count, _ => @tape.input(Residue(1)))
@@ -30,7 +30,7 @@ fn Run.hold(edit self, operands: [Number]) -> Number {
 }
 
 fn Run.collect(edit self, keep: [Number]) {
-  if @is_collected { @tape.collect(keep) }
+  if @is_collected { @tape.collect(keep, @width) }
 }
 
 // What's done with each round's value.
@@ -80,7 +80,9 @@ fn Run.iterate(edit self, plan: Loop) -> List<Number> {
       :summed => @mix([result, next])
     }
 
-    if @is_collected and plan.is_collected_as_it_goes { @tape.collect_if_due(live[..] + [result]) }
+    if @is_collected and plan.is_collected_as_it_goes {
+      @tape.collect_if_due(live[..] + [result], width: @width)
+    }
   }
 
   if plan.keeps_last_terms { live + [result] } else { [result] }
@@ -121,8 +123,8 @@ fn Run.unraveling(edit self) -> List<Number> {
 type Shape = iteration(Loop) | crossings | stuck_crossings | hubs | unraveling
 
 // Returns the gradient of a sum of the shape's results, and the size that the tape ends at.
-fn run(shape: Shape, is_collected: Bool) -> (List<Residue>, Int) {
-  var recording = Run { tape: Tape.new(), is_collected }
+fn run(shape: Shape, is_collected: Bool, width: Int = 0) -> (List<Residue>, Int) {
+  var recording = Run { tape: Tape.new(), is_collected, width }
   results = match shape {
     :iteration(plan) => recording.iterate(plan)
     :crossings => recording.crossings(700, is_stuck: false)
@@ -138,27 +140,29 @@ fn run(shape: Shape, is_collected: Bool) -> (List<Residue>, Int) {
 }
 
 // Says whether a shape is collected in time, and keeps its gradient.
-fn passes(shape: Shape) -> Bool {
+fn passes(shape: Shape, width: Int) -> Bool {
   (expected, size) = run(shape, is_collected: false)
   start = Clock.monotonic()
-  limits = tasks.Limits { cpu: :total(max(time_per_item * size, 1s)) }
+  limits = tasks.Limits { cpu: :total(max(time_per_item * size * max(1, width), 1s)) }
   (gradient, size_left) = tasks.isolated(
     limits: limits,
-    () => run(shape, is_collected: true),
+    () => run(shape, is_collected: true, width: width),
   ) catch tasks.StopReport(_) {
-    Console.print("{shape}: stopped")
+    Console.print("{shape}, width {width}: stopped")
     return false
   }
 
   time = (Clock.monotonic() - start).ms()
-  Console.print("{shape}: {size} to {size_left} in {time} ms, exact={gradient == expected}")
+  Console.print(
+    "{shape}, width {width}: {size} to {size_left} in {time} ms, exact={gradient == expected}"
+  )
   gradient == expected
 }
 
 fn main() -> u8 {
   var rng = random.new(0), shapes = List.filled_by(100, _ => Shape.iteration(draw_loop(edit rng)))
   shapes.extend([:crossings, :stuck_crossings, :hubs, :unraveling])
-  failures = shapes.count(shape => not passes(shape))
+  failures = shapes.count(shape => not passes(shape, 0) or not passes(shape, 4))
   Console.print("{failures} of {shapes.size} shapes failed.")
   if failures == 0 { 0 } else { 1 }
 }

@@ -5,9 +5,9 @@ set -e
 mkdir -p tmp
 stet build bench/main.stet -o tmp/long-runs
 
-# check SHAPE SLOPE MOST_STEPS
+# check SHAPE SLOPE MOST_STEPS [--width]
 check() {
-  line=$(timeout 60 tmp/long-runs 1000000 --check "$1")
+  line=$(timeout 60 tmp/long-runs 1000000 --check "$1" $4)
   echo "$line"
   case "$line" in
     *" slope=$2"*" exact=true "*) ;;
@@ -26,3 +26,12 @@ check dense 0.0200 25000        # Every item is the mean of 50.
 check total 1.0000 1500000
 check fit -10.0000 1000004      # -2 * (6 - 1)
 check trail 1000000.0000 1500000
+
+check logistic 0.1600 4000 --width
+check pendulum -2995112. 4000 --width
+check lorenz 0.2722 4000 --width
+check heat 0.0100 5000 --width
+check dense 0.0200 5000 --width
+check total 1.0000 2000000 --width
+check fit -10.0000 1000004 --width
+check trail 1000000.0000 2000000 --width
