@@ -1,11 +1,12 @@
 // The rules of SPEC.md that compare a tape before and after, proved of the package's own calls.
 
-import ./tapes { Problem, Residue, Tape, Value }
+import ./tapes { Problem, Residue, Tape, Value, Width }
 
 // In exact mode, an input or a value that's held or kept has the same gradient after a collection.
 pub fn keeps_its_gradient(
   edit tape: Tape<Residue>,
   keep: [Value<Residue>],
+  width: Width,
   value: Value<Residue>,
 ) -> Bool fails Problem {
   claim if (old tape).keeps(value, keep) and every kept in keep { (old tape).has(kept) } {
@@ -13,7 +14,7 @@ pub fn keeps_its_gradient(
   }
 
   before = tape.gradient(value)
-  tape.collect(keep)
+  tape.collect(keep, width)
   tape.gradient(value) == before
 }
 
@@ -21,13 +22,14 @@ pub fn keeps_its_gradient(
 pub fn keeps_its_gradient_if_held(
   edit tape: Tape<Residue>,
   min_size: Size,
+  width: Width,
   value: Value<Residue>,
 ) -> Bool fails Problem {
   claim if (old tape).has(value) { succeeds and result }
 
   before = tape.gradient(value)
   tape.hold(value)
-  tape.collect_if_due(min_size: min_size)
+  tape.collect_if_due(min_size: min_size, width: width)
   tape.gradient(value) == before
 }
 
@@ -50,13 +52,14 @@ pub fn survives_if_held(
   edit tape: Tape<F64>,
   number: F64,
   operands: [(Value<F64>, F64)],
+  width: Width,
   value: Value<F64>,
 ) -> List<F64> fails Problem {
   claim if (old tape).has(value) { succeeds }
 
   tape.hold(value)
   _ = tape.record(number, operands) catch _ { value }
-  tape.collect()
+  tape.collect(width: width)
   tape.gradient(value)
 }
 
@@ -84,8 +87,13 @@ pub type Call =
 // Every call refuses a value that has another tape's id, as either of two arguments, and changes
 // nothing. A call that takes just one value is given `a`. `derivative` may instead say that its own
 // `b` isn't an input.
-pub fn refuses_a_foreign_value(edit tape: Tape<F64>, call: Call, a: Value<F64>, b: Value<F64>)
-    fails Problem {
+pub fn refuses_a_foreign_value(
+  edit tape: Tape<F64>,
+  call: Call,
+  a: Value<F64>,
+  b: Value<F64>,
+  width: Width,
+) fails Problem {
   spec takes_two =
     call is :add | :sub | :mul | :div | :record | :derivative | :collect | :folds_exactly
   claim if (old tape).is_foreign(a) or (takes_two and (old tape).is_foreign(b)) {
@@ -111,7 +119,7 @@ pub fn refuses_a_foreign_value(edit tape: Tape<F64>, call: Call, a: Value<F64>, 
     :derivative => _ = tape.derivative(a, b)
     :hold => tape.hold(a)
     :release => tape.release(a)
-    :collect => tape.collect([a, b])
-    :folds_exactly => _ = tape.folds_exactly([a, b])
+    :collect => tape.collect([a, b], width)
+    :folds_exactly => _ = tape.folds_exactly([a, b], width)
   }
 }

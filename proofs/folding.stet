@@ -265,7 +265,9 @@ proof fn folds_one_more<N: Scalar>(
   states: [State],
 ) {
   require has_folded(before, all, first_unnamed, so_far, old_states),
-    old_states.get(node) == :queued
+    node < old_states.size,
+    old_states[node] != :folded
+  require node >= first_unnamed, all.has(node)
   require has_same_fates(old_states.with_item_at(node, :folded), states)
   require is_folded(so_far, graph, node), graph.positions == so_far.positions
   claim has_folded(before, all, first_unnamed, graph, states)
