@@ -138,10 +138,10 @@ fn fold_group<N: Scalar>(edit steps: Steps<N>, edit named: [Position], group: Gr
   var staying = named + group.bystanders
   spec old_staying = staying
   traced = trace_and_fold_together(steps, staying, group.start)
-  if steps.start(group.start) + traced.graph.link_count > steps.link_count() {
-    return steps.count()
-  }
 
+  // The abandoned steps would go anyway, so their links don't pay for any of the group's.
+  links_left = steps.start(group.start) + traced.graph.link_count
+  if links_left > steps.link_count() - traced.dropped_links { return steps.count() }
   disturbed = first_disturbed(steps, named, group.start, group.start)
   write_back(traced, edit steps, edit staying, group.start)
   proof compaction_keeps_names(traced, group.start, old steps, old_staying, steps, staying)

@@ -32,3 +32,9 @@ test "a group is folded on a tie, and left if it would add links" {
   _ = fold_group(edit steps, edit named, Group { start: 0, bystanders: [] })
   expect (steps.count(), steps.link_count()) == if inputs == 4 { (8, 16) } else { (11, 18) }
 }
+
+test "an abandoned step's links don't make up for those that a group would add" {
+  var steps = layers([3, 1, 3, 10]), named: List<Position> = [0, 1, 2, 4, 5, 6]
+  _ = fold_group(edit steps, edit named, Group { start: 3, bystanders: [] })
+  expect steps == layers([3, 1, 3, 10])
+}

@@ -18,7 +18,9 @@ pub data Traced<N: Scalar> {
   named_nodes: List<Node> = [],
   // The named steps from the cut on are the first nodes.
   named_count: Size = 0,
+  // The abandoned steps, and the links that they had.
   dropped: Size = 0,
+  dropped_links: Size = 0,
 }
 
 // What the trace knows of a step. `user` is the last node that was found to depend on it, and
@@ -220,7 +222,11 @@ inline fn Tracer.take_mark(edit self, steps: Steps<N>) -> (Node, N) {
     return (mark.node, one)
   }
 
-  if mark.user == no_node { @traced.dropped += 1 }
+  if mark.user == no_node {
+    @traced.dropped += 1
+    @traced.dropped_links += steps.sources_of(position).size
+  }
+
   proof @removes_step(before, steps, mark.slope.exact())
   (mark.user, mark.slope)
 }
