@@ -34,6 +34,11 @@ pub fn compact<N: Scalar>(
   claim keeps_names(old steps, old named, steps, named)
   claim steps.sources.size <= old steps.sources.size and steps.ends.size <= old steps.ends.size
 
+  // A width never leaves more links than none.
+  claim steps.sources.size <= links_left_singly(old steps, old named, first_changed, is_limited)
+  claim width != 0
+    or steps.sources.size == links_left_singly(old steps, old named, first_changed, is_limited)
+
   // Single folds blur the narrow places between a loop's rounds, so its stretches have to be folded
   // before them. That's done on a copy, which is only kept if it ends up with fewer links.
   rival = if width == 0 {

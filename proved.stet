@@ -1,6 +1,6 @@
 // The rules of SPEC.md that compare a tape before and after, proved of the package's own calls.
 
-import ./tapes { Problem, Residue, Tape, Value, Width }
+import ./tapes { Problem, Residue, Scalar, Tape, Value, Width }
 
 // In exact mode, an input or a value that's held or kept has the same gradient after a collection.
 pub fn keeps_its_gradient(
@@ -61,6 +61,28 @@ pub fn survives_if_held(
   _ = tape.record(number, operands) catch _ { value }
   tape.collect(width: width)
   tape.gradient(value)
+}
+
+// A collection with a width never leaves more links than one without.
+pub fn gains_no_links_by_a_width(
+  floats: Tape<F64>,
+  kept_floats: [Value<F64>],
+  exact: Tape<Residue>,
+  kept_exact: [Value<Residue>],
+  width: Width,
+) -> Bool fails Problem {
+  claim if succeeds { result }
+
+  is_no_larger(floats, kept_floats, width) and is_no_larger(exact, kept_exact, width)
+}
+
+fn is_no_larger<N: Scalar>(tape: Tape<N>, keep: [Value<N>], width: Width) -> Bool fails Problem {
+  claim if succeeds { result }
+
+  var with_width = copy tape, without = copy tape
+  with_width.collect(keep, width)
+  without.collect(keep)
+  with_width.link_count() <= without.link_count()
 }
 
 // The calls that take a value.

@@ -393,18 +393,11 @@ pub fn Tape.collect(edit self, keep: [Value<N>] = [], width: Width = 0) -> ignor
   }
 
   var survivors = @kept_steps(keep)
-  var first_changed = @first_fresh
-  for serial, position in @survivors {
-    if not survivors.has(serial) { first_changed = min(first_changed, Int(position)) }
-  }
-
   steps_before = @steps.count()
   links_before = @steps.link_count()
   @peak_size = max(@peak_size, steps_before + links_before)
   is_limited = steps_before + links_before > small_size
-
-  // The folds that were left could be anywhere on the tape.
-  if @has_left_folds and not is_limited { first_changed = 0 }
+  first_changed = @first_changed(survivors, is_limited)
   var named = @inputs + survivors.values()
   spec (kept, old_named) = (survivors, named)
   Compacted { dropped, cut, has_left_folds } =
@@ -432,6 +425,18 @@ pub fn Tape.collect(edit self, keep: [Value<N>] = [], width: Width = 0) -> ignor
     folded: removed - dropped,
     links_removed: links_before - @steps.link_count(),
   }
+}
+
+// Returns the first step that a collection has to look at, if it keeps these.
+fn Tape.first_changed(self, kept: Map<Serial, Position>, is_limited: Bool) -> Size {
+  // The folds that were left could be anywhere on the tape.
+  if @has_left_folds and not is_limited { return 0 }
+  var first = @first_fresh
+  for serial, position in @survivors {
+    if not kept.has(serial) { first = min(first, Int(position)) }
+  }
+
+  first
 }
 
 // Returns the positions of the steps that are held or in `keep`.

@@ -2,6 +2,20 @@
 
 part of collector
 
+// How many links `fold_singly` would leave. A claim can't call that itself, since it edits.
+fn links_left_singly<N: Scalar>(
+  original: Steps<N>,
+  old_named: [Position],
+  first_changed: Size,
+  is_limited: Bool,
+) -> Int {
+  require every position in old_named { position < original.ends.size }
+
+  var steps = copy original, named = copy old_named
+  _ = fold_singly(edit steps, edit named, first_changed, is_limited)
+  steps.link_count()
+}
+
 // Where the step that's written back at a position used to be.
 spec fn origin<N: Scalar>(traced: Traced<N>, cut: Int, position: Int) -> Int {
   if traced.order.get(position - cut) is some(node) and node < traced.graph.positions.size {
