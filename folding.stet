@@ -117,6 +117,7 @@ pub fn fold_together<N: Scalar>(edit graph: Graph<N>, edit order: List<Node>, fi
   // Going backward, a node's users are all named when its turn comes, and it has gained no sources.
   // So the work is at most the links times the named nodes that they lead to.
   for node in reverse order {
+    // The nodes that are left still get what they did, whatever the number of links is by now.
     invariant has_folded(before, all, first_unnamed, graph, states)
 
     if node < first_unnamed { continue }
@@ -236,7 +237,6 @@ fn Crossing.bypass(
   spec isolated = graph.link_count
   proof folding_starts(before, graph, node)
   for i in 0..@sources.size {
-    invariant identical(@sources, sources) and identical(@users, users)
     invariant graph.link_count == isolated + unlinked_pairs(before, sources[..i], users)
 
     source = @sources[i]

@@ -272,8 +272,6 @@ proof fn folds_one_more<N: Scalar>(
   require is_folded(so_far, graph, node), graph.positions == so_far.positions
   claim has_folded(before, all, first_unnamed, graph, states)
 
-  unfold has_folded(before, all, first_unnamed, so_far, old_states)
-
   prove every values: Values {
     every user: Node {
       if are_balanced(before, all, first_unnamed, values) and states.get(user) != :folded {
