@@ -25,6 +25,8 @@ None.
 - A fold's cost counts merging: a new link is free if its two steps are linked already.
 - A fold that leaves the number of links unchanged is allowed.
 - With no width, steps are judged one at a time, even where folding a group would save links.
+- With a width, a part that's too wide is cut where few unnamed steps are in use, and the groups between the cuts are folded. So a width that's a little too small may still fold a loop, though that isn't promised.
+- Rule 12 is about one collection. Two tapes that have been collected with different widths come due at different times, and may leave different folds, so either may be the larger later.
 - A value counts once toward its part's held and kept values, however often it's held or listed. Inputs and constants don't count.
 - Cheap folds are made first. Another order could leave a different tape, and the smallest isn't promised.
 - A link whose slope is zero stays, so that the folds never depend on the numbers.

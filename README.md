@@ -37,9 +37,9 @@ demo/main.stet runs the same iteration with floats and in exact mode. Build it w
 | `gradient(y)` | Returns y's derivative by each input, in the order that they were made. |
 | `derivative(y, x)` | Returns its derivative by one input. |
 | `hold(y)`, `release(y)` | Keeps a value through every collection in between. Holds are counted. |
-| `collect(keep)` | Collects now, treating `keep` as held too. It returns counts of what it removed. |
-| `collect_if_due(keep)` | Collects only if enough has been recorded, so it's cheap to call in a loop. |
-| `folds_exactly(keep)` | Checks in exact mode the folds that `collect(keep)` would make on a tape of floats. |
+| `collect(keep, width: 0)` | Collects now, treating `keep` as held too. It returns counts of what it removed. The width is explained below. |
+| `collect_if_due(keep, width: 0)` | Collects only if enough has been recorded, so it's cheap to call in a loop. |
+| `folds_exactly(keep, width: 0)` | Checks in exact mode the folds that `collect` would make on a tape of floats, given the same arguments. |
 | `step_count()`, `link_count()` | Returns the tape's size. |
 
 Inputs and constants are always kept. Any other value that wasn't held during a collection fails with `not_on_tape` from then on.
@@ -50,47 +50,86 @@ Inputs and constants are always kept. Any other value that wasn't held during a 
 
 **Exact mode** is a `Tape<Residue>`, whose numbers are integers modulo the prime 2^61 - 1, written `Residue(5)`. There a collection changes no gradient at all. With floats, it multiplies and adds in another order, so rounding can differ, and a gradient needn't survive where a product of slopes overflows or underflows. The folds never depend on the numbers, so both modes make the same ones.
 
-## How small the tape gets
-An iteration of one or two variables usually folds to a fixed size. If three or more all feed each other, folding any one of them would add links, so only the temporaries go. That tape still grows, by about one step for each variable in each round.
+## Systems of several variables
+An iteration of one or two variables usually folds to a fixed size. If three or more all feed each other, folding any one of them would add links, so only the temporaries go, and the tape grows by about one step for each variable in each round. To stop that, give each collection a **width**. It then also folds groups of unnamed steps together, where the group as a whole adds no links. This is the Lorenz system:
 
+```stet
+import course/tapes { Tape }
+
+fn main() {
+  var tape = Tape<F64>.new()
+  var x = tape.input(1.0), y = tape.input(1.0), z = tape.input(1.0)
+  rho = tape.input(10.0)
+  dt = tape.constant(0.001)
+  for _ in 0..1_000_000 {
+    dx = tape.mul(tape.constant(10.0), tape.sub(y, x))
+    dy = tape.sub(tape.mul(x, tape.sub(rho, z)), y)
+    dz = tape.sub(tape.mul(x, y), tape.mul(tape.constant(8.0 / 3.0), z))
+    x = tape.add(x, tape.mul(dt, dx))
+    y = tape.add(y, tape.mul(dt, dy))
+    z = tape.add(z, tape.mul(dt, dz))
+    tape.collect_if_due([x, y, z], width: 3)
+  }
+
+  tape.collect([x, y, z], width: 3)
+  Console.print("{tape.step_count()} steps")  // 7 steps
+  Console.print("dx/drho = {tape.derivative(x, rho).to_fixed(4)}")  // dx/drho = 0.2722
+}
+```
+
+**Set the width to the number of calculated values that your loop carries** from round to round. That's usually the length of `keep`. Don't count inputs, temporaries, or readings that you only hold for later. Write the label `width:`, since the second argument of `collect_if_due` is `min_size`, the fewest new steps and links that make a collection due.
+- The loop's tape then stops growing, however a round is calculated. It grows by a bounded amount for each value that you hold on the way and each new input, but not with the rounds between them.
+- A *part* of a tape is all the calculated steps that links join without going through an input. A part with at most the width's number of held and kept values is left with no unnamed step, unless folding them all would add links. That includes steps that earlier collections left.
+- A collection with a width never leaves more links than it would have left on the same tape without one. A width that's too small gives the same gradients, but the tape may keep growing.
+
+**What a width costs.** A collection with a width takes time about in proportion to the width times the tape's size.
+- Expect a loop to take up to about three times as long with a small width, and about 50 times as long if it carries 100 values. A collection briefly needs a second copy of the tape, and up to a few times the width in links for each one that it folds.
+- A width above the number of held and kept values costs no more than that number would. If you hold thousands of readings, that's still a lot, so don't give a huge width just to be safe.
+- It searches the whole tape, and not just what's new. So in a loop use `collect_if_due`, which then waits until the tape has at least doubled.
+
+## How small the tape gets
 These times are for recording, collecting and one gradient, on one core, from bench/main.stet.
 
-| Iteration | Rounds | Steps recorded | Steps left | Time | Peak memory |
-|-|-:|-:|-:|-:|-:|
-| Logistic map, one variable | 100 million | 300 million | under 4,000 | 7 s | under 15 MB |
-| Pendulum, two variables | 10 million | 60 million | under 4,000 | 10 s | under 15 MB |
-| Lorenz system, three variables | 10 million | 140 million | 30 million | 14 s | 1.4 GB |
+| Iteration | Width | Rounds | Steps recorded | Steps left | Time | Peak memory |
+|-|-:|-:|-:|-:|-:|-:|
+| Logistic map, one variable | 0 | 100 million | 300 million | under 4,000 | 3 s | under 15 MB |
+| Pendulum, two variables | 0 | 10 million | 60 million | under 4,000 | 5 s | under 15 MB |
+| Lorenz system, three variables | 0 | 10 million | 140 million | 30 million | 5 s | 1.4 GB |
+| | 3 | 10 million | 140 million | under 4,000 | 13 s | under 15 MB |
+| Heat in a ring, 100 variables | 0 | 10,000 | 3 million | 1 million | 0.15 s | 50 MB |
+| | 100 | 10,000 | 3 million | under 5,000 | 7 s | under 15 MB |
 
 On the tape, a step takes 4 bytes and a link 12. A collection briefly needs several times that for the part that it goes over, which is what's new and as far back as anything changed. So collect as you go, and not just at the end. Once a large tape has shrunk to half its peak, a collection gives the memory back. A tape has room for about 2^32 steps and as many links, and then fails with `full`.
 
 ## Time, and when folds are left
-A gradient takes time in proportion to the tape up to its value. A collection takes time about in proportion to the tape, whatever its shape, and a loop that calls `collect_if_due` about in proportion to what it records.
+A gradient takes time in proportion to the tape up to its value. A collection takes time about in proportion to the tape, whatever its shape, and a loop that calls `collect_if_due` about in proportion to what it records. A width multiplies both.
 
-To keep to that, a collection that begins with more than 1,000 steps and links may leave costly folds unmade. The tape is then larger than it could be, and gives the same gradients. A fold's work is its step's links in times its links out.
+To keep to that, a collection that begins with more than 1,000 steps and links may leave costly folds of single steps unmade. The tape is then larger than it could be, and gives the same gradients. A fold's work is its step's links in times its links out.
 - Work of up to 64 is always allowed.
 - Beyond that, a step has an allowance of 16 for itself and 16 for each of its links. A folded step passes on what it didn't use to its unnamed neighbors. No other step can spend it, so a costly part of the tape doesn't stop the cheap folds in another.
 - Anything more comes out of a shared reserve, of 4 for each step and link that's being worked on, cheapest fold first. If that's too little, the fold is left.
 
 Testing whether a step may be folded is paid for in the same way, and so is searching for the steps that a new link has made foldable. Only the calls that you made decide all this. Abandoned steps are always dropped, parallel links are always merged, and an unnamed step that only one other was calculated from is folded however many links it has. Folds that were left are tried again when a later collection goes over their steps, or begins with at most 1,000 steps and links.
 
-Folds are typically left in a recurrence that uses its last three values, where each fold makes the next one possible and passes ever more links on to it. Such a tape keeps about one step for each round if:
+Folds are typically left in a recurrence that uses its last three values, where each fold makes the next one possible and passes ever more links on to it. With no width, such a tape keeps about one step for each round if:
 - It starts from constants, and has a new input in every round, or takes more than about 35 inputs in turn.
 - You hold a reading from every round, and then collect without keeping all three values.
 
 ## What's proved and tested
 **Proved, in exact mode**
-- Every input, and every value that's held or in `keep`, has the same gradient before and after a collection, whichever folds it leaves unmade. No other call changes a value's derivatives either.
+- Every input, and every value that's held or in `keep`, has the same gradient before and after a collection, whatever its width, and whichever folds it leaves unmade. No other call changes a value's derivatives either.
 - A gradient is what the chain rule gives for the links and slopes on the tape.
 - A `Residue`'s own addition, negation, multiplication and division are those of the integers modulo the prime, and it has a quotient exactly when the divisor isn't zero. That a tape's `add`, `div` and the rest use them rightly is only tested.
 
 **Proved, in both modes**
 - After a collection, just the inputs, the constants and the values that were held or in `keep` can be used. The gradient of any other fails with `not_on_tape`, and no later call brings it back. A collection only fails if something in `keep` isn't on the tape.
-- No fold increases the number of links, whether its step has one user or several, and nor does a whole collection.
+- No fold of a single step increases the number of links, whether that step has one user or several, and nor does a whole collection, at any width. For groups the rule is checked on every call: they're folded aside, and only written to the tape if together they added no links. That each one by itself adds none is only tested.
+- A collection with a width leaves no more links than the same collection without one. This too is checked on every call, which works out both and keeps the smaller.
 - The tape stays in dependency order.
 - A call that fails leaves the tape as it was, and a tape never has more steps or links than it has room for.
 - A value that has another tape's id can't be used, and no call changes a tape's id. With floats, each call that's given one fails and changes nothing, except that `collect_if_due` is only tested, and `record`, `collect` and `folds_exactly` are proved for lists of two. That each new tape gets an id of its own, and puts it on its values, is only tested.
 
-proved.stet states the main rules in terms of the package's own calls. Each function's claims are at its top, and the lemmas are in proofs/.
+proved.stet states the main rules in terms of the package's own calls. Each function's claims are at its top, and the lemmas are in proofs/. They hold for any choice of groups, so parts.stet and stretches.stet, which choose them, have no claims.
 
 **Where the proofs stop**
 - They say nothing about the arithmetic of floats, or of a `Scalar` of your own.
@@ -101,9 +140,12 @@ proved.stet states the main rules in terms of the package's own calls. Each func
 **Only tested**
 - Each operation records the right number, links and slopes, and returns the value for that step. Random exact calculations are compared with a separate forward-mode model, and the functions of floats with finite differences. The slopes of floats are also tried on numbers of every size. `derivative` picks the right part of the gradient.
 - A collection leaves no abandoned step and no parallel links, and its counts are right. On a small tape it leaves no step that could still be folded, and on a large one it folds a cheap part beside a costly one.
-- Collecting takes time in proportion to the tape, on long recurrences (test/recurrences.stet), and on 100 random loops and four shapes that are meant to be costly (test/any-shape.stet).
+- A width folds each part that it covers, unless that would add links. Random tapes are compared with a slow model.
+- A loop whose width covers it doesn't grow with its rounds, on the Lorenz system, an orbit, running sums and a ring (test/systems.stet), and on 100 random loops that hold values and make inputs (test/growth.stet).
+- A group leaves a link just where it had a path, so an infinite or NaN slope reaches no other derivative.
+- Collecting takes time in proportion to the tape, on long recurrences (test/recurrences.stet), and on 100 random loops and four shapes that are meant to be costly (test/any-shape.stet). Those loops and shapes are also timed with a width.
 - Float gradients survive a collection to within rounding, where no product of slopes overflows or underflows.
 - `folds_exactly` says no if a collector loses a link, moves it or gets its slope wrong, whatever the tape's numbers are. It uses scrambled numbers in their place, so it could miss a fault by a vanishingly small chance. It's proved that it runs the real collector.
 - A call fails with `full` just when its step or its links don't fit. The tests use a tape with room for a few steps.
-- A million rounds of each of eight shapes of tape finish in good time, at the expected size, and pass `folds_exactly` (test/long-runs.sh).
+- A million rounds of each of eight shapes of tape finish in good time, at the expected size, and pass `folds_exactly`, with a width and without (test/long-runs.sh).
 - Five million rounds of the logistic map hold under 8 MB, and a tape gives its memory back, whether it shrinks at once or a little at a time (test/memory.stet).
