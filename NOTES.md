@@ -1,16 +1,16 @@
 # Notes
 
 ## Open questions
-None.
+- **Should a rewind be able to remove an input or a held value?** The ticket has it remove every step since the mark, and rule 3 says that these are never dropped. We keep the rule, so such a rewind fails with `in_use`, and changes nothing. A held value can be released first, but a trial that makes an input can't be taken back.
 
 ## Rules that must always hold
 1. My gradient is the derivative of what I calculated, and a calculation that I abandoned has no effect on it. With floats, it needn't survive where a product of slopes overflows or underflows.
 2. In exact mode, every value that I hold has the same gradient before and after a collection, whatever its width, and however many folds it leaves unmade.
-3. My inputs and the values that I hold are never folded away or dropped.
+3. My inputs and the values that I hold are never folded away or dropped, by a collection or a rewind.
 4. No fold increases the number of links, whether it's of one step or of a group as a whole.
 5. The tape stays in dependency order: a step links only to earlier steps.
 6. A collection leaves no step that I've abandoned, and no parallel links. If it begins with at most 1,000 steps and links together, it makes every fold. Otherwise it may leave costly ones, but a costly part of my tape never stops the cheap folds in another part, then or later.
-7. If I use a value that has been collected, I'm told so, and never get another value's gradient.
+7. If I use a value that has been collected, or removed by a rewind, I'm told so, and never get another value's gradient.
 8. Whatever I've recorded, a collection's work is about in proportion to the tape's size, and a loop that calls `collect_if_due` costs about in proportion to what it records. A logarithm's factor is allowed, and so is a factor of the width, or of the number of held and kept values if that's less.
 9. Which folds are made depends only on my calls, and never on the numbers, a clock or chance.
 10. A separately made tape's input or calculated value is refused with `not_on_tape`, and never mistaken for one of this tape's. A constant works on any tape.
@@ -19,6 +19,10 @@ None.
 13. When a collection ends, a part with at most the width's number of held and kept values has no unnamed step, unless folding them all would add links.
 14. If the width covers what my loop carries, more rounds alone never make my tape keep growing. It may grow by a bounded amount for each value that I hold and each input that I make.
 15. An infinite or NaN slope doesn't spread to a derivative that has no path through it.
+16. A rewind never changes the gradient of a value from before the mark. Every value that could be used at the mark still can be, and the tape is the size that it was then.
+17. Trials that I take back, one after another, don't make my tape or its memory keep growing.
+18. A mark goes stale just when a collection runs, or a rewind removes a step from before the mark. Rewinding to a stale mark, or to a separately made tape's, fails with `stale_mark`.
+19. A loop that marks and rewinds costs about in proportion to what it records, however large the tape is, and however much I hold. A logarithm's factor is allowed.
 
 ## Other rules
 - A step is "unnamed" if it's neither an input, nor held, nor in the collection's `keep` list.
@@ -32,11 +36,15 @@ None.
 - A link whose slope is zero stays, so that the folds never depend on the numbers.
 - Until a collection merges them, `x * x` counts as two links.
 - A calculation on constants alone is a constant, and isn't recorded.
-- Holding or releasing a constant, or one of the tape's own inputs, does nothing. Releasing any other value of its own that isn't held fails with `not_held`. A released value can be used until the next collection.
+- Holding or releasing a constant, or one of the tape's own inputs, does nothing. Releasing any other value of its own that isn't held fails with `not_held`. A released value can be used until the next collection, or a rewind that removes it.
 - Derivatives are only taken with respect to inputs. Asking for a constant or one of the tape's own steps fails with `not_an_input`.
 - Dividing by zero fails with `division_by_zero` in exact mode. Floats give an infinity or NaN.
 - `ln` has the slope 1 / x even where x is negative and its result is NaN. At -0.0, the infinite slopes of `ln` and `sqrt` are negative.
 - `collect_if_due` only looks at `keep` when it collects, so it can be late to refuse a collected value or another tape's there.
 - A call fails with `full` only if its own step, or its links to operands that aren't constants, don't fit.
-- A collection gives memory back once the tape's peak, in steps and links, is over twice what's left plus 65,536.
+- A collection gives memory back once the tape's peak, in steps and links, is over twice what's left plus 65,536. The peak includes trials that were taken back. A rewind itself keeps the memory, for the next trial.
+- A collection that removes nothing still makes every mark stale. One that failed or wasn't due doesn't, and nor does `folds_exactly`.
+- A stale mark fails with `stale_mark`, even where an input or a held value is in the way too.
+- A rewind doesn't undo a `hold` or a `release` of a value from before the mark.
+- Steps that were taken back don't count toward making a collection due, and no collection reports them.
 - A call that fails leaves the tape as it was.
