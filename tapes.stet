@@ -12,6 +12,7 @@ import ./collector { Compacted }
 import ./proofs/linear { congruent }
 import ./residue
 import ./scalar
+import ./serials { Serial, Serials }
 import ./steps { Position, Steps }
 
 // The numbers of exact mode. `Residue(n)` is n modulo `prime`, and `.value` is that as an Int.
@@ -25,16 +26,26 @@ pub trait Scalar = scalar.Scalar
 // F64, which also has roots, logarithms and sines.
 pub trait Real = scalar.Real
 
-pub type Problem = not_on_tape | not_held | not_an_input | division_by_zero | full
+pub type Problem =
+  | not_on_tape
+  | not_held
+  | not_an_input
+  | division_by_zero
+  | full
+  | stale_mark
+  | in_use
 
 Problem is Shown {
   fn text(self) -> Text {
     match self {
-      :not_on_tape => "the value wasn't held during a collection, or is from another tape"
+      :not_on_tape =>
+        "the value wasn't held during a collection, was rewound, or is from another tape"
       :not_held => "the value was released more often than it was held"
       :not_an_input => "a derivative can only be taken with respect to an input"
       :division_by_zero => "division by zero in exact mode"
       :full => "the tape has reached 2^32 steps or links"
+      :stale_mark => "the mark was made stale by a collection or a rewind, or is from another tape"
+      :in_use => "the rewind would remove an input or a held value"
     }
   }
 }
@@ -48,9 +59,8 @@ type Origin = constant | input(TapeId, Size) | step(TapeId, Serial)
 // Tells a tape from any that was made separately. It's random, so nothing else may depend on it.
 type TapeId = Int
 
-// Counts the steps that were recorded before this one. Unlike a position, it never changes, and
-// never comes to mean another step.
-type Serial = Int
+// A place on a tape, to rewind to. The tape keeps no record of it, so it can simply be dropped.
+pub type Mark { tape: TapeId, collections: Int, step_count: Size, next_serial: Serial }
 
 // A tape may keep the memory for twice its steps and links, and for this many more.
 const spare_room = 1 << 16
@@ -68,11 +78,14 @@ pub type Tape<N: Scalar> {
   survivors: Map<Serial, Position> = Map(),
   // The steps from this position on were recorded since the last collection.
   first_fresh: Size = 0,
-  // How many steps have been collected, which is a fresh step's serial minus its position.
-  removed: Int = 0,
+  // The serials of those fresh steps.
+  serials: Serials = Serials.new(),
+  // How many collections have run.
+  collections: Int = 0,
   // How much the last collection went over without removing it, in names or in steps and links.
   revisited: Int = 0,
-  // The most steps and links that a collection has begun with, since memory was last given back.
+  // The most steps and links that a collection or a rewind has begun with, since memory was last
+  // given back.
   peak_size: Int = 0,
   // Whether any collection has left folds unmade, since the last one that made them all.
   has_left_folds: Bool = false,
@@ -81,7 +94,7 @@ pub type Tape<N: Scalar> {
   claim max(@steps.ends.size, @steps.sources.size) <= @steps.capacity
   claim every position in @inputs { position < @steps.ends.size }
   claim every serial, position in @survivors {
-    position < @steps.ends.size and serial < @removed + @first_fresh
+    position < @steps.ends.size and serial < @serials.at(@first_fresh)
   }
 
   // Whatever is held is on the tape.
@@ -100,7 +113,7 @@ pub type Tape<N: Scalar> {
     every serial, count in old @holds { (@holds.get(serial) else 0) >= count }
   }
 
-  // A collected value never comes to mean another step.
+  // A value that was collected or rewound never comes to mean another step.
   claim every method {
     @next_serial() >= (old self).next_serial() and every serial: Serial {
       if serial < (old self).next_serial() and (old self).step_at(serial) is none {
@@ -112,7 +125,7 @@ pub type Tape<N: Scalar> {
   // In exact mode, no call changes the derivatives of a value that it leaves on the tape.
   claim every method { @has_derivatives_of(old self) }
 
-spec fn Tape.next_serial(self) -> Int { @removed + @steps.ends.size }
+spec fn Tape.next_serial(self) -> Int { @serials.offset + @steps.ends.size }
 
 // Says whether a value can be used. Any other fails with `not_on_tape`.
 pub spec fn Tape.has(self, value: Value<N>) -> Bool {
@@ -149,8 +162,8 @@ spec fn Tape.step_of(self, value: Value<N>) -> Position? {
 }
 
 spec fn Tape.step_at(self, serial: Serial) -> Position? {
-  position = serial - @removed
-  if @first_fresh <= position < @steps.ends.size {
+  if @serials.position_of(serial) is some(position)
+      and @first_fresh <= position < @steps.ends.size {
     Position(position)
   } else {
     @survivors.get(serial)
@@ -229,7 +242,7 @@ pub fn Tape.record(edit self, number: N, operands: [(Value<N>, N)]) -> Value<N> 
     if @position(operand) is some(source) { @steps.add_link(source, slope) }
   }
 
-  serial = @removed + @steps.finish_step()
+  serial = @serials.offset + @steps.finish_step()
   proof @steps.keeps_earlier_derivatives(old @steps)
   Value { number, origin: :step(@id, serial) }
 }
@@ -254,7 +267,7 @@ inline fn Tape.record_two(
   if not @steps.has_room(links) { fail :full }
   if first is some(source) { @steps.add_link(source, by_a) }
   if second is some(source) { @steps.add_link(source, by_b) }
-  serial = @removed + @steps.finish_step()
+  serial = @serials.offset + @steps.finish_step()
   proof @steps.keeps_earlier_derivatives(old @steps)
   Value { number, origin: :step(@id, serial) }
 }
@@ -376,6 +389,52 @@ pub fn Tape.release(edit self, value: Value<N>) fails Problem {
   if count == 0 { @holds.swap_remove(serial) }
 }
 
+// Returns the tape's present place. A mark can be used any number of times, or never.
+pub fn Tape.mark(self) -> Mark {
+  Mark {
+    tape: @id,
+    collections: @collections,
+    step_count: @steps.count(),
+    next_serial: @serials.offset + @steps.count(),
+  }
+}
+
+// Removes the steps that were recorded since a mark, whose values then fail with `not_on_tape`.
+// Fails with `in_use` if one of them is an input or is held. Fails with `stale_mark` if the mark is
+// another tape's, or a collection has run since it, or a rewind has removed a step from before it.
+pub fn Tape.rewind(edit self, mark: Mark) fails Problem {
+  if @is_stale(mark) { fail :stale_mark }
+  if @has_input_from(mark.step_count) or @has_hold_from(mark.step_count) { fail :in_use }
+  @peak_size = max(@peak_size, @steps.size_from(0))
+  @serials.rewind(@steps.count(), mark.step_count)
+  @steps.truncate(mark.step_count)
+}
+
+fn Tape.is_stale(self, mark: Mark) -> Bool {
+  if mark.tape != @id or mark.collections != @collections { return true }
+
+  // Only a copy's mark could be before the fresh steps.
+  if not @first_fresh <= mark.step_count <= @steps.count() { return true }
+
+  // If a rewind removed the step before the mark, the one in its place has a later serial.
+  @serials.at(mark.step_count - 1) >= mark.next_serial
+}
+
+fn Tape.has_input_from(self, first: Size) -> Bool { @inputs.last() is some(last) and last >= first }
+
+// Searches the holds or the steps, whichever are fewer, so that earlier holds don't slow a rewind.
+fn Tape.has_hold_from(self, first: Size) -> Bool {
+  if @holds.size < @steps.count() - first {
+    return @holds.any((serial, _) => serial >= @serials.at(first))
+  }
+
+  for position in first..@steps.count() {
+    if @holds.has(@serials.at(position)) { return true }
+  }
+
+  false
+}
+
 // Drops abandoned steps, and folds unnamed ones. The values in `keep` count as held for this one
 // collection. Afterward, any calculated value that wasn't held fails with `not_on_tape`. A large
 // tape's costly folds may be left unmade, as README.md says.
@@ -415,7 +474,8 @@ pub fn Tape.collect(edit self, keep: [Value<N>] = [], width: Width = 0) -> ignor
 
   removed = steps_before - @steps.count()
   @survivors = survivors
-  @removed += removed
+  @serials = Serials.new(@serials.offset + removed)
+  @collections += 1
   @first_fresh = @steps.count()
   @has_left_folds = is_limited and (@has_left_folds or has_left_folds)
   @revisited = max(named.size, @steps.size_from(cut))
@@ -569,7 +629,7 @@ fn Tape.exact_twin<N: Real>(self) -> Tape<Residue> {
     holds: @holds,
     survivors: @survivors,
     first_fresh: @first_fresh,
-    removed: @removed,
+    serials: @serials,
     has_left_folds: @has_left_folds,
   }
 }
@@ -600,7 +660,9 @@ inline fn Tape.step_position(self, serial: Serial) -> Position fails Problem {
     fails :not_on_tape
   }
 
-  position = serial - @removed
-  if @first_fresh <= position < @steps.count() { return Position(position) }
+  if @serials.position_of(serial) is some(position) and @first_fresh <= position < @steps.count() {
+    return Position(position)
+  }
+
   @survivors.get(serial) else fail :not_on_tape
 }
