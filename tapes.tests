@@ -260,6 +260,79 @@ test "the same holds with any widths, which fold the parts that they cover" (see
   }
 }
 
+// A mark, with how many values were known at it and the tape's size then.
+type Marked { mark: Mark, known: Size, size: (Int, Int), is_stale: Bool = false }
+
+fn Run.size(self) -> (Int, Int) { (@tape.step_count(), @tape.link_count()) }
+
+// Tries a rewind, and returns the values that it removed. The run must have no constants.
+fn Run.rewind(edit self, to: Marked) -> List<Known> {
+  is_in_use = not to.is_stale
+    and @known[to.known..].any(known => known.holds > 0 or known.value.origin is :input(_, _))
+  if to.is_stale or is_in_use {
+    before = copy @tape
+    if is_in_use {
+      expect @tape.rewind(to.mark) fails :in_use
+    } else {
+      expect @tape.rewind(to.mark) fails :stale_mark
+    }
+
+    expect @tape == before
+    return []
+  }
+
+  @tape.rewind(to.mark)
+  expect @size() == to.size
+  @known.split_off(to.known)
+}
+
+test "the same holds with any marks and rewinds, and a removed value never comes back" (seed: u32) {
+  var run = Run { rng: random.new(seed), tape: Tape.new() }
+  var marks = List<Marked>(), removed = List<Known>()
+  for _ in 0..2 { run.add_input() }
+  for _ in 0..4 {
+    for _ in 0..run.rng.below(100) {
+      match run.rng.below(30) {
+        0 if run.inputs < max_inputs => run.add_input()
+        1..=3 => run.hold_or_release()
+        4..=9 =>
+          marks.push(Marked { mark: run.tape.mark(), known: run.known.size, size: run.size() })
+        10..=15 => {
+          to = run.rng.choice(marks.last_items(1 << run.rng.below(6))) else continue
+          removed.append(run.rewind(to))
+          for edit marked in marks {
+            if marked.known > run.known.size { marked.is_stale = true }
+          }
+        }
+        else => run.calculate(1 + run.rng.below(run.known.size))
+      }
+    }
+
+    run.expect_gradients()
+    for gone in removed { expect run.tape.gradient(gone.value) fails :not_on_tape }
+    run.collect(1 + run.rng.below(6), width: run.rng.below(3))
+    for edit marked in marks { marked.is_stale = true }
+  }
+}
+
+test "trials that are taken back change no float gradient, and no collection" (seed: u32) {
+  var rng = random.new(seed), tape = Tape<F64>.new(), untried = Tape<F64>.new()
+  var xs = List.filled_by(4, i => tape.input(F64(i)))
+  var plain_xs = List.filled_by(4, i => untried.input(F64(i)))
+  for _ in 0..60 {
+    (to, a, b, width) = (rng.below(4), rng.below(4), rng.below(4), rng.below(3))
+    mark = tape.mark()
+    for _ in 0..rng.below(3) { _ = tape.sqrt(tape.sub(xs[a], xs[a])) }  // Its slope is infinite.
+    tape.rewind(mark)
+    expect xs.map(x => tape.gradient(x)) == plain_xs.map(x => untried.gradient(x))
+
+    xs[to] = tape.sin(tape.sub(xs[a], xs[b]))
+    plain_xs[to] = untried.sin(untried.sub(plain_xs[a], plain_xs[b]))
+    expect tape.collect_if_due(xs, 30, width) == untried.collect_if_due(plain_xs, 30, width)
+    expect tape.steps == untried.steps
+  }
+}
+
 test "derivatives along a direction are the gradients, weighted by it" (seed: u32) {
   var run = Run { rng: random.new(seed), tape: Tape.new() }
   run.add_constant()
@@ -447,6 +520,18 @@ test "a full tape still takes constants, and has room again after a collection" 
   expect tape.neg(tape.constant(1.0)).number == -1.0
   tape.collect([cube])
   expect tape.gradient(tape.mul(cube, x)) == [32.0]
+}
+
+test "a full tape has room again after a rewind, however many steps it has ever had" {
+  var tape = tape_with_room(4)
+  x = tape.input(2.0)
+  mark = tape.mark()
+  for _ in 0..5 {
+    cube = tape.mul(tape.mul(x, x), x)
+    expect tape.mul(cube, x) fails :full
+    expect tape.gradient(cube) == [12.0]
+    tape.rewind(mark)
+  }
 }
 
 test "a tape has room for as many steps and links as 32 bits can count" {
