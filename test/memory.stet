@@ -40,6 +40,14 @@ fn hold_and_let_go(edit tape: Tape<F64>, x: Value<F64>) {
   }
 }
 
+// Records a trial of some rounds, and takes it back.
+fn reject(edit tape: Tape<F64>, rate: Value<F64>, x: Value<F64>, rounds: Int) {
+  mark = tape.mark()
+  var trial = x
+  for _ in 0..rounds { trial = logistic(edit tape, rate, trial) }
+  tape.rewind(mark)
+}
+
 fn main() {
   start = bytes_in_use()
   var tape = Tape<F64>.new()
@@ -60,6 +68,19 @@ fn main() {
   expect_growth("collected at once", start, bytes => bytes < small)
   hold_and_let_go(edit tape, x)
   expect_growth("collected a little at a time", start, bytes => bytes < small)
+
+  for _ in 0..10_000_000 { reject(edit tape, rate, x, 1) }
+  expect_growth("small trials taken back", start, bytes => bytes < small)
+  for _ in 0..5_000_000 {
+    reject(edit tape, rate, x, 1)
+    x = logistic(edit tape, rate, x)
+    tape.collect_if_due([x])
+  }
+
+  expect_growth("a trial taken back in each round", start, bytes => bytes < small)
+  reject(edit tape, rate, x, 1_000_000)
+  tape.collect([x])
+  expect_growth("collected after a large trial", start, bytes => bytes < small)
 
   // This also keeps the tape alive until the last measurement.
   Console.print("dx/drate = {tape.derivative(x, rate).to_fixed(4)}")
