@@ -11,19 +11,67 @@ type Run { end: Size, offset: Int }
 
 // `offset` is for the positions after the last run, which is where new steps go.
 pub type Serials { runs: List<Run> = [], pub readonly offset: Int }
+  claim every index, run in @runs {
+    run.offset <= @offset and every earlier in 0..index {
+      @runs[earlier].end < run.end and @runs[earlier].offset <= run.offset
+    }
+  }
 
-pub fn Serials.new(offset: Int = 0) -> Serials { Serials { offset } }
+// Where the last run ends.
+pub spec fn Serials.end(self) -> Int { @runs.last()?.end else 0 }
+
+pub spec fn Serials.serial(self, position: Int) -> Int {
+  opaque
+
+  claim result <= position + @offset
+  claim if position >= @end() { result == position + @offset }
+
+  position + (@runs.first_where(run => position < run.end)?.offset else @offset)
+}
+
+pub spec fn Serials.position(self, serial: Int) -> Int? {
+  opaque
+
+  claim if result is some(position) { @serial(position) == serial }
+
+  offset = @runs.first_where(run => serial < run.end + run.offset)?.offset else @offset
+  if @serial(serial - offset) == serial { serial - offset } else { none }
+}
+
+// Serials rise with their positions, so each leads back to its own.
+pub proof fn Serials.rise(self) {
+  claim every a: Int {
+    every b: Int {
+      if a < b { @serial(a) < @serial(b) }
+    }
+  }
+
+  claim every position: Int { @position(@serial(position)) == position }
+}
+
+pub fn Serials.new(offset: Int = 0) -> Serials {
+  claim result.offset == offset and result.end() == 0
+  claim every serial: Int { result.position(serial) == serial - offset }
+
+  Serials { offset }
+}
 
 pub fn Serials.at(self, position: Int) -> Serial {
+  claim result == @serial(position)
+
   position + @offset_of(@runs.partition_point(run => run.end <= position))
 }
 
 // Returns none for a serial that a rewind has removed.
 pub inline fn Serials.position_of(self, serial: Serial) -> Int? {
+  claim result == @position(serial)
+
   if @runs.is_empty() { serial - @offset } else { @search(serial) }
 }
 
 fn Serials.search(self, serial: Serial) -> Int? {
+  claim result == @position(serial)
+
   index = @runs.partition_point(run => run.end + run.offset <= serial)
   position = serial - @offset_of(index)
   if index > 0 and position < @runs[index - 1].end { none } else { position }
@@ -34,6 +82,19 @@ fn Serials.offset_of(self, index: Size) -> Int { @runs.get(index)?.offset else @
 // Removes the serials of the positions from `to` up to `count`, the number of steps. The serial
 // that would have come next goes to `to`.
 pub fn Serials.rewind(edit self, count: Size, to: Size) {
+  spec before = old self
+  proved require max(@end(), to) <= count
+  claim @end() == to and @offset + to == before.offset + count
+  claim every position: Int {
+    if position < to { @serial(position) == before.serial(position) }
+  }
+
+  claim every serial: Int {
+    if serial < before.offset + count {
+      @position(serial) == if before.position(serial) is some(at) and at < to { at } else { none }
+    }
+  }
+
   index = @runs.partition_point(run => run.end < to)
   last = Run { end: to, offset: @offset_of(index) }
   @runs.truncate(index)

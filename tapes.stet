@@ -90,11 +90,11 @@ pub type Tape<N: Scalar> {
   // Whether any collection has left folds unmade, since the last one that made them all.
   has_left_folds: Bool = false,
 }
-  claim @first_fresh <= @steps.ends.size
+  claim max(@first_fresh, @serials.end()) <= @steps.ends.size
   claim max(@steps.ends.size, @steps.sources.size) <= @steps.capacity
-  claim every position in @inputs { position < @steps.ends.size }
+  claim every position in @inputs { position <= @inputs[@inputs.size - 1] < @steps.ends.size }
   claim every serial, position in @survivors {
-    position < @steps.ends.size and serial < @serials.at(@first_fresh)
+    position < @first_fresh and serial < @serials.serial(@first_fresh)
   }
 
   // Whatever is held is on the tape.
@@ -118,6 +118,21 @@ pub type Tape<N: Scalar> {
     @next_serial() >= (old self).next_serial() and every serial: Serial {
       if serial < (old self).next_serial() and (old self).step_at(serial) is none {
         @step_at(serial) is none
+      }
+    }
+  }
+
+  // Only a collection or a rewind makes a mark stale, and a stale one stays so.
+  claim every method except [collect, collect_if_due, rewind] {
+    every mark: Mark {
+      if (old self).accepts(mark) { @accepts(mark) }
+    }
+  }
+
+  claim every method {
+    every mark: Mark {
+      if (old self).is_past(mark) {
+        @is_past(mark) and ((old self).accepts(mark) or not @accepts(mark))
       }
     }
   }
@@ -162,12 +177,32 @@ spec fn Tape.step_of(self, value: Value<N>) -> Position? {
 }
 
 spec fn Tape.step_at(self, serial: Serial) -> Position? {
-  if @serials.position_of(serial) is some(position)
-      and @first_fresh <= position < @steps.ends.size {
+  if @serials.position(serial) is some(position) and @first_fresh <= position < @steps.ends.size {
     Position(position)
   } else {
     @survivors.get(serial)
   }
+}
+
+// Says whether a mark is this tape's, and hasn't gone stale.
+pub spec fn Tape.accepts(self, mark: Mark) -> Bool {
+  mark.tape == @id
+    and mark.collections == @collections
+    and @first_fresh <= mark.step_count <= @steps.ends.size
+    and @serials.serial(mark.step_count - 1) < mark.next_serial
+}
+
+// Says whether a mark could have been taken by now.
+spec fn Tape.is_past(self, mark: Mark) -> Bool {
+  mark.collections <= @collections and mark.next_serial <= @next_serial()
+}
+
+spec fn Tape.keeps_a_step_from(self, first: Int) -> Bool {
+  @holds_a_step_from(first) or any position in @inputs { position >= first }
+}
+
+spec fn Tape.holds_a_step_from(self, first: Int) -> Bool {
+  any serial, _ in @holds { @step_at(serial) is some(position) and position >= first }
 }
 
 // A value's derivative with respect to the input at an index, in exact mode.
@@ -391,6 +426,8 @@ pub fn Tape.release(edit self, value: Value<N>) fails Problem {
 
 // Returns the tape's present place. A mark can be used any number of times, or never.
 pub fn Tape.mark(self) -> Mark {
+  claim @accepts(result) and @is_past(result)
+
   Mark {
     tape: @id,
     collections: @collections,
@@ -403,14 +440,40 @@ pub fn Tape.mark(self) -> Mark {
 // Fails with `in_use` if one of them is an input or is held. Fails with `stale_mark` if the mark is
 // another tape's, or a collection has run since it, or a rewind has removed a step from before it.
 pub fn Tape.rewind(edit self, mark: Mark) fails Problem {
+  spec before = old self
+  claim if not before.accepts(mark) {
+    fails :stale_mark
+  } else if before.keeps_a_step_from(mark.step_count) {
+    fails :in_use
+  } else {
+    succeeds and @steps.ends.size == mark.step_count
+  }
+
+  claim @inputs == before.inputs and identical(@holds, before.holds)
+
+  // Just the values and the marks that come after this mark are lost.
+  claim every value: Value<N> {
+    if succeeds and before.step_of(value) is some(at) { @has(value) == (at < mark.step_count) }
+  }
+
+  claim every other: Mark {
+    if succeeds and before.accepts(other) {
+      @accepts(other) == (other.step_count <= mark.step_count)
+    }
+  }
+
+  proof @serials.rise()
   if @is_stale(mark) { fail :stale_mark }
   if @has_input_from(mark.step_count) or @has_hold_from(mark.step_count) { fail :in_use }
   @peak_size = max(@peak_size, @steps.size_from(0))
   @serials.rewind(@steps.count(), mark.step_count)
   @steps.truncate(mark.step_count)
+  proof before.steps.keeps_earlier_derivatives(@steps)
 }
 
 fn Tape.is_stale(self, mark: Mark) -> Bool {
+  claim result == not @accepts(mark)
+
   if mark.tape != @id or mark.collections != @collections { return true }
 
   // Only a copy's mark could be before the fresh steps.
@@ -424,6 +487,10 @@ fn Tape.has_input_from(self, first: Size) -> Bool { @inputs.last() is some(last)
 
 // Searches the holds or the steps, whichever are fewer, so that earlier holds don't slow a rewind.
 fn Tape.has_hold_from(self, first: Size) -> Bool {
+  proved require first >= @first_fresh
+  claim result == @holds_a_step_from(first)
+
+  proof @serials.rise()
   if @holds.size < @steps.count() - first {
     return @holds.any((serial, _) => serial >= @serials.at(first))
   }
@@ -449,6 +516,10 @@ pub fn Tape.collect(edit self, keep: [Value<N>] = [], width: Width = 0) -> ignor
   // Just the inputs, the constants and what's held or kept can be used afterward.
   claim every value: Value<N> {
     if succeeds { @has(value) == before.keeps(value, keep) }
+  }
+
+  claim every mark: Mark {
+    if succeeds and before.is_past(mark) { not @accepts(mark) }
   }
 
   var survivors = @kept_steps(keep)
@@ -561,6 +632,7 @@ pub fn Tape.collect_if_due(
   width: Width = 0,
 ) -> ignorable Collection? fails Problem {
   claim @inputs.size == old @inputs.size
+  claim if succeeds and result is none { identical(self, old self) }
   claim if every value in keep { (old self).has(value) } { succeeds }
   claim every value in keep {
     if (old self).has(value) { @has(value) }
