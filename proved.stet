@@ -85,6 +85,42 @@ fn is_no_larger<N: Scalar>(tape: Tape<N>, keep: [Value<N>], width: Width) -> Boo
   with_width.link_count() <= without.link_count()
 }
 
+// In exact mode, a trial can be taken back, and leaves any earlier value its gradient.
+pub fn ignores_a_trial(
+  edit tape: Tape<Residue>,
+  number: Residue,
+  operands: [(Value<Residue>, Residue)],
+  value: Value<Residue>,
+) -> Bool fails Problem {
+  claim if (old tape).has(value) { succeeds and result }
+
+  before = tape.gradient(value)
+  mark = tape.mark()
+  _ = tape.record(number, operands) catch _ { value }
+  tape.rewind(mark)
+  tape.gradient(value) == before
+}
+
+// With floats too, one mark takes back any number of trials, and loses no earlier value.
+pub fn takes_back_trials(edit tape: Tape<F64>, trials: [(Value<F64>, Value<F64>)]) fails Problem {
+  spec before = old tape
+  claim succeeds and tape.step_count() == before.step_count()
+  claim every value: Value<F64> {
+    if before.has(value) { tape.has(value) }
+  }
+
+  mark = tape.mark()
+  for (a, b) in trials {
+    invariant tape.can_rewind(mark) and tape.step_count() == before.step_count()
+    invariant every value: Value<F64> {
+      if before.has(value) { tape.has(value) }
+    }
+
+    _ = tape.add(tape.mul(a, b), a) catch _ { a }
+    tape.rewind(mark)
+  }
+}
+
 // The calls that take a value.
 pub type Call =
   | add

@@ -17,6 +17,9 @@ pub type Serials { runs: List<Run> = [], pub readonly offset: Int }
     }
   }
 
+  // There's at most one run for each position, however many rewinds there have been.
+  claim every index, run in @runs { index <= run.end }
+
 // Where the last run ends.
 pub spec fn Serials.end(self) -> Int { @runs.last()?.end else 0 }
 

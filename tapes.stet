@@ -197,8 +197,11 @@ spec fn Tape.is_past(self, mark: Mark) -> Bool {
   mark.collections <= @collections and mark.next_serial <= @next_serial()
 }
 
-spec fn Tape.keeps_a_step_from(self, first: Int) -> Bool {
-  @holds_a_step_from(first) or any position in @inputs { position >= first }
+// Says whether the tape accepts a mark, and has no input or held step after it.
+pub spec fn Tape.can_rewind(self, mark: Mark) -> Bool {
+  @accepts(mark)
+    and not @holds_a_step_from(mark.step_count)
+    and every position in @inputs { position < mark.step_count }
 }
 
 spec fn Tape.holds_a_step_from(self, first: Int) -> Bool {
@@ -443,7 +446,7 @@ pub fn Tape.rewind(edit self, mark: Mark) fails Problem {
   spec before = old self
   claim if not before.accepts(mark) {
     fails :stale_mark
-  } else if before.keeps_a_step_from(mark.step_count) {
+  } else if not before.can_rewind(mark) {
     fails :in_use
   } else {
     succeeds and @steps.ends.size == mark.step_count
