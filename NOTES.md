@@ -45,6 +45,7 @@
 - A collection gives memory back once the tape's peak, in steps and links, is over twice what's left plus 65,536. The peak includes trials that were taken back. A rewind itself keeps the memory, for the next trial.
 - A collection that removes nothing still makes every mark stale. One that failed or wasn't due doesn't, and nor does `folds_exactly`.
 - A stale mark fails with `stale_mark`, even where an input or a held value is in the way too.
+- A rewind that fails with `in_use` may first search the steps since its mark, or the held values if those are fewer. Rule 19 doesn't count that.
 - A rewind doesn't undo a `hold` or a `release` of a value from before the mark.
 - Steps that were taken back don't count toward making a collection due, and no collection reports them.
 - A call that fails leaves the tape as it was.

@@ -37,6 +37,7 @@ demo/main.stet runs the same iteration with floats and in exact mode. Build it w
 | `gradient(y)` | Returns y's derivative by each input, in the order that they were made. |
 | `derivative(y, x)` | Returns its derivative by one input. |
 | `hold(y)`, `release(y)` | Keeps a value through every collection in between. Holds are counted. |
+| `mark()`, `rewind(mark)` | Notes the tape's present place, and takes back what was recorded since. |
 | `collect(keep, width: 0)` | Collects now, treating `keep` as held too. It returns counts of what it removed. The width is explained below. |
 | `collect_if_due(keep, width: 0)` | Collects only if enough has been recorded, so it's cheap to call in a loop. |
 | `folds_exactly(keep, width: 0)` | Checks in exact mode the folds that `collect` would make on a tape of floats, given the same arguments. |
@@ -46,9 +47,45 @@ Inputs and constants are always kept. Any other value that wasn't held during a 
 
 **A value belongs to the tape that made it.** Any other tape refuses it with `not_on_tape`, unless it's a constant. If you start a new tape, carry a value over by `tape.input(value.number)`. Ids have 63 bits, so two tapes get the same one by a chance of one in 2^63.
 
-**A copy of a tape isn't told from its original.** It accepts the values that were made before the copy. Use a later value only with the one that made it, since the other may take it for its own input or step in the same place, and give a wrong gradient or release the wrong value with no error.
+**A copy of a tape isn't told from its original.** It accepts the values that were made before the copy. Use a later value only with the one that made it, since the other may take it for its own input or step in the same place, and give a wrong gradient or release the wrong value with no error. The same goes for a later mark.
 
 **Exact mode** is a `Tape<Residue>`, whose numbers are integers modulo the prime 2^61 - 1, written `Residue(5)`. There a collection changes no gradient at all. With floats, it multiplies and adds in another order, so rounding can differ, and a gradient needn't survive where a product of slopes overflows or underflows. The folds never depend on the numbers, so both modes make the same ones.
+
+## Taking back a trial
+A line search or an adaptive solver often tries a step and rejects it. Take a **mark** before the trial, and **rewind** to it afterward. That needs no list of the values that are still in use, so a helper can do it without knowing its caller's.
+
+```stet
+import course/tapes { Tape, Value }
+
+// Takes a Newton step toward the square root of `target`, and halves it until it gets closer.
+fn improve(edit tape: Tape<F64>, x: Value<F64>, target: Value<F64>) -> Value<F64> {
+  error = tape.sub(tape.mul(x, x), target)
+  step = tape.div(error, tape.add(x, x))
+  mark = tape.mark()
+  for halvings in 0..20 {
+    trial = tape.sub(x, tape.mul(tape.constant(0.5.powi(halvings)), step))
+    trial_error = tape.sub(tape.mul(trial, trial), target)
+    if trial_error.number.abs() < error.number.abs() { return trial }
+    tape.rewind(mark)  // The trial is rejected, so its four steps go.
+  }
+
+  x
+}
+
+fn main() {
+  var tape = Tape<F64>.new()
+  target = tape.input(100.0)
+  var x = tape.constant(1.0)
+  for _ in 0..10 { x = improve(edit tape, x, target) }
+  Console.print("dx/dtarget = {tape.derivative(x, target).to_fixed(4)}")  // dx/dtarget = 0.0500
+}
+```
+
+A rewind leaves the tape the size that it was at the mark, and a value that it removed fails with `not_on_tape` from then on. It folds nothing, and every value that could be used at the mark still can be, with the same gradient. A mark can be used any number of times, or never, and marks may nest. A rewind that can't be done changes nothing, and fails with:
+- `stale_mark`, if a collection has run since the mark, if a rewind has removed a step from before it, or if it's a separately made tape's. So collect between trials, and not during one. A collection that failed or wasn't due doesn't count.
+- `in_use`, if it would remove an input or a held value, since those are never dropped. So make inputs before the mark, and release what the trial held.
+
+A loop that marks and rewinds costs about in proportion to what it records, however large the tape is. Each trial reuses the last one's memory, so ten million trials of three operations take under 1 MB. After a very large trial, it's the next collection that gives the memory back. Until a collection, each place that you rewound to and went on from takes 16 bytes.
 
 ## Systems of several variables
 An iteration of one or two variables usually folds to a fixed size. If three or more all feed each other, folding any one of them would add links, so only the temporaries go, and the tape grows by about one step for each variable in each round. To stop that, give each collection a **width**. It then also folds groups of unnamed steps together, where the group as a whole adds no links. This is the Lorenz system:
@@ -117,7 +154,7 @@ Folds are typically left in a recurrence that uses its last three values, where 
 
 ## What's proved and tested
 **Proved, in exact mode**
-- Every input, and every value that's held or in `keep`, has the same gradient before and after a collection, whatever its width, and whichever folds it leaves unmade. No other call changes a value's derivatives either.
+- Every input, and every value that's held or in `keep`, has the same gradient before and after a collection, whatever its width, and whichever folds it leaves unmade. No other call changes a value's derivatives either, so a rewind leaves every earlier value its gradient.
 - A gradient is what the chain rule gives for the links and slopes on the tape.
 - A `Residue`'s own addition, negation, multiplication and division are those of the integers modulo the prime, and it has a quotient exactly when the divisor isn't zero. That a tape's `add`, `div` and the rest use them rightly is only tested.
 
@@ -125,11 +162,13 @@ Folds are typically left in a recurrence that uses its last three values, where 
 - After a collection, just the inputs, the constants and the values that were held or in `keep` can be used. The gradient of any other fails with `not_on_tape`, and no later call brings it back. A collection only fails if something in `keep` isn't on the tape.
 - No fold of a single step increases the number of links, whether that step has one user or several, and nor does a whole collection, at any width. For groups the rule is checked on every call: they're folded aside, and only written to the tape if together they added no links. That each one by itself adds none is only tested.
 - A collection with a width leaves no more links than the same collection without one. This too is checked on every call, which works out both and keeps the smaller.
+- A rewind leaves as many steps as there were at the mark. Every value from before the mark can still be used, and no later call brings back one that it removed. It succeeds unless the mark is stale or has another tape's id, or an input or a held value comes after the mark.
+- A mark goes stale just when a collection runs or a rewind removes a step from before it, and then stays so.
 - The tape stays in dependency order.
 - A call that fails leaves the tape as it was, and a tape never has more steps or links than it has room for.
 - A value that has another tape's id can't be used, and no call changes a tape's id. With floats, each call that's given one fails and changes nothing, except that `collect_if_due` is only tested, and `record`, `collect` and `folds_exactly` are proved for lists of two. That each new tape gets an id of its own, and puts it on its values, is only tested.
 
-proved.stet states the main rules in terms of the package's own calls. Each function's claims are at its top, and the lemmas are in proofs/. They hold for any choice of groups, so parts.stet and stretches.stet, which choose them, have no claims.
+proved.stet states the main rules in terms of the package's own calls. Each function's claims are at its top, and the longer lemmas are in proofs/. They hold for any choice of groups, so parts.stet and stretches.stet, which choose them, have no claims.
 
 **Where the proofs stop**
 - They say nothing about the arithmetic of floats, or of a `Scalar` of your own.
@@ -146,6 +185,8 @@ proved.stet states the main rules in terms of the package's own calls. Each func
 - Collecting takes time in proportion to the tape, on long recurrences (test/recurrences.stet), and on 100 random loops and four shapes that are meant to be costly (test/any-shape.stet). Those loops and shapes are also timed with a width.
 - Float gradients survive a collection to within rounding, where no product of slopes overflows or underflows.
 - `folds_exactly` says no if a collector loses a link, moves it or gets its slope wrong, whatever the tape's numbers are. It uses scrambled numbers in their place, so it could miss a fault by a vanishingly small chance. It's proved that it runs the real collector.
+- A rewind leaves as many links as there were at the mark, and changes no float gradient and no later collection. Random marks and rewinds are compared with a slow model, and with a tape that had no trials.
+- A million trials finish in good time, even after a million steps or holds (test/trials.stet), and ten million hold under 8 MB (test/memory.stet).
 - A call fails with `full` just when its step or its links don't fit. The tests use a tape with room for a few steps.
 - A million rounds of each of eight shapes of tape finish in good time, at the expected size, and pass `folds_exactly`, with a width and without (test/long-runs.sh).
 - Five million rounds of the logistic map hold under 8 MB, and a tape gives its memory back, whether it shrinks at once or a little at a time (test/memory.stet).
