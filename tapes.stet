@@ -429,7 +429,7 @@ pub fn Tape.release(edit self, value: Value<N>) fails Problem {
 
 // Returns the tape's present place. A mark can be used any number of times, or never.
 pub fn Tape.mark(self) -> Mark {
-  claim @accepts(result) and @is_past(result)
+  claim @can_rewind(result) and @is_past(result) and result.step_count == @steps.ends.size
 
   Mark {
     tape: @id,
