@@ -112,9 +112,6 @@ pub fn takes_back_trials(edit tape: Tape<F64>, trials: [(Value<F64>, Value<F64>)
   mark = tape.mark()
   for (a, b) in trials {
     invariant tape.can_rewind(mark) and tape.step_count() == before.step_count()
-    invariant every value: Value<F64> {
-      if before.has(value) { tape.has(value) }
-    }
 
     _ = tape.add(tape.mul(a, b), a) catch _ { a }
     tape.rewind(mark)

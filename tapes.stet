@@ -592,11 +592,7 @@ fn Tape.kept_steps(self, keep: [Value<N>]) -> Map<Serial, Position> fails Proble
     kept[serial] = @step_position(serial)
   }
 
-  for done, value in keep {
-    invariant every other: Serial {
-      kept.get(other) == if @keeps_step(other, keep[..done]) { @step_at(other) } else { none }
-    }
-
+  for value in keep {
     if @position(value) is some(position) and value.origin is :step(_, serial) {
       kept[serial] = position
     }
