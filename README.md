@@ -159,19 +159,21 @@ Folds are typically left in a recurrence that uses its last three values, where 
 - A `Residue`'s own addition, negation, multiplication and division are those of the integers modulo the prime, and it has a quotient exactly when the divisor isn't zero. That a tape's `add`, `div` and the rest use them rightly is only tested.
 
 **Proved, in both modes**
-- After a collection, just the inputs, the constants and the values that were held or in `keep` can be used. The gradient of any other fails with `not_on_tape`, and no later call brings it back. A collection only fails if something in `keep` isn't on the tape.
-- No fold of a single step increases the number of links, whether that step has one user or several, and nor does a whole collection, at any width. For groups the rule is checked on every call: they're folded aside, and only written to the tape if together they added no links. That each one by itself adds none is only tested.
+- After a collection, just the inputs, the constants and the values that were held or in `keep` can be used. Asking for any other's gradient fails with `not_on_tape`, and no later call brings it back. A collection only fails if something in `keep` isn't on the tape.
+- No fold of a single step increases the number of links, and nor does a whole collection, at any width. Groups are checked on every call: they're only folded if together they add no links. That each group by itself adds none is only tested.
 - A collection with a width leaves no more links than the same collection without one. This too is checked on every call, which works out both and keeps the smaller.
-- A rewind leaves as many steps as there were at the mark. Every value from before the mark can still be used, and no later call brings back one that it removed. It succeeds unless the mark is stale or has another tape's id, or an input or a held value comes after the mark.
+- A rewind leaves as many steps as there were at the mark. Every value that could be used at the mark still can be, and one that the rewind removed never can be again. A rewind fails just when the mark is stale or has another tape's id, or an input or a held value comes after the mark.
 - A mark goes stale just when a collection runs or a rewind removes a step from before it, and then stays so.
 - The tape stays in dependency order.
 - A call that fails leaves the tape as it was, and a tape never has more steps or links than it has room for.
-- A value that has another tape's id can't be used, and no call changes a tape's id. With floats, each call that's given one fails and changes nothing, except that `collect_if_due` is only tested, and `record`, `collect` and `folds_exactly` are proved for lists of two. That each new tape gets an id of its own, and puts it on its values, is only tested.
+- A value that has another tape's id can't be used, and no call changes a tape's id. That each new tape gets an id of its own, and puts it on its values, is only tested.
 
 proved.stet states the main rules in terms of the package's own calls. Each function's claims are at its top, and the longer lemmas are in proofs/. They hold for any choice of groups, so parts.stet and stretches.stet, which choose them, have no claims.
 
 **Where the proofs stop**
 - They say nothing about the arithmetic of floats, or of a `Scalar` of your own.
+- Which values can be used is proved of `gradient`, `hold` and `collect`. That `add`, `record` and the other operations accept those values, and refuse a collected or rewound one, is only tested. That they refuse another tape's value is proved only with floats, and for `record` only with two operands.
+- `collect_if_due` is proved to keep your inputs and your held and kept values, with their exact gradients, and to change nothing when it returns none. That it otherwise does just what `collect` does is only tested.
 - They tell tapes apart by their ids, so they take a copy's later values for the original's.
 - They cover the calls that return. That a call ends, and doesn't panic, is only tested. Indexes and sums that aren't proved safe are checked as they run.
 - A collector that removed nothing from the record would meet them too. How much goes, and how long that takes, are only tested.
