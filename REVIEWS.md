@@ -48,3 +48,51 @@ README.md or NOTES.md names each of these, so none counts as a bug. An earlier t
 - Nine other shapes at two sizes, including LU, FFT, conjugate gradients and a delay equation, with a width and without. All kept their exact gradients, and took at most about 5 s for 2 to 4 million links.
 - Five million nested trials that hold and release a value, beside up to a million other holds. They took under a second.
 - README.md's three programs, in a new project that adds the package as it says, and the demo.
+
+## 2027-01-08, at b988df6
+One more bug, also of speed. No wrong exact gradient, lost value or panic was found. The code hasn't changed since the review above, so its bug and its gaps still stand.
+
+### Bug: a `collect_if_due` loop takes minutes if `keep` is a large table of repeats or constants
+That's a grid or a table whose cells all start with one value, of which a run only changes a few.
+
+**Input.** Each round records two steps and four links.
+
+```stet
+var tape = Tape<F64>.new()
+rate = tape.input(0.5)
+var cells = List.filled(1_000_000, tape.exp(tape.input(0.0)))
+for round in 0..20_000_000 {
+  at = round % 100
+  cells[at] = tape.add(tape.mul(rate, cells[at]), rate)
+  tape.collect_if_due(cells)
+}
+```
+
+**The right answer** is the gradient [4, 0] for `cells[0]`, within seconds. Rule 8 and README.md say that such a loop "costs about in proportion to what it records", and there's no width here. NOTES.md allows repeats and constants in `keep`. Passing `cells[..101]` keeps the very same values, makes the same 14,641 collections, and takes 0.8 s. Never collecting takes 1.4 s.
+
+**What it did.** It gave the right gradient, after 101 s in one run and 114 s in another, though the tape never had more than 8,500 steps and links. The time goes with the rounds times the list's length. Every row below has the same 20 million rounds:
+
+| The cells start as | Cells | Time |
+|-|-:|-:|
+| One calculated value | 10,000 | 1.8 s |
+| | 100,000 | 12 s |
+| | 1 million | 114 s |
+| One input | 1 million | 17 s |
+| The constant 0 | 1 million | 8 s |
+| | 10 million | 65 s |
+| A different calculated value each | 1 million | 12 s |
+
+### More gaps for the owner to decide
+README.md names each of these, so none counts as a bug.
+1. **A collection can lose every digit of a float gradient, with no overflow and no warning.** Make the inputs x = 0.3 and y = 0.7. In each round, let f = 3.9 (x y) - x, add f to x, and take it from y. The total x + y stays at 1, and its gradient is exactly [1, 1] on the uncollected tape. If you call `collect([x, y])` before adding them, it's [0, 0] after 80 rounds, [524288, 131072] after 100, and [8.4e30, 2.9e30] after 200. With `collect_if_due` in each of 1,000 rounds, it's [0, 0]. `folds_exactly` passes every time. README.md says that "rounding can differ", and folds that ignore the numbers can hardly avoid this. But it also says that gradients survive "to within rounding", and rule 1 only excuses overflow and underflow, so a student who checks a conserved quantity isn't warned.
+2. **The width that README.md advises can take minutes on a small grid.** Take 200 rounds of heat on a square plate that wraps around, where each cell uses itself and four neighbors, and set the width to the number of cells. That takes 0.9 s for 10 by 10, 31 s for 20 by 20, and 256 s for 32 by 32. With no width, the last takes 0.08 s, and leaves 1.2 million links in place of 1.0 million. At 50 by 50, 100 rounds take 52 s in place of 0.09 s, and leave the same size as with no width.
+3. **Leaving out the label `width:` gives no error, and no width.** `collect([x, y, z], 3)` takes 3 as the width, but `collect_if_due([x, y, z], 3)` takes it as `min_size`. Ten million rounds of Lorenz then hold 1.2 GB, in place of 2 MB.
+
+### What else was tried
+- 18 more shapes at two sizes, with no width and with width 3, collected at the end and when due. They included 800,000 kept values in awkward orders, as many holds released forward and backward, a tridiagonal solver, a pricing tree, PageRank, a recurrent network and a Kalman filter. All kept their exact gradients, and took at most about 5 s for up to 13 million links.
+- A three-term filter that takes 1 to 36 inputs in turn, beside a costly one that shares its inputs or has its own. It folded to 3 steps each time.
+- About 270,000 results and slopes of `sin`, `cos`, `exp`, `ln`, `sqrt` and `pow`, at floats of every size, against Python's. All agreed to 12 digits.
+- A `Scalar` of one's own, of exact dual numbers, on 1,000 random loops with widths from 0 to 6. Collecting changed no first or second derivative.
+- 12 million random calls on copies of a tape that swapped their values and marks. None panicked.
+- Tapes made in separate tasks, and in an importer's generated tests. Each refused the others' values.
+- A width of a billion with 100,000 held readings. It left the same size as width 3, in about the same time.
