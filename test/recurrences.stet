@@ -1,7 +1,7 @@
-// Collects long recurrences, in which each fold makes just the next one possible. Only a built
-// program shows how long that takes.
+// Collects long recurrences, in which each fold makes just the next one possible, or each value
+// uses all the earlier ones. Only a built program shows how long that takes.
 
-import tapes { Residue, Scalar, Tape, Value }
+import tapes { Collection, Residue, Scalar, Tape, Value }
 import tasks
 
 data Unmet { expectation: Text }
@@ -119,17 +119,71 @@ fn chain_after_wide_sum() {
   check("a gradient of ones", tape.gradient(x).all(part => part == 1.0))
 }
 
-type Case = filter | readings | chain_after_filter | ten_inputs_in_turn | chain_after_wide_sum
+// Each value is the sum of the input and all the values so far, times a weight for their count.
+fn run_dense<N: Scalar>(edit tape: Tape<N>, weight: fn(Int) -> N) -> List<Value<N>> {
+  var values: List<Value<N>> = [tape.input(N.from_int(1))], sum = N.from_int(1)
+  for _ in 0..3000 {
+    slope = weight(values.size)
+    next = tape.record(sum.times(slope), values.map(value => (value, slope)))
+    sum = sum.plus(next.number)
+    values.push(next)
+  }
+
+  values
+}
+
+fn two_means(width: Int) {
+  var tape = Tape<F64>.new()
+  kept = run_dense(edit tape, count => 1.0 / F64(count)).last_items(2)
+  expected = Collection { dropped: 0, folded: 2998, links_removed: 4_501_497 }
+  check("the counts", tape.collect(kept, width) == expected)
+  check("3 steps and 3 links", size_of(tape) == (3, 3))
+  check("gradients of 1", kept.all(value => are_near(tape.gradient(value), [1.0])))
+}
+
+fn twenty_means() {
+  var tape = Tape<F64>.new()
+  kept = run_dense(edit tape, count => 1.0 / F64(count)).last_items(20)
+  tape.collect(kept)
+  check("21 steps and 210 links", size_of(tape) == (21, 210))
+}
+
+fn two_exact_sums() {
+  var tape = Tape<Residue>.new()
+  kept = run_dense(edit tape, _ => Residue(1)).last_items(2)
+  tape.collect(kept)
+  check("3 steps and 3 links", size_of(tape) == (3, 3))
+  check(
+    "512 and 1,024",
+    kept.flat_map(value => tape.gradient(value)) == [Residue(512), Residue(1024)],
+  )
+}
+
+table Case             | limit: Duration {
+  filter               | 10s
+  readings             | 10s
+  chain_after_filter   | 10s
+  ten_inputs_in_turn   | 10s
+  chain_after_wide_sum | 10s
+  two_means            | 10s
+  two_means_with_width | 20s
+  twenty_means         | 10s
+  two_exact_sums       | 10s
+}
 
 fn main() {
   for case in Case.all {
     start = Clock.monotonic()
-    tasks.isolated(limits: tasks.Limits { cpu: :total(10s) }, () => match case {
+    tasks.isolated(limits: tasks.Limits { cpu: :total(case.limit) }, () => match case {
       :filter => filter()
       :readings => readings()
       :chain_after_filter => chain_after_filter()
       :ten_inputs_in_turn => ten_inputs_in_turn()
       :chain_after_wide_sum => chain_after_wide_sum()
+      :two_means => two_means(0)
+      :two_means_with_width => two_means(2)
+      :twenty_means => twenty_means()
+      :two_exact_sums => two_exact_sums()
     })
 
     Console.print("{case.name}: {(Clock.monotonic() - start).ms()} ms")
