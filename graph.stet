@@ -3,13 +3,14 @@
 
 part proofs/graph, proofs/inflow
 
+import ./index { Index }
 import ./proofs/linear { Values, congruent, scale }
 import ./scalar { Scalar }
 import ./steps { Position }
 
 pub type Node = u32
 
-type LinkId = u32
+pub type LinkId = u32
 
 // A graph is no larger than the record that it came from, so no node or link gets these ids.
 pub const no_node: Node = 0xffff_ffff
@@ -41,7 +42,7 @@ pub type Graph<N: Scalar> {
   // Removed links are chained through `next[0]`, so folding never makes `links` longer.
   first_free: LinkId = no_link,
   // Any other link is found by searching the short list at one of its ends.
-  between_hubs: Map<[Node; 2], LinkId> = Map(),
+  between_hubs: Index = Index.new(),
   pub readonly link_count: Size = 0,
   // For proofs, the link between each two nodes, and the removed links.
   ids: ProofOnly<Ids> = proof_only(SpecMap<(Node, Node), LinkId>()),
@@ -261,11 +262,11 @@ pub fn Graph.isolate(edit self, node: Node) {
 
 fn are_hubs(nodes: [Lists], a: Node, b: Node) -> Bool { nodes[a].is_hub and nodes[b].is_hub }
 
-fn Graph.find(self, source: Node, user: Node) -> LinkId? {
+inline fn Graph.find(self, source: Node, user: Node) -> LinkId? {
   claim result == @ids.get((source, user))
 
   if are_hubs(@nodes, source, user) {
-    @between_hubs.get([source, user])
+    @between_hubs.get(source, user)
   } else if @degree(user, :sources) <= @degree(source, :users) {
     @search(user, :sources, source)
   } else {
@@ -317,16 +318,16 @@ fn Graph.make_hub(edit self, node: Node) {
   index_hub_links(@nodes, @links, edit @between_hubs, node, :users)
   prove every a: Node {
     every b: Node {
-      @between_hubs.get([a, b]) == if joins_hubs(@nodes, a, b) { @ids.get((a, b)) } else { none }
+      @between_hubs.get(a, b) == if joins_hubs(@nodes, a, b) { @ids.get((a, b)) } else { none }
     }
   } by {
-    prove (old @between_hubs).get([a, b])
+    prove (old @between_hubs).get(a, b)
       == if joins_hubs(old @nodes, a, b) { @ids.get((a, b)) } else { none }
 
     if @ids.get((a, b)) is some(id) and joins_hubs(@nodes, a, b) {
       prove @links[id].far == [a, b]
-      prove if b == node { half_done.has([a, b]) }
-      prove if a == node { @between_hubs.has([a, b]) }
+      prove if b == node { half_done.get(a, b) is not none }
+      prove if a == node { @between_hubs.get(a, b) is not none }
     }
   }
 }
@@ -334,7 +335,7 @@ fn Graph.make_hub(edit self, node: Node) {
 fn index_hub_links<N: Scalar>(
   nodes: [Lists],
   links: [Link<N>],
-  edit between_hubs: Map<[Node; 2], LinkId>,
+  edit between_hubs: Index,
   node: Node,
   side: Side,
 ) {
@@ -350,7 +351,7 @@ fn index_hub_links<N: Scalar>(
     invariant has_added_hub_links(nodes, links, old between_hubs, between_hubs, ids[..passed])
 
     far = links[id].far
-    if are_hubs(nodes, far[0], far[1]) { between_hubs[far] = id }
+    if are_hubs(nodes, far[0], far[1]) { between_hubs.put(far[0], far[1], id) }
     id = links[id].next[Int(side)]
     spec passed += 1
   }
@@ -380,7 +381,7 @@ fn Graph.insert(edit self, source: Node, user: Node, slope: N) {
   proof stays_threaded(@nodes, old @links, @nodes, @links)
   attach(edit @nodes, edit @links, id, user, :sources)
   attach(edit @nodes, edit @links, id, source, :users)
-  if are_hubs(@nodes, source, user) { @between_hubs[[source, user]] = id }
+  if are_hubs(@nodes, source, user) { @between_hubs.put(source, user, id) }
   @ids = proof_only(@ids.with_entry((source, user), id))
   @link_count += 1
   proof index_changes(old @nodes, old @links, old @ids, @nodes, @links, id, true)
@@ -431,7 +432,7 @@ fn Graph.remove(edit self, id: LinkId) {
   }
 
   [source, user] = @links[id].far
-  if are_hubs(@nodes, source, user) { @between_hubs.swap_remove([source, user]) }
+  if are_hubs(@nodes, source, user) { @between_hubs.remove(source, user) }
   detach(edit @nodes, edit @links, id, user, :sources)
   detach(edit @nodes, edit @links, id, source, :users)
   spec detached = @links

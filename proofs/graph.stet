@@ -105,12 +105,12 @@ spec fn joins_hubs(nodes: [Lists], a: Node, b: Node) -> Bool {
   max(a, b) < nodes.size and nodes[a].is_hub and nodes[b].is_hub
 }
 
-spec fn has_hub_links(nodes: [Lists], ids: Ids, between_hubs: Map<[Node; 2], LinkId>) -> Bool {
+spec fn has_hub_links(nodes: [Lists], ids: Ids, between_hubs: Index) -> Bool {
   opaque
 
   every a: Node {
     every b: Node {
-      between_hubs.get([a, b]) == if joins_hubs(nodes, a, b) { ids.get((a, b)) } else { none }
+      between_hubs.get(a, b) == if joins_hubs(nodes, a, b) { ids.get((a, b)) } else { none }
     }
   }
 }
@@ -131,18 +131,20 @@ spec fn is_in_order(positions: [Position], ids: Ids) -> Bool {
 spec fn has_added_hub_links<N: Scalar>(
   nodes: [Lists],
   links: [Link<N>],
-  before: Map<[Node; 2], LinkId>,
-  after: Map<[Node; 2], LinkId>,
+  before: Index,
+  after: Index,
   ids: [LinkId],
 ) -> Bool {
   (every id in ids {
     id < links.size
-      and if joins_hubs(nodes, links[id].far[0], links[id].far[1]) { after.has(links[id].far) }
+      and if joins_hubs(nodes, links[id].far[0], links[id].far[1]) {
+        after.get(links[id].far[0], links[id].far[1]) is not none
+      }
   })
     and every a: Node {
       every b: Node {
-        after.get([a, b]) == before.get([a, b])
-          or (after.get([a, b]) is some(id)
+        after.get(a, b) == before.get(a, b)
+          or (after.get(a, b) is some(id)
             and ids.has(id)
             and links[id].ends() == (a, b)
             and joins_hubs(nodes, a, b))
