@@ -11,7 +11,7 @@
 5. The tape stays in dependency order: a step links only to earlier steps.
 6. A collection leaves no step that I've abandoned, and no parallel links. If it begins with at most 1,000 steps and links together, it makes every fold. Otherwise it may leave costly ones, but a costly part of my tape never stops the cheap folds in another part, then or later.
 7. If I use a value that has been collected, or removed by a rewind, I'm told so, and never get another value's gradient.
-8. Whatever I've recorded, a collection's work is about in proportion to the tape's size, and a loop that calls `collect_if_due` costs about in proportion to what it records. A logarithm's factor is allowed, and so is a factor of the width, or of the number of held and kept values if that's less.
+8. Whatever I've recorded, and however densely it's linked, a collection's time is about in proportion to the tape's size, and a loop that calls `collect_if_due` costs about in proportion to what it records. A logarithm's factor is allowed, and so is a factor of the width, or of the number of held and kept values if that's less.
 9. Which folds are made depends only on my calls, and never on the numbers, a clock or chance.
 10. A separately made tape's input or calculated value is refused with `not_on_tape`, and never mistaken for one of this tape's. A constant works on any tape.
 11. Randomness is only used to tell tapes apart.

@@ -139,7 +139,7 @@ These times are for recording, collecting and one gradient, on one core, from be
 On the tape, a step takes 4 bytes and a link 12. A collection briefly needs several times that for the part that it goes over, which is what's new and as far back as anything changed. So collect as you go, and not just at the end. Once a large tape has shrunk to half its peak, a collection gives the memory back. A tape has room for about 2^32 steps and as many links, and then fails with `full`.
 
 ## Time, and when folds are left
-A gradient takes time in proportion to the tape up to its value. A collection takes time about in proportion to the tape, whatever its shape, and a loop that calls `collect_if_due` about in proportion to what it records. A width multiplies both.
+A gradient takes time in proportion to the tape up to its value. A collection takes time about in proportion to the tape, whatever its shape, and a loop that calls `collect_if_due` about in proportion to what it records. A width multiplies both. Densely linked tapes cost the most, at about a microsecond for each link, and sometimes a few. If each of 3,000 values is the mean of all those before it, which is 4.5 million links, keeping the last two or the last twenty takes under 2 s.
 
 To keep to that, a collection that begins with more than 1,000 steps and links may leave costly folds of single steps unmade. The tape is then larger than it could be, and gives the same gradients. A fold's work is its step's links in times its links out.
 - Work of up to 64 is always allowed.
@@ -184,7 +184,7 @@ proved.stet states the main rules in terms of the package's own calls. Each func
 - A width folds each part that it covers, unless that would add links. Random tapes are compared with a slow model.
 - A loop whose width covers it doesn't grow with its rounds, on the Lorenz system, an orbit, running sums and a ring (test/systems.stet), and on 100 random loops that hold values and make inputs (test/growth.stet).
 - A group leaves a link just where it had a path, so an infinite or NaN slope reaches no other derivative.
-- Collecting takes time in proportion to the tape, on long recurrences (test/recurrences.stet), and on 100 random loops and four shapes that are meant to be costly (test/any-shape.stet). Those loops and shapes are also timed with a width.
+- Collecting takes time in proportion to the tape, on long recurrences (test/recurrences.stet), on 16 random dense tapes of four million links (test/dense.stet), and on 100 random loops and four shapes that are meant to be costly (test/any-shape.stet). Those loops and shapes are also timed with a width.
 - Float gradients survive a collection to within rounding, where no product of slopes overflows or underflows.
 - `folds_exactly` says no if a collector loses a link, moves it or gets its slope wrong, whatever the tape's numbers are. It uses scrambled numbers in their place, so it could miss a fault by a vanishingly small chance. It's proved that it runs the real collector.
 - A rewind leaves as many links as there were at the mark, and changes no float gradient and no later collection. Random marks and rewinds are compared with a slow model, and with a tape that had no trials.

@@ -16,7 +16,7 @@ type Folder<N: Scalar> {
   states: List<State>,
   budget: Budget,
   queue: Queue = Queue {},
-  stuck_count: Size = 0,
+  stuck: NodeSet,
   // The unnamed neighbors of the node that's being folded.
   heirs: List<Node> = [],
 }
@@ -60,6 +60,7 @@ pub fn fold_all<N: Scalar>(
   var folder = Folder<N> {
     states: List.filled(graph.node_count(), State.named),
     budget: Budget.new(graph, is_limited),
+    stuck: NodeSet { places: List.filled(graph.node_count(), u32(0)) },
   }
 
   for done, node in order {
@@ -82,7 +83,7 @@ pub fn fold_all<N: Scalar>(
       proof folds_one_more(before, all, first_unnamed, so_far, states, node, graph, folder.states)
     } else {
       folder.states[node] = :stuck
-      folder.stuck_count += 1
+      folder.stuck.add(node)
     }
   }
 
@@ -167,9 +168,12 @@ fn test_fold<N: Scalar>(graph: Graph<N>, node: Node) -> (Bool, Int) {
   claim result.0 == (links_gained(graph, node) <= 0)
 
   var spare = graph.degree(node, :sources) + graph.degree(node, :users), pairs = 0
-  spec users = graph.listed(node, :users)
-  proof pairs_are_bounded(graph, graph.listed(node, :sources), users)
+  proof pairs_are_bounded(graph, graph.listed(node, :sources), graph.listed(node, :users))
   if paths_through(graph, node) <= spare { return (true, pairs) }
+
+  // The links to the users lie far apart in memory, so they're only followed once.
+  var users = List<Neighbor<N>>()
+  copy_neighbors(graph, node, :users, edit users)
   for source in graph.neighbors(node, :sources) {
     invariant 0
       <= spare
@@ -177,8 +181,8 @@ fn test_fold<N: Scalar>(graph: Graph<N>, node: Node) -> (Bool, Int) {
 
     spec after_source = spare - unlinked(graph, source.node, users)
     prove after_source >= -links_gained(graph, node)
-    for user in graph.neighbors(node, :users) {
-      invariant 0 <= spare == after_source + unlinked(graph, source.node, _rest.remaining())
+    for done, user in users {
+      invariant 0 <= spare == after_source + unlinked(graph, source.node, users[done..])
 
       pairs += 1
       if not graph.has_link(source.node, user.node) { spare -= 1 }
@@ -205,7 +209,7 @@ fn Folder.fold(edit self, edit graph: Graph<N>, node: Node, edit crossing: Cross
   crossing.bypass(edit graph, node, (so_far, source, user) => {
     invariant has_same_fates(states, @states)
 
-    if @stuck_count > 0 { @wake_between(so_far, source, user) }
+    if not @stuck.nodes.is_empty() { @wake_between(so_far, source, user) }
   })
 
   @heirs.clear()
@@ -284,6 +288,13 @@ fn Folder.wake_between(edit self, graph: Graph<N>, source: Node, user: Node) {
   (searched, work) = if forward <= backward { (source, forward) } else { (user, backward) }
   if not @budget.approves(searched, work) { return }
   @budget.spend(searched, work)
+
+  // Most searches find nothing, and each link of a long list can miss the cache.
+  if @stuck.nodes.size < work
+      and not @stuck.nodes.any(node => lies_between(graph, source, node, user)) {
+    return
+  }
+
   if forward <= backward {
     for between in graph.neighbors(source, :users) {
       if @states[between.node] == :stuck and graph.has_link(between.node, user) {
@@ -299,11 +310,15 @@ fn Folder.wake_between(edit self, graph: Graph<N>, source: Node, user: Node) {
   }
 }
 
+fn lies_between<N: Scalar>(graph: Graph<N>, source: Node, node: Node, user: Node) -> Bool {
+  graph.has_link(source, node) and graph.has_link(node, user)
+}
+
 fn Folder.wake(edit self, graph: Graph<N>, node: Node) {
   claim has_same_fates(old @states, @states)
 
   if @states[node] != :stuck { return }
-  @stuck_count -= 1
+  @stuck.remove(node)
   @enqueue(graph, node)
 }
 
@@ -322,6 +337,20 @@ fn paths_through<N: Scalar>(graph: Graph<N>, node: Node) -> Int {
 // Cheap folds go first. In tape order, a running total would hand all of its links on to the next
 // one, again and again, and that takes quadratic time.
 fn rank<N: Scalar>(graph: Graph<N>, node: Node) -> Rank { paths_through(graph, node).bit_width() }
+
+// `places` has each member's index in `nodes`. A Set would be slow where most steps are stuck.
+type NodeSet { nodes: List<Node> = [], places: List<u32> }
+
+fn NodeSet.add(edit self, node: Node) {
+  @places[node] = u32(@nodes.size)
+  @nodes.push(node)
+}
+
+fn NodeSet.remove(edit self, member: Node) {
+  place = @places[member]
+  _ = @nodes.swap_remove(place)
+  if @nodes.get(place) is some(moved) { @places[moved] = place }
+}
 
 type Rank = Int where 0 <= it < 64
 

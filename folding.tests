@@ -77,3 +77,18 @@ test "a stuck node is folded once a fold beside it has made the links that it ne
   // linked.
   expect is_crossing_folded([(0, 8), (1, 8), (8, 3), (8, 4), (8, 5), (8, 6), (0, 6), (1, 6)])
 }
+
+test "a NodeSet agrees with a Set" (toggled: List<u8>) {
+  var set = NodeSet { places: List.filled(8, u32(0)) }, model = Set<Node>()
+  for node in toggled.map(byte => Node(byte % 8)) {
+    if model.has(node) {
+      set.remove(node)
+      model.swap_remove(node)
+    } else {
+      set.add(node)
+      model.add(node)
+    }
+
+    expect set.nodes.sorted() == model.keys().sorted()
+  }
+}
