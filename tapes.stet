@@ -637,6 +637,10 @@ pub fn Tape.collect_if_due(
     if (old self).has(value) { @has(value) }
   }
 
+  // What was recorded pays for going through the list, whatever the list has in it.
+  spec recorded = (old @steps).size_from(old @first_fresh)
+  claim if succeeds and result is not none { keep.size <= recorded }
+
   if @steps.size_from(@first_fresh) >= max(min_size, @revisited) {
     @collect(keep, width)
   } else {

@@ -89,6 +89,36 @@ test "a tape that can't shrink is collected less and less often" {
   expect due_at == [5, 11, 17, 26, 40, 61, 92]
 }
 
+// What an entry of a list to keep may be, besides the loop's own value.
+type Entry = repeat | input | constant | new_value
+
+fn list_of(edit tape: Tape<F64>, entries: [Entry]) -> List<Value<F64>> {
+  input = tape.input(1.0)
+  repeated = tape.neg(input)
+  entries.map(entry => match entry {
+    :repeat => repeated
+    :input => input
+    :constant => tape.constant(1.0)
+    :new_value => tape.neg(input)
+  })
+}
+
+test "a loop goes through no more entries than it records, and its tape fits its list" (
+  entries: List<Entry>,
+  min_size: u8,
+) {
+  var tape = Tape<F64>.new(), keep = list_of(edit tape, entries) + [tape.input(1.0)]
+  var recorded = tape.step_count() + tape.link_count(), gone_through = 0
+  limit = recorded + 2 + max(Int(min_size), 3 * keep.size + 3)
+  for _ in 0..300 {
+    keep[entries.size] = tape.neg(keep[entries.size])
+    recorded += 2
+    if tape.collect_if_due(keep, min_size: min_size) is not none { gone_through += keep.size }
+    expect gone_through <= recorded
+    expect tape.step_count() + tape.link_count() <= limit
+  }
+}
+
 // Each of three values depends on all three of the last round's, so folding one would add links.
 fn mix(edit tape: Tape<F64>, xs: [Value<F64>]) -> List<Value<F64>> {
   List.filled_by(3, _ => tape.record(1.0, [(xs[0], 0.5), (xs[1], 0.25), (xs[2], 0.25)]))
