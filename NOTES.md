@@ -11,7 +11,7 @@
 5. The tape stays in dependency order: a step links only to earlier steps.
 6. A collection leaves no step that I've abandoned, and no parallel links. If it begins with at most 1,000 steps and links together, it makes every fold. Otherwise it may leave costly ones, but a costly part of my tape never stops the cheap folds in another part, then or later.
 7. If I use a value that has been collected, or removed by a rewind, I'm told so, and never get another value's gradient.
-8. Whatever I've recorded, and however densely it's linked, a collection's time is about in proportion to the tape's size, and a loop that calls `collect_if_due` costs about in proportion to what it records. A logarithm's factor is allowed, and so is a factor of the width, or of the number of held and kept values if that's less.
+8. Whatever I've recorded, and however densely it's linked, a collection's time is about in proportion to the tape's size, and a loop that calls `collect_if_due` costs about in proportion to what it records, plus the length of its list to keep. Repeats, inputs and constants in that list don't multiply the cost. A logarithm's factor is allowed, and so is a factor of the width, or of the number of held and kept values if that's less.
 9. Which folds are made depends only on my calls, and never on the numbers, a clock or chance.
 10. A separately made tape's input or calculated value is refused with `not_on_tape`, and never mistaken for one of this tape's. A constant works on any tape.
 11. Randomness is only used to tell tapes apart.
@@ -40,7 +40,7 @@
 - Derivatives are only taken with respect to inputs. Asking for a constant or one of the tape's own steps fails with `not_an_input`.
 - Dividing by zero fails with `division_by_zero` in exact mode. Floats give an infinity or NaN.
 - `ln` has the slope 1 / x even where x is negative and its result is NaN. At -0.0, the infinite slopes of `ln` and `sqrt` are negative.
-- `collect_if_due` only looks at `keep` when it collects, so it can be late to refuse a collected value or another tape's there.
+- `collect_if_due` only looks at the values in `keep` when it collects, so it can be late to refuse a collected value or another tape's there.
 - A call fails with `full` only if its own step, or its links to operands that aren't constants, don't fit.
 - A collection gives memory back once the tape's peak, in steps and links, is over twice what's left plus 65,536. The peak includes trials that were taken back. A rewind itself keeps the memory, for the next trial.
 - A collection that removes nothing still makes every mark stale. One that failed or wasn't due doesn't, and nor does `folds_exactly`.

@@ -141,7 +141,9 @@ On the tape, a step takes 4 bytes and a link 12. A collection briefly needs seve
 ## Time, and when folds are left
 A gradient takes time in proportion to the tape up to its value. A collection takes time about in proportion to the tape, whatever its shape, and a loop that calls `collect_if_due` about in proportion to what it records. A width multiplies both. Densely linked tapes cost the most, at about a microsecond for each link, and sometimes a few. If each of 3,000 values is the mean of all those before it, which is 4.5 million links, keeping the last two or the last twenty takes under 2 s.
 
-To keep to that, a collection that begins with more than 1,000 steps and links may leave costly folds of single steps unmade. The tape is then larger than it could be, and gives the same gradients. A fold's work is its step's links in times its links out.
+A collection goes through all of `keep`, with its repeats, inputs and constants. So `collect_if_due` also waits until you've recorded as many steps and links as that list has entries, and between collections the tape may grow to a few times the list's length. A list of at most `min_size` entries causes no extra wait. Twenty million rounds that keep a table of a million cells, and change a hundred of them, take under 2 s if the cells start as one value.
+
+To keep to those times, a collection that begins with more than 1,000 steps and links may leave costly folds of single steps unmade. The tape is then larger than it could be, and gives the same gradients. A fold's work is its step's links in times its links out.
 - Work of up to 64 is always allowed.
 - Beyond that, a step has an allowance of 16 for itself and 16 for each of its links. A folded step passes on what it didn't use to its unnamed neighbors. No other step can spend it, so a costly part of the tape doesn't stop the cheap folds in another.
 - Anything more comes out of a shared reserve, of 4 for each step and link that's being worked on, cheapest fold first. If that's too little, the fold is left.
@@ -164,6 +166,7 @@ Folds are typically left in a recurrence that uses its last three values, where 
 - A collection with a width leaves no more links than the same collection without one. This too is checked on every call, which works out both and keeps the smaller.
 - A rewind leaves as many steps as there were at the mark. Every value that could be used at the mark still can be, and one that the rewind removed never can be again. A rewind fails just when the mark is stale or has another tape's id, or an input or a held value comes after the mark.
 - A mark goes stale just when a collection runs or a rewind removes a step from before it, and then stays so.
+- `collect_if_due` only collects once as many steps and links are new as `keep` has entries. A list of at most `min_size` entries has no say in when it collects.
 - The tape stays in dependency order.
 - A call that fails leaves the tape as it was, and a tape never has more steps or links than it has room for.
 - A value that has another tape's id can't be used, and no call changes a tape's id. That each new tape gets an id of its own, and puts it on its values, is only tested.
@@ -185,6 +188,7 @@ proved.stet states the main rules in terms of the package's own calls. Each func
 - A loop whose width covers it doesn't grow with its rounds, on the Lorenz system, an orbit, running sums and a ring (test/systems.stet), and on 100 random loops that hold values and make inputs (test/growth.stet).
 - A group leaves a link just where it had a path, so an infinite or NaN slope reaches no other derivative.
 - Collecting takes time in proportion to the tape, on long recurrences (test/recurrences.stet), on 16 random dense tapes of four million links (test/dense.stet), and on 100 random loops and four shapes that are meant to be costly (test/any-shape.stet). Those loops and shapes are also timed with a width.
+- A loop that keeps a table of a million repeats, inputs or constants finishes in good time (test/tables.stet), and one that keeps a random list stays within a few times its length.
 - Float gradients survive a collection to within rounding, where no product of slopes overflows or underflows.
 - `folds_exactly` says no if a collector loses a link, moves it or gets its slope wrong, whatever the tape's numbers are. It uses scrambled numbers in their place, so it could miss a fault by a vanishingly small chance. It's proved that it runs the real collector.
 - A rewind leaves as many links as there were at the mark, and changes no float gradient and no later collection. Random marks and rewinds are compared with a slow model, and with a tape that had no trials.

@@ -622,8 +622,9 @@ fn Tape.give_memory_back(edit self) {
 }
 
 // Collects once at least `min_size` steps and links have been recorded since the last collection.
-// Call it each time around a loop. It waits longer after a collection that had much to go over, so
-// the loop costs about in proportion to what it records. The default keeps the work in the cache.
+// Call it each time around a loop. It waits longer if `keep` is longer than that, or after a
+// collection that had much to go over, so the loop costs about in proportion to what it records.
+// The default keeps the work in the cache.
 pub fn Tape.collect_if_due(
   edit self,
   keep: [Value<N>] = [],
@@ -641,7 +642,12 @@ pub fn Tape.collect_if_due(
   spec recorded = (old @steps).size_from(old @first_fresh)
   claim if succeeds and result is not none { keep.size <= recorded }
 
-  if @steps.size_from(@first_fresh) >= max(min_size, @revisited) {
+  // A list that's no longer than `min_size` has no say in when to collect.
+  claim if succeeds and keep.size <= min_size {
+    (result is none) == (recorded < min_size or recorded < old @revisited)
+  }
+
+  if @steps.size_from(@first_fresh) >= max(max(min_size, keep.size), @revisited) {
     @collect(keep, width)
   } else {
     none

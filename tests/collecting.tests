@@ -119,6 +119,18 @@ test "a loop goes through no more entries than it records, and its tape fits its
   }
 }
 
+test "only a list that's longer than min_size puts a collection off" {
+  var tape = Tape<F64>.new(), x = tape.input(1.0), due_at = List<Int>()
+  length = each(1, 20, 21)
+  tape.collect(List.filled(1000, x))  // An earlier list has no say.
+  for count in 1..=35 {
+    x = tape.neg(x)
+    if tape.collect_if_due(List.filled(length, x), min_size: 20) is not none { due_at.push(count) }
+  }
+
+  expect due_at == if length <= 20 { [10, 20, 30] } else { [11, 22, 33] }
+}
+
 // Each of three values depends on all three of the last round's, so folding one would add links.
 fn mix(edit tape: Tape<F64>, xs: [Value<F64>]) -> List<Value<F64>> {
   List.filled_by(3, _ => tape.record(1.0, [(xs[0], 0.5), (xs[1], 0.25), (xs[2], 0.25)]))
