@@ -48,12 +48,12 @@ fn Lorenz.advance(edit self, edit tape: Tape<N>) {
 }
 
 // Returns the most steps and links that the tape had.
-fn Lorenz.run(edit self, edit tape: Tape<N>, rounds: Int, width: Int) -> ignorable Int {
+fn Lorenz.run(edit self, edit tape: Tape<N>, rounds: Int, carried: Int) -> ignorable Int {
   var peak = 0
   for _ in 0..rounds {
     @advance(edit tape)
     peak = max(peak, tape.step_count() + tape.link_count())
-    tape.collect_if_due(@state, width: width)
+    tape.collect_if_due(@state, carried)  // A bare number is the width.
   }
 
   peak

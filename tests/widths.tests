@@ -140,3 +140,25 @@ test "a loop grows with the values that are held on the way, and not with the ro
   tape.collect(xs, width)
   expect tape.step_count() <= 40 * 4 and tape.link_count() <= 40 * 12
 }
+
+// Returns the negations of a long chain after which a call collects.
+fn due_at(
+  collect_if_due: fn(edit Tape<Residue>, Number) -> Collection? fails tapes.Problem,
+) -> List<Int> {
+  var tape = Tape<Residue>.new(), x = tape.input(Residue(1)), counts = List<Int>()
+  for count in 1..=10_000 {
+    x = tape.neg(x)
+    if collect_if_due(edit tape, x) is not none { counts.push(count) }
+  }
+
+  counts
+}
+
+test "a bare number after the list is the width, and min_size comes after that" {
+  expect due_at((edit tape, x) => tape.collect_if_due([x], 3)) == [4096, 8192]
+  expect due_at((edit tape, x) => tape.collect_if_due([x], width: 3)) == [4096, 8192]
+
+  sooner: List<Int> = [2500, 5000, 7500, 10_000]
+  expect due_at((edit tape, x) => tape.collect_if_due([x], min_size: 5000)) == sooner
+  expect due_at((edit tape, x) => tape.collect_if_due([x], 3, 5000)) == sooner
+}
