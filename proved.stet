@@ -85,6 +85,20 @@ fn is_no_larger<N: Scalar>(tape: Tape<N>, keep: [Value<N>], width: Width) -> Boo
   with_width.link_count() <= without.link_count()
 }
 
+// A bare number after the list means the same to every call that collects, or checks a collection.
+// So one that's due does just what `collect` does with that width.
+pub fn takes_a_bare_width(tape: Tape<F64>, keep: [Value<F64>], number: Width) -> ProofOnly<Bool>
+    fails Problem {
+  claim if succeeds { result }
+  claim before Tape.collect(width: used) { used == number }
+
+  _ = tape.folds_exactly(keep, number)
+  var when_due = copy tape, at_once = copy tape
+  report = at_once.collect(keep, number)
+  due_report = when_due.collect_if_due(keep, number)
+  proof_only(due_report is none or (due_report == report and identical(when_due, at_once)))
+}
+
 // In exact mode, a trial can be taken back, and leaves any earlier value its gradient.
 pub fn ignores_a_trial(
   edit tape: Tape<Residue>,
