@@ -23,6 +23,7 @@
 17. Trials that I take back, one after another, don't make my tape or its memory keep growing.
 18. A mark goes stale just when a collection runs, or a rewind removes a step from before the mark. Rewinding to a stale mark, or to a separately made tape's, fails with `stale_mark`.
 19. A loop that marks and rewinds costs about in proportion to what it records, however large the tape is, and however much I hold. A logarithm's factor is allowed.
+20. A bare number after the list that I keep is the width, in every call that takes one.
 
 ## Other rules
 - A step is "unnamed" if it's neither an input, nor held, nor in the collection's `keep` list.

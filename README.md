@@ -39,9 +39,11 @@ demo/main.stet runs the same iteration with floats and in exact mode. Build it w
 | `hold(y)`, `release(y)` | Keeps a value through every collection in between. Holds are counted. |
 | `mark()`, `rewind(mark)` | Notes the tape's present place, and takes back what was recorded since. |
 | `collect(keep, width: 0)` | Collects now, treating `keep` as held too. It returns counts of what it removed. The width is explained below. |
-| `collect_if_due(keep, width: 0)` | Collects only if enough has been recorded, so it's cheap to call in a loop. |
+| `collect_if_due(keep, width: 0, min_size: 8192)` | Collects only if enough has been recorded, which is at least `min_size` steps and links. So it's cheap to call in a loop. |
 | `folds_exactly(keep, width: 0)` | Checks in exact mode the folds that `collect` would make on a tape of floats, given the same arguments. |
 | `step_count()`, `link_count()` | Returns the tape's size. |
+
+**The order of `collect_if_due`'s arguments has changed.** It's now `keep`, `width`, `min_size`, so a bare number after the list is the width in every call that takes one. `min_size` used to come first. If you passed it there without its label, write `min_size:`, and if you passed both, swap them. A call whose only number has its label works as before.
 
 Inputs and constants are always kept. Any other value that wasn't held during a collection fails with `not_on_tape` from then on.
 
@@ -114,7 +116,7 @@ fn main() {
 }
 ```
 
-**Set the width to the number of calculated values that your loop carries** from round to round. That's usually the length of `keep`. Don't count inputs, temporaries, or readings that you only hold for later. Write the label `width:`, since the second argument of `collect_if_due` is `min_size`, the fewest new steps and links that make a collection due.
+**Set the width to the number of calculated values that your loop carries** from round to round. That's usually the length of `keep`. Don't count inputs, temporaries, or readings that you only hold for later.
 - The loop's tape then stops growing, however a round is calculated. It grows by a bounded amount for each value that you hold on the way and each new input, but not with the rounds between them.
 - A *part* of a tape is all the calculated steps that links join without going through an input. A part with at most the width's number of held and kept values is left with no unnamed step, unless folding them all would add links. That includes steps that earlier collections left.
 - A collection with a width never leaves more links than it would have left on the same tape without one. A width that's too small gives the same gradients, but the tape may keep growing.
@@ -176,7 +178,7 @@ proved.stet states the main rules in terms of the package's own calls. Each func
 **Where the proofs stop**
 - They say nothing about the arithmetic of floats, or of a `Scalar` of your own.
 - Which values can be used is proved of `gradient`, `hold` and `collect`. That `add`, `record` and the other operations accept those values, and refuse a collected or rewound one, is only tested. That they refuse another tape's value is proved only with floats, and for `record` only with two operands.
-- `collect_if_due` is proved to keep your inputs and your held and kept values, with their exact gradients, and to change nothing when it returns none. That it otherwise does just what `collect` does is only tested.
+- `collect_if_due` is proved to keep your inputs and your held and kept values, with their exact gradients, and to change nothing when it returns none. That it otherwise does just what `collect` does, and that a bare number after the list is the width in both and in `folds_exactly`, is proved only with floats and the default `min_size`.
 - They tell tapes apart by their ids, so they take a copy's later values for the original's.
 - They cover the calls that return. That a call ends, and doesn't panic, is only tested. Indexes and sums that aren't proved safe are checked as they run.
 - A collector that removed nothing from the record would meet them too. How much goes, and how long that takes, are only tested.

@@ -29,7 +29,7 @@ pub fn keeps_its_gradient_if_held(
 
   before = tape.gradient(value)
   tape.hold(value)
-  tape.collect_if_due(min_size: min_size, width: width)
+  tape.collect_if_due(width: width, min_size: min_size)
   tape.gradient(value) == before
 }
 

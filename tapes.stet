@@ -628,8 +628,8 @@ fn Tape.give_memory_back(edit self) {
 pub fn Tape.collect_if_due(
   edit self,
   keep: [Value<N>] = [],
-  min_size: Size = 8192,
   width: Width = 0,
+  min_size: Size = 8192,
 ) -> ignorable Collection? fails Problem {
   claim @inputs.size == old @inputs.size
   claim if succeeds and result is none { identical(self, old self) }

@@ -328,7 +328,7 @@ test "trials that are taken back change no float gradient, and no collection" (s
 
     xs[to] = tape.sin(tape.sub(xs[a], xs[b]))
     plain_xs[to] = untried.sin(untried.sub(plain_xs[a], plain_xs[b]))
-    expect tape.collect_if_due(xs, 30, width) == untried.collect_if_due(plain_xs, 30, width)
+    expect tape.collect_if_due(xs, width, 30) == untried.collect_if_due(plain_xs, width, 30)
     expect tape.steps == untried.steps
   }
 }

@@ -105,7 +105,7 @@ fn run(plan: Loop, readings: Int, gap: Int, is_collected: Bool) -> Outcome {
   (links_at_start, width) = (recording.tape.link_count(), state.size + plan.spare_width)
   for round in 0..readings * gap {
     recording.advance(edit state, round, round % gap == 0)
-    if is_collected { recording.tape.collect_if_due(state, plan.min_size, width) }
+    if is_collected { recording.tape.collect_if_due(state, width, plan.min_size) }
   }
 
   if is_collected { recording.tape.collect(state, width) }

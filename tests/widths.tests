@@ -92,7 +92,7 @@ test "with a width, a collected value is refused, and the call changes nothing" 
   later = couple(edit tape, kept, 5)
   expect tape.gradient(gone[0]) fails :not_on_tape
   expect tape.collect(later + gone, width: 3) fails :not_on_tape
-  expect tape.collect_if_due(later + gone, min_size: 0, width: 3) fails :not_on_tape
+  expect tape.collect_if_due(later + gone, width: 3, min_size: 0) fails :not_on_tape
   expect size_of(tape) == (21, 54)
 }
 
@@ -131,7 +131,7 @@ test "a loop grows with the values that are held on the way, and not with the ro
   for _ in 0..40 {
     for _ in 0..rounds {
       xs = couple(edit tape, xs, 1)
-      tape.collect_if_due(xs, min_size, width)
+      tape.collect_if_due(xs, width, min_size)
     }
 
     tape.hold(xs[0])
