@@ -1,5 +1,5 @@
 # tapes
-Automatic differentiation of long iterations, on a tape that doesn't have to outgrow memory. The tape records each operation with its local derivatives. A collection traces back from the values that you still hold, drops the steps that you've abandoned, and folds unnamed steps into their neighbors whenever that doesn't add links or take too long. The smaller tape gives the same gradients.
+Automatic differentiation of long iterations, on a tape that doesn't have to outgrow memory. The tape records each operation with its local derivatives. A collection traces back from the values that you still hold, drops the steps that you've abandoned, and folds unnamed steps into their neighbors whenever that doesn't add links or take too long. The smaller tape gives the same gradients in exact mode. With floats it usually does too, but [a small derivative can be lost](#where-floats-lose-a-derivative).
 
 Add it to a Stet project with `stet add PATH/TO/THIS/FOLDER course/tapes`. `Tape.new` draws a random id to tell tapes apart, which is the package's only use of randomness. Grant that by adding a line below the package's entry in your package.stet:
 
@@ -51,7 +51,38 @@ Inputs and constants are always kept. Any other value that wasn't held during a 
 
 **A copy of a tape isn't told from its original.** It accepts the values that were made before the copy. Use a later value only with the one that made it, since the other may take it for its own input or step in the same place, and give a wrong gradient or release the wrong value with no error. The same goes for a later mark.
 
-**Exact mode** is a `Tape<Residue>`, whose numbers are integers modulo the prime 2^61 - 1, written `Residue(5)`. There a collection changes no gradient at all. With floats, it multiplies and adds in another order, so rounding can differ, and a gradient needn't survive where a product of slopes overflows or underflows. The folds never depend on the numbers, so both modes make the same ones.
+**Exact mode** is a `Tape<Residue>`, whose numbers are integers modulo the prime 2^61 - 1, written `Residue(5)`. There a collection changes no gradient at all. With floats, it multiplies and adds in another order, so rounding can differ, and a gradient needn't survive where a product of slopes overflows or underflows, or where large derivatives cancel. The folds never depend on the numbers, so both modes make the same ones.
+
+## Where floats lose a derivative
+**Where large derivatives cancel, a collection can lose all of a small one, and the exact check can't detect that.** Nothing overflows, and nothing warns you. Here two chaotic variables trade an amount in each round, so their total's gradient is [1, 1]:
+
+```stet
+import course/tapes { Tape }
+
+fn main() {
+  var tape = Tape<F64>.new()
+  var x = tape.input(0.3), y = tape.input(0.7)
+  for _ in 0..80 {
+    f = tape.sub(tape.mul(tape.constant(3.9), tape.mul(x, y)), x)
+    x = tape.add(x, f)
+    y = tape.sub(y, f)
+  }
+
+  before = tape.add(x, y)
+  Console.print("{tape.gradient(before)}")  // [1, 1]
+  Console.print("{tape.folds_exactly([x, y])}")  // true
+  tape.collect([x, y])
+  after = tape.add(x, y)
+  Console.print("{tape.gradient(after)}")  // [0, 0]
+}
+```
+
+After 100 rounds the last line is [524288, 131072]. On the uncollected tape, each round's `f` cancels before anything grows. The collection instead works out the derivatives of x and of y, which are about -1.2e17 and 1.2e17. Each is right to 12 digits or more, but a float's 16 digits have no room for the 1 that they add up to. `folds_exactly` passes because the folds are right, and it never looks at your numbers.
+
+Distrust a derivative that's many digits smaller than those of the kept values that it comes from. To get it right, do one of these:
+- **Carry the small quantity as a variable of its own.** Record `total = tape.add(x, y)` before the loop, use `y = tape.sub(total, x)` in each round, and keep x and `total`. Then `total` has the gradient [1, 1], however often you collect.
+- **Take its gradient before any collection,** if the tape fits in memory. Or record x + y first, and keep only that in the first collection. Keeping x and y as well loses it again.
+- **Check a conserved quantity in a `Tape<Residue>`,** if your calculation only adds, subtracts, multiplies and divides. With the inputs 3 and 7, and 4 in place of 3.9, the gradient above is still [1, 1] after the collection.
 
 ## Taking back a trial
 A line search or an adaptive solver often tries a step and rejects it. Take a **mark** before the trial, and **rewind** to it afterward. That needs no list of the values that are still in use, so a helper can do it without knowing its caller's.
@@ -119,7 +150,7 @@ fn main() {
 **Set the width to the number of calculated values that your loop carries** from round to round. That's usually the length of `keep`. Don't count inputs, temporaries, or readings that you only hold for later.
 - The loop's tape then stops growing, however a round is calculated. It grows by a bounded amount for each value that you hold on the way and each new input, but not with the rounds between them.
 - A *part* of a tape is all the calculated steps that links join without going through an input. A part with at most the width's number of held and kept values is left with no unnamed step, unless folding them all would add links. That includes steps that earlier collections left.
-- A collection with a width never leaves more links than it would have left on the same tape without one. A width that's too small gives the same gradients, but the tape may keep growing.
+- A collection with a width never leaves more links than it would have left on the same tape without one. A width that's too small gives the same exact gradients, but the tape may keep growing.
 
 **What a width costs.** A collection with a width takes time about in proportion to the width times the tape's size.
 - Expect a loop to take up to about three times as long with a small width, and about 50 times as long if it carries 100 values. A collection briefly needs a second copy of the tape, and up to a few times the width in links for each one that it folds.
@@ -145,7 +176,7 @@ A gradient takes time in proportion to the tape up to its value. A collection ta
 
 A collection goes through all of `keep`, with its repeats, inputs and constants. So `collect_if_due` also waits until you've recorded as many steps and links as that list has entries, and between collections the tape may grow to a few times the list's length. A list of at most `min_size` entries causes no extra wait. Twenty million rounds that keep a table of a million cells, and change a hundred of them, take under 2 s if the cells start as one value.
 
-To keep to those times, a collection that begins with more than 1,000 steps and links may leave costly folds of single steps unmade. The tape is then larger than it could be, and gives the same gradients. A fold's work is its step's links in times its links out.
+To keep to those times, a collection that begins with more than 1,000 steps and links may leave costly folds of single steps unmade. The tape is then larger than it could be, and gives the same exact gradients. A fold's work is its step's links in times its links out.
 - Work of up to 64 is always allowed.
 - Beyond that, a step has an allowance of 16 for itself and 16 for each of its links. A folded step passes on what it didn't use to its unnamed neighbors. No other step can spend it, so a costly part of the tape doesn't stop the cheap folds in another.
 - Anything more comes out of a shared reserve, of 4 for each step and link that's being worked on, cheapest fold first. If that's too little, the fold is left.
@@ -191,7 +222,7 @@ proved.stet states the main rules in terms of the package's own calls. Each func
 - A group leaves a link just where it had a path, so an infinite or NaN slope reaches no other derivative.
 - Collecting takes time in proportion to the tape, on long recurrences (test/recurrences.stet), on 16 random dense tapes of four million links (test/dense.stet), and on 100 random loops and four shapes that are meant to be costly (test/any-shape.stet). Those loops and shapes are also timed with a width.
 - A loop that keeps a table of a million repeats, inputs or constants finishes in good time (test/tables.stet), and one that keeps a random list stays within a few times its length.
-- Float gradients survive a collection to within rounding, where no product of slopes overflows or underflows.
+- Float gradients survive a collection to within rounding, where no product of slopes overflows or underflows, and no large derivatives cancel. The example of a lost derivative, and each way around it, is run too (tests/canceling.tests).
 - `folds_exactly` says no if a collector loses a link, moves it or gets its slope wrong, whatever the tape's numbers are. It uses scrambled numbers in their place, so it could miss a fault by a vanishingly small chance. It's proved that it runs the real collector.
 - A rewind leaves as many links as there were at the mark, and changes no float gradient and no later collection. Random marks and rewinds are compared with a slow model, and with a tape that had no trials.
 - A million trials finish in good time, even after a million steps or holds (test/trials.stet), and ten million hold under 8 MB (test/memory.stet).

@@ -657,7 +657,7 @@ pub fn Tape.collect_if_due(
 // Checks in exact mode the very folds that `collect(keep, width)` would make on a tape of floats,
 // and says whether every held value keeps its gradient. It works on a copy, and takes about as long
 // as the collection would. If it passes, any change in a float gradient comes from floating point
-// alone.
+// alone, though that can lose all of a small derivative where large ones cancel.
 pub fn Tape.folds_exactly<N: Real>(self, keep: [Value<N>] = [], width: Width = 0) -> Bool
     fails Problem {
   // The real collector is never wrong, so no test could tell this from a check that was skipped.
