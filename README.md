@@ -148,12 +148,21 @@ fn main() {
 ```
 
 **Set the width to the number of calculated values that your loop carries** from round to round. That's usually the length of `keep`. Don't count inputs, temporaries, or readings that you only hold for later.
-- The loop's tape then stops growing, however a round is calculated. It grows by a bounded amount for each value that you hold on the way and each new input, but not with the rounds between them.
+
+**But a width isn't worth it unless your loop runs many more rounds than it carries values.** Even with one, the tape can end up with the width squared in links, so a shorter run takes far longer and saves little. Take 250 rounds of heat on a 32 by 32 plate that wraps around, where each cell uses itself and four neighbors:
+
+| Width | Time | Steps left | Links left | Peak memory |
+|-:|-:|-:|-:|-:|
+| None | 0.09 s | 257,024 | 1.28 million | 18 MB |
+| 1,024 | 82 s | 2,048 | 1.05 million | 185 MB |
+
+**What a width does.**
+- If it covers what the loop carries, the tape stops growing, however a round is calculated. It grows by a bounded amount for each value that you hold on the way and each new input, but not with the rounds between them.
 - A *part* of a tape is all the calculated steps that links join without going through an input. A part with at most the width's number of held and kept values is left with no unnamed step, unless folding them all would add links. That includes steps that earlier collections left.
 - A collection with a width never leaves more links than it would have left on the same tape without one. A width that's too small gives the same exact gradients, but the tape may keep growing.
 
 **What a width costs.** A collection with a width takes time about in proportion to the width times the tape's size.
-- Expect a loop to take up to about three times as long with a small width, and about 50 times as long if it carries 100 values. A collection briefly needs a second copy of the tape, and up to a few times the width in links for each one that it folds.
+- Expect a loop to take up to about three times as long with a small width, about 30 times as long if it carries 100 values, and about 1,000 times if it carries 1,000. A collection briefly needs a second copy of the tape, and up to a few times the width in links for each one that it folds.
 - A width above the number of held and kept values costs no more than that number would. If you hold thousands of readings, that's still a lot, so don't give a huge width just to be safe.
 - It searches the whole tape, and not just what's new. So in a loop use `collect_if_due`, which then waits until the tape has at least doubled.
 
@@ -167,7 +176,7 @@ These times are for recording, collecting and one gradient, on one core, from be
 | Lorenz system, three variables | 0 | 10 million | 140 million | 30 million | 5 s | 1.4 GB |
 | | 3 | 10 million | 140 million | under 4,000 | 13 s | under 15 MB |
 | Heat in a ring, 100 variables | 0 | 10,000 | 3 million | 1 million | 0.15 s | 50 MB |
-| | 100 | 10,000 | 3 million | under 5,000 | 7 s | under 15 MB |
+| | 100 | 10,000 | 3 million | under 5,000 | 4 s | under 15 MB |
 
 On the tape, a step takes 4 bytes and a link 12. A collection briefly needs several times that for the part that it goes over, which is what's new and as far back as anything changed. So collect as you go, and not just at the end. Once a large tape has shrunk to half its peak, a collection gives the memory back. A tape has room for about 2^32 steps and as many links, and then fails with `full`.
 

@@ -11,6 +11,7 @@ table Shape | carried: Int {
   pendulum  | 2
   lorenz    | 3
   heat      | 100
+  plate     | 1024
   dense     | 50
   total     | 2
   fit       | 3
@@ -24,6 +25,7 @@ fn run(shape: Shape, edit tape: Tape<F64>, rounds: Int, width: Int) -> Number {
     :pendulum => pendulum(edit tape, rounds, width)
     :lorenz => lorenz(edit tape, rounds, width)
     :heat => heat(edit tape, rounds, width)
+    :plate => plate(edit tape, rounds, width)
     :dense => dense(edit tape, rounds, width)
     :total => total(edit tape, rounds, width)
     :fit => fit(edit tape, rounds, width)
@@ -87,6 +89,27 @@ fn heat(edit tape: Tape<F64>, rounds: Int, width: Int) -> Number {
     tape.collect_if_due(cells, width: width)
   }
 
+  cells[0]
+}
+
+// The same on a 32 by 32 plate that wraps around. With a width, it takes minutes.
+fn plate(edit tape: Tape<F64>, rounds: Int, width: Int) -> Number {
+  var cells = List.filled_by(1024, i => tape.input(F64(i)))
+  for _ in 0..rounds / 1024 {
+    cells = List.filled_by(1024, i => {
+      row = i - i % 32
+      var sum = cells[i]
+      for at in [(i + 992) % 1024, (i + 32) % 1024, row + (i + 31) % 32, row + (i + 1) % 32] {
+        sum = tape.add(sum, cells[at])
+      }
+
+      tape.div(sum, tape.constant(5.0))
+    })
+
+    tape.collect_if_due(cells, width: width)
+  }
+
+  tape.collect(cells, width)
   cells[0]
 }
 
