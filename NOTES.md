@@ -1,12 +1,12 @@
 # Notes
 
 ## Open questions
-- **Should a rewind be able to remove an input or a held value?** The ticket has it remove every step since the mark, and rule 3 says that these are never dropped. We keep the rule, so such a rewind fails with `in_use`, and changes nothing. A held value can be released first, but a trial that makes an input can't be taken back.
+None.
 
 ## Rules that must always hold
 1. My gradient is the derivative of what I calculated, and a calculation that I abandoned has no effect on it. With floats, it needn't survive where a product of slopes overflows or underflows. And where large derivatives cancel, a collection can lose all of a small one, and the exact check can't detect that.
 2. In exact mode, every value that I hold has the same gradient before and after a collection, whatever its width, and however many folds it leaves unmade.
-3. My inputs and the values that I hold are never folded away or dropped, by a collection or a rewind.
+3. My inputs and the values that I hold are never folded away or dropped, by a collection or a rewind. So a rewind that would remove one fails with `in_use`, and changes nothing.
 4. No fold increases the number of links, whether it's of one step or of a group as a whole.
 5. The tape stays in dependency order: a step links only to earlier steps.
 6. A collection leaves no step that I've abandoned, and no parallel links. If it begins with at most 1,000 steps and links together, it makes every fold. Otherwise it may leave costly ones, but a costly part of my tape never stops the cheap folds in another part, then or later.
