@@ -8,6 +8,9 @@ import ./graph { Graph, Neighbor, Node, Side, no_node }
 import ./proofs/linear { Values, congruent, scale }
 import ./scalar { Scalar }
 
+// A list of at most this many neighbors isn't worth copying.
+const short_list = 16
+
 // A stuck node was tested and couldn't be folded, or its test couldn't be paid for. Nothing that
 // the test reads is known to have changed since.
 type State = named | queued | stuck | folded
@@ -16,7 +19,11 @@ type Folder<N: Scalar> {
   states: List<State>,
   budget: Budget,
   queue: Queue = Queue {},
-  stuck: NodeSet,
+  stuck_count: Size = 0,
+  // Copies of the long lists of neighbors that have been searched, since following a list can miss
+  // the cache at each link. The newest link is last, and folded nodes may not have been removed
+  // yet.
+  searched: Map<(Node, Side), List<Node>> = Map(),
   // The unnamed neighbors of the node that's being folded.
   heirs: List<Node> = [],
 }
@@ -60,7 +67,6 @@ pub fn fold_all<N: Scalar>(
   var folder = Folder<N> {
     states: List.filled(graph.node_count(), State.named),
     budget: Budget.new(graph, is_limited),
-    stuck: NodeSet { places: List.filled(graph.node_count(), u32(0)) },
   }
 
   for done, node in order {
@@ -83,7 +89,7 @@ pub fn fold_all<N: Scalar>(
       proof folds_one_more(before, all, first_unnamed, so_far, states, node, graph, folder.states)
     } else {
       folder.states[node] = :stuck
-      folder.stuck.add(node)
+      folder.stuck_count += 1
     }
   }
 
@@ -209,9 +215,12 @@ fn Folder.fold(edit self, edit graph: Graph<N>, node: Node, edit crossing: Cross
   crossing.bypass(edit graph, node, (so_far, source, user) => {
     invariant has_same_fates(states, @states)
 
-    if not @stuck.nodes.is_empty() { @wake_between(so_far, source, user) }
+    if edit @searched.get((source, :users)) is some(users) { users.push(user) }
+    if edit @searched.get((user, :sources)) is some(sources) { sources.push(source) }
+    if @stuck_count > 0 { @wake_between(so_far, source, user) }
   })
 
+  for side in Side.all { @searched.swap_remove((node, side)) }
   @heirs.clear()
   for source in crossing.sources { @add_heir(source.node) }
   for user in crossing.users { @add_heir(user.node) }
@@ -285,40 +294,58 @@ fn Folder.wake_between(edit self, graph: Graph<N>, source: Node, user: Node) {
   claim has_same_fates(old @states, @states)
 
   (forward, backward) = (graph.degree(source, :users), graph.degree(user, :sources))
-  (searched, work) = if forward <= backward { (source, forward) } else { (user, backward) }
-  if not @budget.approves(searched, work) { return }
-  @budget.spend(searched, work)
-
-  // Most searches find nothing, and each link of a long list can miss the cache.
-  if @stuck.nodes.size < work
-      and not @stuck.nodes.any(node => lies_between(graph, source, node, user)) {
-    return
+  (end, side, work) = if forward <= backward {
+    (source, Side.users, forward)
+  } else {
+    (user, Side.sources, backward)
   }
 
-  if forward <= backward {
-    for between in graph.neighbors(source, :users) {
-      if @states[between.node] == :stuck and graph.has_link(between.node, user) {
-        @wake(graph, between.node)
-      }
+  if not @budget.approves(end, work) { return }
+  @budget.spend(end, work)
+  for between in @stuck_neighbors(graph, end, side) {
+    is_between = if side == :users {
+      graph.has_link(between, user)
+    } else {
+      graph.has_link(source, between)
     }
-  } else {
-    for between in graph.neighbors(user, :sources) {
-      if @states[between.node] == :stuck and graph.has_link(source, between.node) {
-        @wake(graph, between.node)
-      }
-    }
+
+    if is_between { @wake(graph, between) }
   }
 }
 
-fn lies_between<N: Scalar>(graph: Graph<N>, source: Node, node: Node, user: Node) -> Bool {
-  graph.has_link(source, node) and graph.has_link(node, user)
+// Returns them in the graph's order.
+fn Folder.stuck_neighbors(edit self, graph: Graph<N>, node: Node, side: Side) -> List<Node> {
+  claim identical(self, Folder { ..old self, searched: @searched })
+
+  var stuck = List<Node>()
+  if graph.degree(node, side) <= short_list {
+    for neighbor in graph.neighbors(node, side) {
+      if @states[neighbor.node] == :stuck { stuck.push(neighbor.node) }
+    }
+
+    return stuck
+  }
+
+  edit neighbors = @searched.get_or_insert_by(
+    (node, side),
+    () => graph.neighbors(node, side).map(neighbor => neighbor.node).reversed(),
+  )
+  if neighbors.size > 2 * graph.degree(node, side) {
+    neighbors.retain(neighbor => @states[neighbor] != :folded)
+  }
+
+  for neighbor in reverse neighbors {
+    if @states[neighbor] == :stuck { stuck.push(neighbor) }
+  }
+
+  stuck
 }
 
 fn Folder.wake(edit self, graph: Graph<N>, node: Node) {
   claim has_same_fates(old @states, @states)
 
   if @states[node] != :stuck { return }
-  @stuck.remove(node)
+  @stuck_count -= 1
   @enqueue(graph, node)
 }
 
@@ -337,20 +364,6 @@ fn paths_through<N: Scalar>(graph: Graph<N>, node: Node) -> Int {
 // Cheap folds go first. In tape order, a running total would hand all of its links on to the next
 // one, again and again, and that takes quadratic time.
 fn rank<N: Scalar>(graph: Graph<N>, node: Node) -> Rank { paths_through(graph, node).bit_width() }
-
-// `places` has each member's index in `nodes`. A Set would be slow where most steps are stuck.
-type NodeSet { nodes: List<Node> = [], places: List<u32> }
-
-fn NodeSet.add(edit self, node: Node) {
-  @places[node] = u32(@nodes.size)
-  @nodes.push(node)
-}
-
-fn NodeSet.remove(edit self, member: Node) {
-  place = @places[member]
-  _ = @nodes.swap_remove(place)
-  if @nodes.get(place) is some(moved) { @places[moved] = place }
-}
 
 type Rank = Int where 0 <= it < 64
 

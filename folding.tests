@@ -78,17 +78,34 @@ test "a stuck node is folded once a fold beside it has made the links that it ne
   expect is_crossing_folded([(0, 8), (1, 8), (8, 3), (8, 4), (8, 5), (8, 6), (0, 6), (1, 6)])
 }
 
-test "a NodeSet agrees with a Set" (toggled: List<u8>) {
-  var set = NodeSet { places: List.filled(8, u32(0)) }, model = Set<Node>()
-  for node in toggled.map(byte => Node(byte % 8)) {
-    if model.has(node) {
-      set.remove(node)
-      model.swap_remove(node)
-    } else {
-      set.add(node)
-      model.add(node)
+test "the copies of long lists stay true to the graph, whatever is folded" (seed: u32) {
+  var rng = random.new(seed), order = List.filled_by(40, i => Node(i)), links = Links()
+  for user in order {
+    for source in order[..user] {
+      if rng.below(100) < 85 { links.add((source, user)) }
     }
+  }
 
-    expect set.nodes.sorted() == model.keys().sorted()
+  var graph = graph_of(order, links), crossing = Crossing<F64> {}
+  var folder = Folder<F64> {
+    states: List.filled(40, State.stuck),
+    budget: Budget.new(graph, false),
+  }
+
+  for _ in 0..20 {
+    // The first and the last node stay, so folding the ones beside them makes new links.
+    foldable = order[1..order.size - 1].filter(node => test_fold(graph, node).0)
+    folded = rng.choice(foldable) else panic("the second node has at most one source")
+    folder.stuck_count = order.size
+    folder.fold(edit graph, folded, edit crossing)
+    order.retain(node => node != folded)
+    folder.queue = Queue {}
+    for node in order { folder.states[node] = :stuck }
+    for node in order {
+      for side in Side.all {
+        listed = graph.neighbors(node, side).map(neighbor => neighbor.node)
+        expect folder.stuck_neighbors(graph, node, side) == listed
+      }
+    }
   }
 }

@@ -24,9 +24,11 @@ data Dense {
   is_shuffled: Bool,
   makes_inputs: Bool,
   kept: Int,
+  // Whether the tape also has many steps that can't be folded.
+  has_stuck_part: Bool,
 }
 
-fn draw_dense(edit rng: random.Rng) -> Dense {
+fn draw_dense(edit rng: random.Rng, has_stuck_part: Bool) -> Dense {
   Dense {
     inputs: 1 << rng.below(9),
     reach: [500, links, links, links][rng.below(4)],
@@ -34,6 +36,7 @@ fn draw_dense(edit rng: random.Rng) -> Dense {
     is_shuffled: rng.below(2) == 0,
     makes_inputs: rng.below(4) == 0,
     kept: 2 << rng.below(9),
+    has_stuck_part,
   }
 }
 
@@ -51,6 +54,15 @@ fn run(plan: Dense, is_collected: Bool) -> (List<Residue>, Int) {
     if plan.makes_inputs { operands.push(tape.input(Residue(1))) }
     if plan.is_shuffled { rng.shuffle(edit operands) }
     values.push(mix(edit tape, edit rng, operands))
+  }
+
+  if plan.has_stuck_part {
+    var three = List.filled_by(3, _ => tape.input(Residue(1)))
+    for _ in 0..10_000 {
+      three = List.filled_by(3, _ => mix(edit tape, edit rng, three))
+    }
+
+    for value in three { tape.hold(value) }
   }
 
   kept = values.last_items(plan.kept)
@@ -79,7 +91,7 @@ fn passes(plan: Dense) -> Bool {
 
 fn main() -> u8 {
   var rng = random.new(0)
-  plans = List.filled_by(16, _ => draw_dense(edit rng))
+  plans = List.filled_by(16, i => draw_dense(edit rng, has_stuck_part: i % 2 == 1))
   failures = plans.count(plan => not passes(plan))
   Console.print("{failures} of {plans.size} tapes failed.")
   if failures == 0 { 0 } else { 1 }
