@@ -9,7 +9,7 @@ import tasks
 type Number = Value<Residue>
 
 // The time that's allowed for each step and link, to record it and to collect it.
-const time_per_item = 3us
+const time_per_item = 4us
 
 // A tape is recorded until it has this many links.
 const links = 4_000_000

@@ -1,0 +1,7 @@
+#!/bin/sh
+# Times dense tapes in the build that a user would make. A .stet script runs two or three times
+# slower, and a limit that allowed for that would also let a slow collector pass.
+set -e
+mkdir -p tmp
+stet build bench/dense.stet -o tmp/dense
+tmp/dense
