@@ -321,11 +321,7 @@ fn Graph.make_hub(edit self, node: Node) {
       @between_hubs.get(a, b) == if joins_hubs(@nodes, a, b) { @ids.get((a, b)) } else { none }
     }
   } by {
-    prove (old @between_hubs).get(a, b)
-      == if joins_hubs(old @nodes, a, b) { @ids.get((a, b)) } else { none }
-
     if @ids.get((a, b)) is some(id) and joins_hubs(@nodes, a, b) {
-      prove @links[id].far == [a, b]
       prove if b == node { half_done.get(a, b) is not none }
       prove if a == node { @between_hubs.get(a, b) is not none }
     }
@@ -345,7 +341,6 @@ fn index_hub_links<N: Scalar>(
 
   var id = nodes[node].first[Int(side)]
   spec var passed = 0
-  prove is_chain(nodes, links, node, side)
   while id != no_link {
     invariant 0 <= passed <= ids.size and id == id_at(ids, passed)
     invariant has_added_hub_links(nodes, links, old between_hubs, between_hubs, ids[..passed])
@@ -441,7 +436,6 @@ fn Graph.remove(edit self, id: LinkId) {
       and other < @links.size
       and has_same_place(@links[other], (old @links)[other], :sources)
   } by {
-    prove other < @links.size and @ids.get((old @links)[other].ends()) != other
     prove not chain(old @nodes, user, :sources).has(other)
   }
 

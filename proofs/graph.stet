@@ -303,7 +303,6 @@ proof fn Graph.lists_no_other_links(self, node: Node, side: Side) {
     every i in 0..j { listed[i].node != listed[j].node }
   }
 
-  if node < @nodes.size { prove is_chain(@nodes, @links, node, side) }
   prove listed.size == ids.size
     and every i, neighbor in listed { @ids.get(ends(node, side, neighbor.node)) == ids[i] }
 }
