@@ -208,7 +208,7 @@ Folds are typically left in a recurrence that uses its last three values, where 
 - A collection with a width leaves no more links than the same collection without one. This too is checked on every call, which works out both and keeps the smaller.
 - A rewind leaves as many steps as there were at the mark. Every value that could be used at the mark still can be, and one that the rewind removed never can be again. A rewind fails just when the mark is stale or has another tape's id, or an input or a held value comes after the mark.
 - A mark goes stale just when a collection runs or a rewind removes a step from before it, and then stays so.
-- `collect_if_due` only collects once as many steps and links are new as `keep` has entries. A list of at most `min_size` entries has no say in when it collects.
+- `collect_if_due` only collects once as many steps and links are new as `keep` has entries. A list of at most `min_size` entries has no say in whether that call collects.
 - The tape stays in dependency order.
 - A call that fails leaves the tape as it was, and a tape never has more steps or links than it has room for.
 - A value that has another tape's id can't be used, and no call changes a tape's id. That each new tape gets an id of its own, and puts it on its values, is only tested.
