@@ -131,6 +131,41 @@ test "only a list that's longer than min_size puts a collection off" {
   expect due_at == if length <= 20 { [10, 20, 30] } else { [11, 22, 33] }
 }
 
+test "a value that isn't on the tape is only refused once a collection is due" {
+  var tape = Tape<F64>.new(), other = Tape<F64>.new(), x = tape.input(1.0)
+  collected = tape.neg(x)
+  tape.collect()
+  unusable = each(collected, other.input(1.0))
+  for _ in 0..4 {
+    x = tape.neg(x)
+    expect tape.collect_if_due([x, unusable], min_size: 10) is none
+  }
+
+  x = tape.neg(x)
+  expect tape.collect_if_due([x, unusable], min_size: 10) fails :not_on_tape
+  expect tape.step_count() == 6 and tape.link_count() == 5
+
+  report = tape.collect_if_due([x], min_size: 10)
+  expect report == Collection { dropped: 0, folded: 4, links_removed: 4 }
+  expect tape.gradient(x) == [-1.0]
+}
+
+test "trials that were taken back don't bring a collection forward, even with a long list" {
+  var tape = Tape<F64>.new(), x = tape.input(1.0), due_at = List<Int>()
+  for round in 1..=50 {
+    mark = tape.mark()
+    for _ in 0..100 { _ = tape.neg(x) }
+    tape.rewind(mark)
+    x = tape.neg(x)
+    report = tape.collect_if_due(List.filled(30, x), width: 1, min_size: 10)
+    if report is not none { due_at.push(round) }
+  }
+
+  expect due_at == [15, 30, 45]
+  expect tape.step_count() == 7 and tape.link_count() == 6
+  expect tape.gradient(x) == [1.0]
+}
+
 // Each of three values depends on all three of the last round's, so folding one would add links.
 fn mix(edit tape: Tape<F64>, xs: [Value<F64>]) -> List<Value<F64>> {
   List.filled_by(3, _ => tape.record(1.0, [(xs[0], 0.5), (xs[1], 0.25), (xs[2], 0.25)]))

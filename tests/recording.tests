@@ -100,6 +100,16 @@ test "a huge angle has a sine and a cosine, and so do their slopes" {
   expect tape.derivative(tape.cos(x), x).is_near(-sine, 1e-15)
 }
 
+test "a logarithm has a slope below zero, and the infinite slopes at -0.0 are negative" {
+  var tape = Tape<F64>.new()
+  (negative, zero) = (tape.input(-2.0), tape.input(-0.0))
+  values = [tape.ln(negative), tape.ln(zero), tape.sqrt(zero)]
+  expect values[0].number.is_nan()
+  if each(false, true) { tape.collect(values) }
+  expect tape.gradient(values[0]) == [-0.5, 0.0]
+  for value in values[1..] { expect tape.gradient(value) == [0.0, -F64.infinity()] }
+}
+
 test "a power of zero is flat, even at zero" {
   var tape = Tape<F64>.new()
   one = tape.pow(tape.input(0.0), 0.0)

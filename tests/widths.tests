@@ -59,6 +59,23 @@ test "a group that would add links is left, whatever another part saves" {
   expect size_of(tape) == (11 + 6, 18 + 9)
 }
 
+test "a part that would gain just one link is left, and doesn't stop another from being folded" {
+  var tape = Tape<F64>.new(), kept = List<Value<F64>>()
+  for (input_count, result_count) in [(7, 3), (4, 4)] {
+    var layer = List.filled_by(input_count, _ => tape.input(1.0))
+    for size in [2, result_count] {
+      sum = layer.sum(value => value.number)
+      layer = List.filled_by(size, _ => tape.record(sum, layer.map(value => (value, 1.0))))
+    }
+
+    kept.append(layer)
+  }
+
+  expect tape.collect(kept, width: 4) == Collection { dropped: 0, folded: 2, links_removed: 0 }
+  expect tape.step_count() == 20 and tape.link_count() == 36
+  expect tape.gradient(kept[0]) == List.filled(7, 2.0) + List.filled(4, 0.0)
+}
+
 test "a width doesn't spend the links that single folds would save" {
   var tape = Tape<Residue>.new(), sum = tape.input(Residue(1))
   for input in inputs(edit tape, 49) { sum = tape.add(sum, input) }
