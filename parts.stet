@@ -3,20 +3,21 @@
 //
 // This only chooses a group, and never looks at a slope. No gradient depends on its being right.
 
-import graph { UnionFind }
+import graph { UnionFind }  // This is Stet's library, and not our ./graph.
 
 import ./collector { Group }
 import ./scalar { Scalar }
 import ./steps { Position, Steps }
 
-// A named step is a calculated one that's held or kept.
-pub type Role = input | abandoned | unnamed | named
+// The collector's named steps are of two kinds here: the inputs, and the kept steps, which are the
+// calculated ones that are held or in `keep`.
+pub type Role = input | abandoned | unnamed | kept
 
 pub data Parts {
   roles: List<Role>,
-  // The part of each step that's named or unnamed.
+  // The part of each step that's kept or unnamed.
   ids: List<u32>,
-  // How many named steps each part has.
+  // How many kept steps each part has.
   widths: List<Int>,
 }
 
@@ -26,13 +27,13 @@ pub fn Parts.new<N: Scalar>(steps: Steps<N>, named: [Position]) -> Parts {
     if steps.sources_of(position).is_empty() { Role.input } else { Role.abandoned }
   })
 
-  // Each named step starts a set of its own, and two sets merge where they reach the same step.
-  var ids = List.filled(steps.count(), u32(0)), sets = UnionFind.new(), named_count = 0
+  // Each kept step starts a set of its own, and two sets merge where they reach the same step.
+  var ids = List.filled(steps.count(), u32(0)), sets = UnionFind.new(), kept_count = 0
   for position in named {
     if roles[position] != :abandoned { continue }
-    roles[position] = :named
-    ids[position] = u32(named_count)
-    named_count += 1
+    roles[position] = :kept
+    ids[position] = u32(kept_count)
+    kept_count += 1
   }
 
   for position in reverse 0..steps.count() {
@@ -47,11 +48,11 @@ pub fn Parts.new<N: Scalar>(steps: Steps<N>, named: [Position]) -> Parts {
     }
   }
 
-  labels = sets.labels(named_count)
-  var widths = List.filled(named_count, 0)
+  labels = sets.labels(kept_count)
+  var widths = List.filled(kept_count, 0)
   for label in labels { widths[label] += 1 }
   for position, role in roles {
-    if role is :named | :unnamed { ids[position] = u32(labels[ids[position]]) }
+    if role is :kept | :unnamed { ids[position] = u32(labels[ids[position]]) }
   }
 
   Parts { roles, ids, widths }
@@ -70,7 +71,7 @@ pub fn Parts.group_of(self, is_member: [Bool]) -> Group? {
   Group { start, bystanders }
 }
 
-// Returns the unnamed steps of each part that has at most `width` named ones, unless folding them
+// Returns the unnamed steps of each part that has at most `width` kept ones, unless folding them
 // would add links to that part. The record mustn't have abandoned steps.
 pub fn narrow_parts<N: Scalar>(steps: Steps<N>, named: [Position], width: Int) -> Group? {
   parts = Parts.new(steps, named)
@@ -87,7 +88,7 @@ pub fn narrow_parts<N: Scalar>(steps: Steps<N>, named: [Position], width: Int) -
   }
 
   for position, role in parts.roles {
-    if role != :named or savings[parts.ids[position]] < 0 { continue }
+    if role != :kept or savings[parts.ids[position]] < 0 { continue }
     walk.go_back(steps, Position(position), is_member)
     savings[parts.ids[position]] -= walk.reached.count(step => not is_member[step])
   }

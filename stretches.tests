@@ -38,12 +38,12 @@ test "a stretch's group adds no links, and no other start would leave fewer" (se
   var rng = random.new(seed)
   (steps, named) = random_record(edit rng)
   parts = Parts.new(steps, named)
-  cuts = find_cuts(steps, parts, 1 + rng.below(4))
-  var trimmed = copy cuts, members = List.filled(steps.count(), List<Int>())
-  trim(edit trimmed, parts, links_gained(steps, parts, cuts.is_member))
+  necks = find_necks(steps, parts, 1 + rng.below(4))
+  var trimmed = copy necks, members = List.filled(steps.count(), List<Int>())
+  trim(edit trimmed, parts, links_gained(steps, parts, necks.is_member))
   for position, id in reverse parts.ids {
-    if cuts.is_member[position] { members[id].push(position) }
-    if not cuts.is_first[position] { continue }
+    if necks.is_member[position] { members[id].push(position) }
+    if not necks.is_first[position] { continue }
     stretch = members[id].take()
     chosen = links_left(steps, parts, stretch.filter(step => trimmed.is_member[step]))
     for size in 0..=stretch.size { expect chosen <= links_left(steps, parts, stretch[..size]) }

@@ -26,29 +26,29 @@ pub data Traced<N: Scalar> {
 // What the trace knows of a step. `user` is the last node that was found to depend on it, and
 // `slope` is the derivative between them that isn't in the graph yet. The step only gets a `node`
 // of its own if it's named, or a second user turns up.
-type Mark<N: Scalar> { node: Node, user: Node, slope: N }
+type Note<N: Scalar> { node: Node, user: Node, slope: N }
 
-// The marks of the steps that haven't been visited.
-type Marks<N: Scalar> { cut: Size, from_cut: List<Mark<N>>, before_cut: Map<Position, Mark<N>> }
+// The notes on the steps that haven't been visited.
+type Notes<N: Scalar> { cut: Size, from_cut: List<Note<N>>, before_cut: Map<Position, Note<N>> }
 
 // Until the trace is finished, its order is backward.
-type Tracer<N: Scalar> { traced: Traced<N>, marks: Marks<N>, step_count: Size }
-  claim @marks.end() <= @step_count <= 1 << 32
+type Tracer<N: Scalar> { traced: Traced<N>, notes: Notes<N>, step_count: Size }
+  claim @notes.end() <= @step_count <= 1 << 32
     and @traced.named_count <= @traced.graph.positions.size
-  claim every position, _ in @marks.before_cut { position < @marks.cut }
-  claim every position: Position { is_valid(@traced.graph, @marks.at(position), position) }
-  // A node's step is either marked with it, or has been visited.
+  claim every position, _ in @notes.before_cut { position < @notes.cut }
+  claim every position: Position { is_valid(@traced.graph, @notes.at(position), position) }
+  // A node's step either has it in its note, or has been visited.
   claim every node, position in @traced.graph.positions {
     position < @step_count
-      and if position < @marks.end() {
-        @marks.at(position).node == node
+      and if position < @notes.end() {
+        @notes.at(position).node == node
       } else {
         any visited in @traced.order { visited == node }
       }
   }
 
   claim every node in @traced.order {
-    node < @traced.graph.positions.size and @traced.graph.positions[node] >= @marks.end()
+    node < @traced.graph.positions.size and @traced.graph.positions[node] >= @notes.end()
   }
 
   claim every j in 0..@traced.order.size {
@@ -70,7 +70,7 @@ pub fn trace_back<N: Scalar>(steps: Steps<N>, named: [Position], cut: Size) -> T
 
   var tracer = Tracer.new(steps, named, cut)
   spec start = tracer
-  while not tracer.marks.from_cut.is_empty() {
+  while not tracer.notes.from_cut.is_empty() {
     // Each visit keeps the derivatives, and each step that it folds saves a link.
     invariant tracer.continues(start) and tracer.is_traced(steps, no_node, 0, [])
     invariant tracer.folded() >= 0
@@ -125,31 +125,31 @@ pub spec fn has_inflow<N: Scalar>(
     and congruent(graph.inflow(node, values), inflow(steps.terms(graph.positions[node]), values))
 }
 
-fn unreached<N: Scalar>() -> Mark<N> { Mark { node: no_node, user: no_node, slope: N.from_int(0) } }
+fn unreached<N: Scalar>() -> Note<N> { Note { node: no_node, user: no_node, slope: N.from_int(0) } }
 
 fn Tracer.new(steps: Steps<N>, named: [Position], cut: Size) -> Tracer<N> {
   proved require cut <= steps.ends.size
-  claim result.marks.cut == cut and result.marks.end() == result.step_count == steps.ends.size
+  claim result.notes.cut == cut and result.notes.end() == result.step_count == steps.ends.size
   claim result.traced.has_names(named, cut) and result.is_traced(steps, no_node, 0, [])
   claim result.folded() == 0 and result.link_count(steps) == steps.first_link(steps.ends.size)
 
   var graph = Graph<N>.new(), named_nodes = List<Node>()
-  var marks = List.filled(steps.count() - cut, unreached<N>())
+  var notes = List.filled(steps.count() - cut, unreached<N>())
   for position in named {
     if position < cut {
       named_nodes.push(no_node)
       continue
     }
 
-    edit mark = marks[position - cut]
-    if mark.node == no_node { mark.node = graph.add_node(position) }
-    named_nodes.push(mark.node)
+    edit note = notes[position - cut]
+    if note.node == no_node { note.node = graph.add_node(position) }
+    named_nodes.push(note.node)
   }
 
   named_count = graph.node_count()
   tracer = Tracer {
     traced: Traced { graph, named_nodes, named_count },
-    marks: Marks { cut, from_cut: marks, before_cut: Map() },
+    notes: Notes { cut, from_cut: notes, before_cut: Map() },
     step_count: steps.count(),
   }
 
@@ -160,15 +160,15 @@ fn Tracer.new(steps: Steps<N>, named: [Position], cut: Size) -> Tracer<N> {
 // Deals with the last step that hasn't been visited.
 inline fn Tracer.visit(edit self, steps: Steps<N>) {
   spec before = old self
-  proved require @is_traced(steps, no_node, 0, []) and not @marks.from_cut.is_empty()
+  proved require @is_traced(steps, no_node, 0, []) and not @notes.from_cut.is_empty()
   claim @continues(before) and @is_traced(steps, no_node, 0, [])
 
   // Folding a step into its one user loses a link, and nothing else here adds one.
   claim @folded() >= before.folded()
   claim @link_count(steps) + @folded() <= before.link_count(steps) + before.folded()
 
-  (user, slope) = @take_mark(steps)
-  position = @marks.cut + @marks.from_cut.size
+  (user, slope) = @take_note(steps)
+  position = @notes.cut + @notes.from_cut.size
   spec terms = steps.terms(position)
   spec taken = self
   if user == no_node {
@@ -180,7 +180,7 @@ inline fn Tracer.visit(edit self, steps: Steps<N>) {
     spec done = link - steps.first_link(position)
 
     // The links that haven't been followed yet are still owed to the user.
-    invariant @continues(taken) and @marks.end() == position and @folded() == taken.folded()
+    invariant @continues(taken) and @notes.end() == position and @folded() == taken.folded()
     invariant @is_traced(steps, user, slope.exact(), terms[done..])
     invariant @link_count(steps) <= taken.link_count(steps) + done
 
@@ -200,74 +200,74 @@ inline fn Tracer.visit(edit self, steps: Steps<N>) {
 
 // Returns the node that the step's links should lead to, and the slope on the way there. That's the
 // step's own node, or its one user's, or `no_node` if it's dropped.
-inline fn Tracer.take_mark(edit self, steps: Steps<N>) -> (Node, N) {
+inline fn Tracer.take_note(edit self, steps: Steps<N>) -> (Node, N) {
   spec before = old self
-  spec at = before.marks.end() - 1
-  proved require @is_traced(steps, no_node, 0, []) and not @marks.from_cut.is_empty()
-  claim @continues(before) and @marks.end() == at and @folded() >= before.folded()
+  spec at = before.notes.end() - 1
+  proved require @is_traced(steps, no_node, 0, []) and not @notes.from_cut.is_empty()
+  claim @continues(before) and @notes.end() == at and @folded() >= before.folded()
   claim @is_traced(steps, result.0, result.1.exact(), steps.terms(at))
   claim result.0 == no_node
     or (result.0 < @traced.graph.positions.size and @traced.graph.positions[result.0] >= at)
   claim @link_count(steps) + @folded()
     <= before.link_count(steps) + before.folded() - steps.terms(at).size
 
-  var mark = @marks.from_cut.pop() else panic("a step is left")
-  position = Position(@marks.cut + @marks.from_cut.size)
-  proof pending_changes(before.marks, @marks, position, 1 << 32)
-  if mark.node != no_node {
-    if mark.user != no_node { flush(edit @traced.graph, edit mark, position) }
-    @traced.order.push(mark.node)
+  var note = @notes.from_cut.pop() else panic("a step is left")
+  position = Position(@notes.cut + @notes.from_cut.size)
+  proof pending_changes(before.notes, @notes, position, 1 << 32)
+  if note.node != no_node {
+    if note.user != no_node { flush(edit @traced.graph, edit note, position) }
+    @traced.order.push(note.node)
     one = N.from_int(1)
     proof @keeps_step(before, steps, one.exact())
-    return (mark.node, one)
+    return (note.node, one)
   }
 
-  if mark.user == no_node {
+  if note.user == no_node {
     @traced.dropped += 1
     @traced.dropped_links += steps.sources_of(position).size
   }
 
-  proof @removes_step(before, steps, mark.slope.exact())
-  (mark.user, mark.slope)
+  proof @removes_step(before, steps, note.slope.exact())
+  (note.user, note.slope)
 }
 
 // Notes a path from a step that hasn't been visited to a user.
 inline fn Tracer.follow(edit self, source: Position, user: Node, slope: N) {
   spec before = old self
-  proved require source < @marks.end()
+  proved require source < @notes.end()
   proved require user < @traced.graph.positions.size and @traced.graph.positions[user] > source
   claim @has_added(before, source, user, slope.exact())
   claim @open_links() <= before.open_links() + 1
 
-  if source >= @marks.cut {
-    add_path(edit @traced.graph, edit @marks.from_cut[source - @marks.cut], source, user, slope)
+  if source >= @notes.cut {
+    add_path(edit @traced.graph, edit @notes.from_cut[source - @notes.cut], source, user, slope)
   } else {
-    edit mark = @marks.before_cut.get_or_insert(source, unreached())
-    add_path(edit @traced.graph, edit mark, source, user, slope)
+    edit note = @notes.before_cut.get_or_insert(source, unreached())
+    add_path(edit @traced.graph, edit note, source, user, slope)
   }
 
-  prove @marks.differs_at(before.marks, source)
-  prove is_marked_again(
+  prove @notes.differs_at(before.notes, source)
+  prove is_noted_again(
     before.traced.graph,
-    before.marks.at(source),
+    before.notes.at(source),
     @traced.graph,
-    @marks.at(source),
+    @notes.at(source),
     source,
     user,
     slope.exact(),
   )
-  proof @marks_again(before, source, user, slope.exact())
+  proof @notes_again(before, source, user, slope.exact())
 }
 
 fn Tracer.flush_before_cut(edit self, steps: Steps<N>) {
   spec before = old self
-  proved require @is_traced(steps, no_node, 0, []) and @marks.from_cut.is_empty()
-  claim @continues(before) and @is_traced(steps, no_node, 0, []) and @marks.from_cut.is_empty()
+  proved require @is_traced(steps, no_node, 0, []) and @notes.from_cut.is_empty()
+  claim @continues(before) and @is_traced(steps, no_node, 0, []) and @notes.from_cut.is_empty()
   claim @open_links() <= before.open_links() and @folded() == before.folded()
-  claim every position: Position { @marks.at(position).user == no_node }
+  claim every position: Position { @notes.at(position).user == no_node }
 
-  for index in 0..@marks.before_cut.size {
-    invariant every i in 0..index { @marks.before_cut.entry_list()[i].value.user == no_node }
+  for index in 0..@notes.before_cut.size {
+    invariant every i in 0..index { @notes.before_cut.entry_list()[i].value.user == no_node }
 
     @flush_at(index)
   }
@@ -275,80 +275,80 @@ fn Tracer.flush_before_cut(edit self, steps: Steps<N>) {
 
 inline fn Tracer.flush_at(edit self, index: Size) {
   spec before = old self
-  proved require index < @marks.before_cut.size
-  claim @has_added(before, before.marks.before_cut.entry_list()[index].key, no_node, 0)
+  proved require index < @notes.before_cut.size
+  claim @has_added(before, before.notes.before_cut.entry_list()[index].key, no_node, 0)
   claim @open_links() <= before.open_links()
-  claim @marks.before_cut.size == before.marks.before_cut.size
-  claim every i, entry in @marks.before_cut.entry_list() {
+  claim @notes.before_cut.size == before.notes.before_cut.size
+  claim every i, entry in @notes.before_cut.entry_list() {
     if i == index {
       entry.value.user == no_node
     } else {
-      identical(entry, before.marks.before_cut.entry_list()[i])
+      identical(entry, before.notes.before_cut.entry_list()[i])
     }
   }
 
-  position = @marks.before_cut.key_at(index)
-  prove @marks.at(position) == @marks.before_cut.entry_list()[index].value.seen()
-  edit mark = @marks.before_cut.value_at(index)
-  if mark.user != no_node { flush(edit @traced.graph, edit mark, position) }
-  proof @marks_again(before, position, no_node, 0)
+  position = @notes.before_cut.key_at(index)
+  prove @notes.at(position) == @notes.before_cut.entry_list()[index].value.seen()
+  edit note = @notes.before_cut.value_at(index)
+  if note.user != no_node { flush(edit @traced.graph, edit note, position) }
+  proof @notes_again(before, position, no_node, 0)
 }
 
 inline fn add_path<N: Scalar>(
   edit graph: Graph<N>,
-  edit mark: Mark<N>,
+  edit note: Note<N>,
   position: Position,
   user: Node,
   slope: N,
 ) {
-  proved require is_valid(graph, mark.seen(), position)
+  proved require is_valid(graph, note.seen(), position)
   proved require user < graph.positions.size and graph.positions[user] > position
-  claim is_marked_again(
+  claim is_noted_again(
     old graph,
-    (old mark).seen(),
+    (old note).seen(),
     graph,
-    mark.seen(),
+    note.seen(),
     position,
     user,
     slope.exact(),
   )
 
-  if mark.user == user {
-    mark.slope = mark.slope.plus(slope)
+  if note.user == user {
+    note.slope = note.slope.plus(slope)
     return
   }
 
-  if mark.user != no_node { flush(edit graph, edit mark, position) }
-  mark.user = user
-  mark.slope = slope
+  if note.user != no_node { flush(edit graph, edit note, position) }
+  note.user = user
+  note.slope = slope
 }
 
-// Moves a mark's link into the graph.
-fn flush<N: Scalar>(edit graph: Graph<N>, edit mark: Mark<N>, position: Position) {
-  proved require is_valid(graph, mark.seen(), position) and mark.user != no_node
-  claim is_marked_again(old graph, (old mark).seen(), graph, mark.seen(), position, no_node, 0)
-  claim mark.user == no_node and (old mark.node == no_node or mark.node == old mark.node)
+// Moves a note's link into the graph.
+fn flush<N: Scalar>(edit graph: Graph<N>, edit note: Note<N>, position: Position) {
+  proved require is_valid(graph, note.seen(), position) and note.user != no_node
+  claim is_noted_again(old graph, (old note).seen(), graph, note.seen(), position, no_node, 0)
+  claim note.user == no_node and (old note.node == no_node or note.node == old note.node)
 
-  if mark.node == no_node { mark.node = graph.add_node(position) }
+  if note.node == no_node { note.node = graph.add_node(position) }
   spec grown = graph
-  graph.add_link(mark.node, mark.user, mark.slope)
+  graph.add_link(note.node, note.user, note.slope)
   prove every values: Values {
     every user: Node {
       congruent(
         graph.inflow(user, values),
-        (old graph).inflow(user, values) + mark.seen().owed(user, values.at(position)),
+        (old graph).inflow(user, values) + note.seen().owed(user, values.at(position)),
       )
     }
   } by {
     grown.inflow_stays(old graph, user, values)
     graph.inflow_grows(
       grown,
-      mark.node,
+      note.node,
       user,
-      if user == mark.user { mark.slope.exact() } else { 0 },
+      if user == note.user { note.slope.exact() } else { 0 },
       values,
     )
   }
 
-  mark.user = no_node
+  note.user = no_node
 }
