@@ -8,7 +8,7 @@ part proofs/collector
 import ./folding
 import ./graph { Graph, Neighbor, Node }
 import ./parts { narrow_parts }
-import ./proofs/linear { Term, congruent, inflow, scale }
+import ./proofs/linear { Term, congruent, inflow }
 import ./scalar { Scalar }
 import ./steps { Position, Steps }
 import ./stretches { stretches }

@@ -5,7 +5,7 @@ part proofs/folding
 
 import ./budget { Budget }
 import ./graph { Graph, Neighbor, Node, Side, no_node }
-import ./proofs/linear { Values, congruent, scale }
+import ./proofs/linear { Values, congruent }
 import ./scalar { Scalar }
 
 // A list of at most this many neighbors isn't worth copying.

@@ -4,7 +4,7 @@
 part proofs/graph, proofs/inflow
 
 import ./index { Index }
-import ./proofs/linear { Values, congruent, scale }
+import ./proofs/linear { Values, congruent }
 import ./scalar { Scalar }
 import ./steps { Position }
 

@@ -5,7 +5,7 @@
 part proofs/tracing
 
 import ./graph { Graph, Node, no_node }
-import ./proofs/linear { Term, Values, congruent, inflow, scale }
+import ./proofs/linear { Term, Values, congruent, inflow }
 import ./scalar { Scalar }
 import ./steps { Position, Steps }
 
