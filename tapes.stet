@@ -5,7 +5,7 @@
 
 pub module
 
-part tape/recording, tape/floats, tape/holding, tape/rewinding
+part tape/recording, tape/floats, tape/holding, tape/rewinding, tape/collecting, tape/exact_check
 
 import clock { random_id }
 import random
@@ -60,12 +60,6 @@ type Origin = constant | input(TapeId, Size) | step(TapeId, Serial)
 
 // Tells a tape from any that was made separately. It's random, so nothing else may depend on it.
 type TapeId = Int
-
-// A tape may keep the memory for twice its steps and links, and for this many more.
-const spare_room = 1 << 16
-
-// A collection that begins with at most this many steps and links makes every fold.
-const small_size = 1000
 
 pub type Tape<N: Scalar> {
   id: TapeId,
@@ -202,13 +196,6 @@ spec fn Tape.has_derivatives_of(self, before: Tape<N>) -> Bool {
   }
 }
 
-// How many calculated values a loop carries from round to round. With a width above 0, a collection
-// also folds groups of steps, and can take about that many times as long.
-pub type Width = Int where it >= 0
-
-// What a collection did. The first two are counts of steps.
-pub data Collection { dropped: Size, folded: Size, links_removed: Size }
-
 // This is the package's only use of a port, so an importing program has to grant `Random`.
 pub fn Tape.new() -> Tape<N> uses Random { Tape { id: random_id(Int.max_value()) } }
 
@@ -234,216 +221,6 @@ pub fn Tape.derivative(self, value: Value<N>, input: Value<N>) -> N fails Proble
   @check_owner(input)
   :input(_, index) = input.origin else fail :not_an_input
   @gradient(value).get(index) else fail :not_on_tape
-}
-
-// Drops abandoned steps, and folds unnamed ones. The values in `keep` count as held for this one
-// collection. Afterward, any calculated value that wasn't held fails with `not_on_tape`. A large
-// tape's costly folds may be left unmade, as README.md says.
-pub fn Tape.collect(edit self, keep: [Value<N>] = [], width: Width = 0) -> ignorable Collection
-    fails Problem {
-  spec before = old self
-  claim succeeds == every value in keep { before.has(value) }
-  claim @steps.sources.size <= before.steps.sources.size
-    and @steps.ends.size <= before.steps.ends.size
-  claim @inputs.size == before.inputs.size and @holds.entry_list() == before.holds.entry_list()
-
-  // Just the inputs, the constants and what's held or kept can be used afterward.
-  claim every value: Value<N> {
-    if succeeds { @has(value) == before.keeps(value, keep) }
-  }
-
-  claim every mark: Mark {
-    if succeeds and before.is_past(mark) { not @accepts(mark) }
-  }
-
-  var survivors = @kept_steps(keep)
-  steps_before = @steps.count()
-  links_before = @steps.link_count()
-  @peak_size = max(@peak_size, steps_before + links_before)
-  is_limited = steps_before + links_before > small_size
-  first_changed = @first_changed(survivors, is_limited)
-  var named = @inputs + survivors.values()
-  spec (kept, old_named) = (survivors, named)
-  Compacted { dropped, cut, has_left_folds } =
-    collector.compact(edit @steps, edit named, first_changed, is_limited, width)
-  @inputs.copy_from(named[..@inputs.size])
-  move_to(edit survivors, named[@inputs.size..])
-  prove every serial: Serial {
-    if kept.position(serial) is some(index) {
-      kept.get(serial) == old_named[@inputs.size + index]
-        and survivors.get(serial) == named[@inputs.size + index]
-    } else {
-      not kept.has(serial) and not survivors.has(serial)
-    }
-  }
-
-  removed = steps_before - @steps.count()
-  @survivors = survivors
-  @serials = Serials.new(@serials.offset + removed)
-  @collections += 1
-  @first_fresh = @steps.count()
-  @has_left_folds = is_limited and (@has_left_folds or has_left_folds)
-  @revisited = max(named.size, @steps.size_from(cut))
-  if @peak_size > 2 * @steps.size_from(0) + spare_room { @give_memory_back() }
-  Collection {
-    dropped,
-    folded: removed - dropped,
-    links_removed: links_before - @steps.link_count(),
-  }
-}
-
-// Returns the first step that a collection has to look at, if it keeps these.
-fn Tape.first_changed(self, kept: Map<Serial, Position>, is_limited: Bool) -> Size {
-  // The folds that were left could be anywhere on the tape.
-  if @has_left_folds and not is_limited { return 0 }
-  var first = @first_fresh
-  for serial, position in @survivors {
-    if not kept.has(serial) { first = min(first, Int(position)) }
-  }
-
-  first
-}
-
-// Returns the positions of the steps that are held or in `keep`.
-fn Tape.kept_steps(self, keep: [Value<N>]) -> Map<Serial, Position> fails Problem {
-  claim succeeds == every value in keep { @has(value) }
-  claim every serial: Serial {
-    if succeeds {
-      result.get(serial) == if @keeps_step(serial, keep) { @step_at(serial) } else { none }
-    }
-  }
-
-  var kept = Map<Serial, Position>()
-  for serial, _ in @holds {
-    invariant every other: Serial {
-      kept.get(other)
-        == if @holds.has(other) and not _rest.has(other) { @step_at(other) } else { none }
-    }
-
-    kept[serial] = @step_position(serial)
-  }
-
-  for value in keep {
-    if @position(value) is some(position) and value.origin is :step(_, serial) {
-      kept[serial] = position
-    }
-  }
-
-  kept
-}
-
-// Gives the entries new positions, in their order.
-fn move_to(edit steps: Map<Serial, Position>, positions: [Position]) {
-  proved require positions.size == steps.size
-  claim steps.size == positions.size
-  claim every i, entry in steps.entry_list() {
-    entry.key == (old steps).entry_list()[i].key and entry.value == positions[i]
-  }
-
-  for index, position in positions { steps.value_at(index) = position }
-}
-
-fn Tape.give_memory_back(edit self) {
-  claim identical(self, Tape { ..old self, peak_size: 0, holds: @holds })
-  claim @holds.entry_list() == (old @holds).entry_list()
-
-  @steps.shrink()
-  @holds.shrink_to_fit()
-  @peak_size = 0
-}
-
-// Collects once at least `min_size` steps and links have been recorded since the last collection.
-// Call it each time around a loop. It waits longer if `keep` is longer than that, or after a
-// collection that had much to go over, so the loop costs about in proportion to what it records.
-// The default keeps the work in the cache.
-pub fn Tape.collect_if_due(
-  edit self,
-  keep: [Value<N>] = [],
-  width: Width = 0,
-  min_size: Size = 8192,
-) -> ignorable Collection? fails Problem {
-  claim @inputs.size == old @inputs.size
-  claim if succeeds and result is none { identical(self, old self) }
-  claim if every value in keep { (old self).has(value) } { succeeds }
-  claim every value in keep {
-    if (old self).has(value) { @has(value) }
-  }
-
-  // What was recorded pays for going through the list, whatever the list has in it.
-  spec recorded = (old @steps).size_from(old @first_fresh)
-  claim if succeeds and result is not none { keep.size <= recorded }
-
-  // A list that's no longer than `min_size` has no say in when to collect.
-  claim if succeeds and keep.size <= min_size {
-    (result is none) == (recorded < min_size or recorded < old @revisited)
-  }
-
-  if @steps.size_from(@first_fresh) >= max(max(min_size, keep.size), @revisited) {
-    @collect(keep, width)
-  } else {
-    none
-  }
-}
-
-// Checks in exact mode the very folds that `collect(keep, width)` would make on a tape of floats,
-// and says whether every held value keeps its gradient. It works on a copy, and takes about as long
-// as the collection would. If it passes, any change in a float gradient comes from floating point
-// alone, though that can lose all of a small derivative where large ones cancel.
-pub fn Tape.folds_exactly<N: Real>(self, keep: [Value<N>] = [], width: Width = 0) -> Bool
-    fails Problem {
-  // The real collector is never wrong, so no test could tell this from a check that was skipped.
-  claim if succeeds {
-    Tape.collect(width: width) called and Tape<N>.keeps_gradients returned result
-  }
-
-  @keeps_gradients(keep, (edit twin, held) => twin.collect(held, width))
-}
-
-// Says whether a collector leaves each held value its gradient. Tests pass it faulty ones.
-fn Tape.keeps_gradients<N: Real>(
-  self,
-  keep: [Value<N>],
-  collect: fn(edit Tape<Residue>, [Value<Residue>]) fails Problem,
-) -> Bool fails Problem {
-  var twin = @exact_twin()
-  var held = keep.map(value => Value { number: Residue(0), origin: value.origin })
-  for serial, _ in @holds {
-    held.push(Value { number: Residue(0), origin: :step(@id, serial) })
-  }
-
-  // Two gradients that differ agree along just one direction in 2^61, so a scrambled one will do.
-  var rng = random.new(1)
-  direction = @inputs.map(_ => Residue(rng.below(prime)))
-  before = twin.derivatives_along(direction, held)
-  collect(edit twin, held)
-  before == twin.derivatives_along(direction, held)
-}
-
-// Returns how fast each value changes, if the inputs change at these rates. One sweep finds them
-// all, where their gradients would take one each.
-fn Tape.derivatives_along(self, direction: [N], values: [Value<N>]) -> List<N> fails Problem {
-  claim if every value in values { @has(value) } { succeeds } else { fails :not_on_tape }
-
-  var rates = List.filled(@steps.count(), N.from_int(0))
-  for index, position in @inputs { rates[position] = direction[index] }
-  @steps.sweep_forward(edit rates)
-  values.map(value => if @position(value) is some(at) { rates[at] } else { N.from_int(0) })
-}
-
-// The folds don't depend on the slopes, so any numbers can stand in for them. Scrambled ones are
-// best, since a wrong link wouldn't show behind slopes that were zero, or that canceled.
-fn Tape.exact_twin<N: Real>(self) -> Tape<Residue> {
-  var rng = random.new(0)
-  Tape {
-    id: @id,
-    steps: @steps.map(_ => Residue(rng.below(prime))),
-    inputs: @inputs,
-    holds: @holds,
-    survivors: @survivors,
-    first_fresh: @first_fresh,
-    serials: @serials,
-    has_left_folds: @has_left_folds,
-  }
 }
 
 // Returns none for a constant.
