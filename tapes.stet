@@ -2,10 +2,14 @@
 //
 // A `Tape<F64>` differentiates in floating point, and a `Tape<Residue>` does so exactly, modulo a
 // prime. A call that fails leaves its tape as it was.
+//
+// This file has the tape, the rules that all of its calls keep, and how to find a value on it and
+// take its gradient. Each other job has a part in tape/.
 
 pub module
 
 part tape/recording, tape/floats, tape/holding, tape/rewinding, tape/collecting, tape/exact_check
+part tape/terms
 
 import clock { random_id }
 import random
@@ -133,69 +137,6 @@ pub type Tape<N: Scalar> {
   // In exact mode, no call changes the derivatives of a value that it leaves on the tape.
   claim every method { @has_derivatives_of(old self) }
 
-spec fn Tape.next_serial(self) -> Int { @serials.offset + @steps.ends.size }
-
-// Says whether a value can be used. Any other fails with `not_on_tape`.
-pub spec fn Tape.has(self, value: Value<N>) -> Bool {
-  value.origin is :constant or @step_of(value) is not none
-}
-
-// Says whether a value is an input or a step of a tape with another id.
-internal spec fn Tape.is_foreign(self, value: Value<N>) -> Bool {
-  match value.origin {
-    :constant => false
-    :input(id, _) | :step(id, _) => id != @id
-  }
-}
-
-// Says whether a value is a constant or an input, or is held, or is in `keep`.
-pub spec fn Tape.keeps(self, value: Value<N>, keep: [Value<N>]) -> Bool {
-  if value.origin is :step(id, serial) {
-    id == @id and @keeps_step(serial, keep)
-  } else {
-    @has(value)
-  }
-}
-
-spec fn Tape.keeps_step(self, serial: Serial, keep: [Value<N>]) -> Bool {
-  @holds.has(serial) or any value in keep { value.origin == :step(@id, serial) }
-}
-
-spec fn Tape.step_of(self, value: Value<N>) -> Position? {
-  match value.origin {
-    :input(id, index) if id == @id => @inputs.get(index)
-    :step(id, serial) if id == @id => @step_at(serial)
-    else => none
-  }
-}
-
-spec fn Tape.step_at(self, serial: Serial) -> Position? {
-  if @serials.position(serial) is some(position) and @first_fresh <= position < @steps.ends.size {
-    Position(position)
-  } else {
-    @survivors.get(serial)
-  }
-}
-
-// A value's derivative with respect to the input at an index, in exact mode.
-spec fn Tape.exact_derivative(self, value: Value<N>, index: Int) -> Int {
-  if @step_of(value) is some(of) and @inputs.get(index) is some(by) {
-    @steps.derivative(of, by)
-  } else {
-    0
-  }
-}
-
-spec fn Tape.has_derivatives_of(self, before: Tape<N>) -> Bool {
-  every value: Value<N> {
-    every index in 0..before.inputs.size {
-      if N.is_exact() and before.has(value) and @has(value) {
-        congruent(@exact_derivative(value, index), before.exact_derivative(value, index))
-      }
-    }
-  }
-}
-
 // This is the package's only use of a port, so an importing program has to grant `Random`.
 pub fn Tape.new() -> Tape<N> uses Random { Tape { id: random_id(Int.max_value()) } }
 
@@ -204,26 +145,7 @@ pub fn Tape.step_count(self) -> Size { @steps.count() }
 
 pub fn Tape.link_count(self) -> Size { @steps.link_count() }
 
-// Returns the derivative of a value with respect to each input, in the order they were added.
-pub fn Tape.gradient(self, value: Value<N>) -> List<N> fails Problem {
-  claim if @has(value) { succeeds } else { fails :not_on_tape }
-  claim if succeeds { result.size == @inputs.size }
-  claim if succeeds and N.is_exact() {
-    every index, part in result { congruent(part.exact(), @exact_derivative(value, index)) }
-  }
-
-  position = @position(value) else return List.filled(@inputs.size, N.from_int(0))
-  @steps.gradient(position, @inputs)
-}
-
-// Returns one part of the gradient. That takes as long as finding all of it.
-pub fn Tape.derivative(self, value: Value<N>, input: Value<N>) -> N fails Problem {
-  @check_owner(input)
-  :input(_, index) = input.origin else fail :not_an_input
-  @gradient(value).get(index) else fail :not_on_tape
-}
-
-// Returns none for a constant.
+// Returns where a value's step is now, or none for a constant.
 inline fn Tape.position(self, value: Value<N>) -> Position? fails Problem {
   claim if @has(value) { succeeds and result == @step_of(value) } else { fails :not_on_tape }
 
@@ -254,4 +176,23 @@ inline fn Tape.step_position(self, serial: Serial) -> Position fails Problem {
   }
 
   @survivors.get(serial) else fail :not_on_tape
+}
+
+// Returns the derivative of a value with respect to each input, in the order they were added.
+pub fn Tape.gradient(self, value: Value<N>) -> List<N> fails Problem {
+  claim if @has(value) { succeeds } else { fails :not_on_tape }
+  claim if succeeds { result.size == @inputs.size }
+  claim if succeeds and N.is_exact() {
+    every index, part in result { congruent(part.exact(), @exact_derivative(value, index)) }
+  }
+
+  position = @position(value) else return List.filled(@inputs.size, N.from_int(0))
+  @steps.gradient(position, @inputs)
+}
+
+// Returns one part of the gradient. That takes as long as finding all of it.
+pub fn Tape.derivative(self, value: Value<N>, input: Value<N>) -> N fails Problem {
+  @check_owner(input)
+  :input(_, index) = input.origin else fail :not_an_input
+  @gradient(value).get(index) else fail :not_on_tape
 }
