@@ -10,7 +10,7 @@ pub type Serial = Int
 type Run { end: Size, offset: Int }
 
 // `offset` is for the positions after the last run, which is where new steps go.
-pub type Serials { runs: List<Run> = [], pub readonly offset: Int }
+pub type Serials { runs: List<Run> = [], offset: Int }
   claim every index, run in @runs {
     run.offset <= @offset and every earlier in 0..index {
       @runs[earlier].end < run.end and @runs[earlier].offset <= run.offset
@@ -65,6 +65,9 @@ pub fn Serials.at(self, position: Int) -> Serial {
   position + @offset_of(@runs.partition_point(run => run.end <= position))
 }
 
+// Returns the serial of the step that comes next, when there are `count` steps.
+pub inline fn Serials.next(self, count: Size) -> Serial { count + @offset }
+
 // Returns none for a serial that a rewind has removed.
 pub inline fn Serials.position_of(self, serial: Serial) -> Int? {
   claim result == @position(serial)
@@ -104,3 +107,7 @@ pub fn Serials.rewind(edit self, count: Size, to: Size) {
   @runs.push(last)
   @offset += count - to
 }
+
+// Starts again after a collection, which has left `to` of the `count` steps. The serial that would
+// have come next goes to `to`, and those of the positions before it no longer mean anything.
+pub fn Serials.restart(edit self, count: Size, to: Size) { self = Serials.new(@next(count) - to) }

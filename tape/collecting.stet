@@ -59,7 +59,7 @@ pub fn Tape.collect(edit self, keep: [Value<N>] = [], width: Width = 0) -> ignor
 
   removed = steps_before - @steps.count()
   @survivors = survivors
-  @serials = Serials.new(@serials.offset + removed)
+  @serials.restart(steps_before, @steps.count())
   @collections += 1
   @first_fresh = @steps.count()
   @has_left_folds = is_limited and (@has_left_folds or has_left_folds)

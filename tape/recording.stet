@@ -40,7 +40,7 @@ pub fn Tape.record(edit self, number: N, operands: [(Value<N>, N)]) -> Value<N> 
     if @position(operand) is some(source) { @steps.add_link(source, slope) }
   }
 
-  serial = @serials.offset + @steps.finish_step()
+  serial = @serials.next(@steps.finish_step())
   proof @steps.keeps_earlier_derivatives(old @steps)
   Value { number, origin: :step(@id, serial) }
 }
@@ -65,7 +65,7 @@ inline fn Tape.record_two(
   if not @steps.has_room(links) { fail :full }
   if first is some(source) { @steps.add_link(source, by_a) }
   if second is some(source) { @steps.add_link(source, by_b) }
-  serial = @serials.offset + @steps.finish_step()
+  serial = @serials.next(@steps.finish_step())
   proof @steps.keeps_earlier_derivatives(old @steps)
   Value { number, origin: :step(@id, serial) }
 }

@@ -13,7 +13,7 @@ pub fn Tape.mark(self) -> Mark {
     tape: @id,
     collections: @collections,
     step_count: @steps.count(),
-    next_serial: @serials.offset + @steps.count(),
+    next_serial: @serials.next(@steps.count()),
   }
 }
 

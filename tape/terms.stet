@@ -2,7 +2,7 @@
 
 part of tapes
 
-spec fn Tape.next_serial(self) -> Int { @serials.offset + @steps.ends.size }
+spec fn Tape.next_serial(self) -> Int { @serials.serial(@steps.ends.size) }
 
 // Says whether a value can be used. Any other fails with `not_on_tape`.
 pub spec fn Tape.has(self, value: Value<N>) -> Bool {
