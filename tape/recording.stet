@@ -40,16 +40,15 @@ pub fn Tape.record(edit self, number: N, operands: [(Value<N>, N)]) -> Value<N> 
     if @position(operand) is some(source) { @steps.add_link(source, slope) }
   }
 
-  serial = @serials.next(@steps.finish_step())
   proof @steps.keeps_earlier_derivatives(old @steps)
-  Value { number, origin: :step(@id, serial) }
+  @finish_step(number)
 }
 
 spec fn links_for<N: Scalar>(operands: [(Value<N>, N)]) -> Int {
   operands.count(operand => operand.0.origin is not :constant)
 }
 
-// The same as `record`, without its loops, for the operations below.
+// This and `record_one` do the same as `record`, without its loops, for the built-in operations.
 inline fn Tape.record_two(
   edit self,
   number: N,
@@ -65,13 +64,25 @@ inline fn Tape.record_two(
   if not @steps.has_room(links) { fail :full }
   if first is some(source) { @steps.add_link(source, by_a) }
   if second is some(source) { @steps.add_link(source, by_b) }
-  serial = @serials.next(@steps.finish_step())
   proof @steps.keeps_earlier_derivatives(old @steps)
-  Value { number, origin: :step(@id, serial) }
+  @finish_step(number)
 }
 
 inline fn Tape.record_one(edit self, number: N, x: Value<N>, slope: N) -> Value<N> fails Problem {
-  @record_two(number, x, slope, @constant(number), slope)
+  source = @position(x) else return @constant(number)
+  if not @steps.has_room(1) { fail :full }
+  @steps.add_link(source, slope)
+  proof @steps.keeps_earlier_derivatives(old @steps)
+  @finish_step(number)
+}
+
+// Ends the step whose links have just been added, and returns its value.
+inline fn Tape.finish_step(edit self, number: N) -> Value<N> {
+  proved require @steps.ends.size < @steps.capacity
+
+  serial = @serials.next(@steps.finish_step())
+  proof @steps.keeps_earlier_derivatives(old @steps)
+  Value { number, origin: :step(@id, serial) }
 }
 
 pub fn Tape.add(edit self, a: Value<N>, b: Value<N>) -> Value<N> fails Problem {
