@@ -9,7 +9,7 @@
 pub module
 
 part tape/recording, tape/floats, tape/holding, tape/rewinding, tape/collecting, tape/exact_check
-part tape/terms
+part tape/terms, proofs/tapes
 
 import clock { random_id }
 import random

@@ -3,7 +3,7 @@
 part of collector
 
 // How many links `fold_singly` would leave. A claim can't call that itself, since it edits.
-fn links_left_singly<N: Scalar>(
+pub fn links_left_singly<N: Scalar>(
   original: Steps<N>,
   old_named: [Position],
   first_changed: Size,

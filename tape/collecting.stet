@@ -36,100 +36,33 @@ pub fn Tape.collect(edit self, keep: [Value<N>] = [], width: Width = 0) -> ignor
     if succeeds and before.is_past(mark) { not @accepts(mark) }
   }
 
-  var survivors = @kept_steps(keep)
-  steps_before = @steps.count()
-  links_before = @steps.link_count()
-  @peak_size = max(@peak_size, steps_before + links_before)
-  is_limited = steps_before + links_before > small_size
-  first_changed = @first_changed(survivors, is_limited)
-  var named = @inputs + survivors.values()
-  spec (kept, old_named) = (survivors, named)
-  Compacted { dropped, cut, has_left_folds } =
-    collector.compact(edit @steps, edit named, first_changed, is_limited, width)
-  @inputs.copy_from(named[..@inputs.size])
-  move_to(edit survivors, named[@inputs.size..])
-  prove every serial: Serial {
-    if kept.position(serial) is some(index) {
-      kept.get(serial) == old_named[@inputs.size + index]
-        and survivors.get(serial) == named[@inputs.size + index]
-    } else {
-      not kept.has(serial) and not survivors.has(serial)
-    }
-  }
+  // In exact mode, what's left has the derivatives that it had.
+  claim @has_derivatives_of(before)
 
-  removed = steps_before - @steps.count()
-  @survivors = survivors
+  // A width never leaves more links than none.
+  claim if succeeds { @steps.sources.size <= before.links_left_singly(keep) }
+  claim if succeeds and width == 0 { @steps.sources.size == before.links_left_singly(keep) }
+
+  var kept = @kept_steps(keep)
+  (steps_before, links_before) = (@steps.count(), @steps.link_count())
+  is_limited = steps_before + links_before > small_size
+  first_changed = @first_changed(kept, is_limited)
+  @note_peak_size()
+  compacted = compact(edit @steps, edit @inputs, edit kept, first_changed, is_limited, width)
+
+  // The steps have moved, so from now on only the kept ones are found, and every mark is stale.
+  @survivors = kept
+  @first_fresh = @steps.count()
   @serials.restart(steps_before, @steps.count())
   @collections += 1
-  @first_fresh = @steps.count()
-  @has_left_folds = is_limited and (@has_left_folds or has_left_folds)
-  @revisited = max(named.size, @steps.size_from(cut))
-  if @peak_size > 2 * @steps.size_from(0) + spare_room { @give_memory_back() }
+
+  @plan_next_collection(compacted, is_limited)
+  if @has_spare_memory() { @give_memory_back() }
   Collection {
-    dropped,
-    folded: removed - dropped,
+    dropped: compacted.dropped,
+    folded: steps_before - @steps.count() - compacted.dropped,
     links_removed: links_before - @steps.link_count(),
   }
-}
-
-// Returns the first step that a collection has to look at, if it keeps these.
-fn Tape.first_changed(self, kept: Map<Serial, Position>, is_limited: Bool) -> Size {
-  // The folds that were left could be anywhere on the tape.
-  if @has_left_folds and not is_limited { return 0 }
-  var first = @first_fresh
-  for serial, position in @survivors {
-    if not kept.has(serial) { first = min(first, Int(position)) }
-  }
-
-  first
-}
-
-// Returns the positions of the steps that are held or in `keep`.
-fn Tape.kept_steps(self, keep: [Value<N>]) -> Map<Serial, Position> fails Problem {
-  claim succeeds == every value in keep { @has(value) }
-  claim every serial: Serial {
-    if succeeds {
-      result.get(serial) == if @keeps_step(serial, keep) { @step_at(serial) } else { none }
-    }
-  }
-
-  var kept = Map<Serial, Position>()
-  for serial, _ in @holds {
-    invariant every other: Serial {
-      kept.get(other)
-        == if @holds.has(other) and not _rest.has(other) { @step_at(other) } else { none }
-    }
-
-    kept[serial] = @step_position(serial)
-  }
-
-  for value in keep {
-    if @position(value) is some(position) and value.origin is :step(_, serial) {
-      kept[serial] = position
-    }
-  }
-
-  kept
-}
-
-// Gives the entries new positions, in their order.
-fn move_to(edit steps: Map<Serial, Position>, positions: [Position]) {
-  proved require positions.size == steps.size
-  claim steps.size == positions.size
-  claim every i, entry in steps.entry_list() {
-    entry.key == (old steps).entry_list()[i].key and entry.value == positions[i]
-  }
-
-  for index, position in positions { steps.value_at(index) = position }
-}
-
-fn Tape.give_memory_back(edit self) {
-  claim identical(self, Tape { ..old self, peak_size: 0, holds: @holds })
-  claim @holds.entry_list() == (old @holds).entry_list()
-
-  @steps.shrink()
-  @holds.shrink_to_fit()
-  @peak_size = 0
 }
 
 // Collects once at least `min_size` steps and links have been recorded since the last collection.
@@ -163,4 +96,103 @@ pub fn Tape.collect_if_due(
   } else {
     none
   }
+}
+
+// Returns the positions of the steps that are held or in `keep`.
+fn Tape.kept_steps(self, keep: [Value<N>]) -> Map<Serial, Position> fails Problem {
+  claim succeeds == every value in keep { @has(value) }
+  claim every serial: Serial {
+    if succeeds {
+      result.get(serial) == if @keeps_step(serial, keep) { @step_at(serial) } else { none }
+    }
+  }
+
+  var kept = Map<Serial, Position>()
+  for serial, _ in @holds {
+    invariant every other: Serial {
+      kept.get(other)
+        == if @holds.has(other) and not _rest.has(other) { @step_at(other) } else { none }
+    }
+
+    kept[serial] = @step_position(serial)
+  }
+
+  for value in keep {
+    if @position(value) is some(position) and value.origin is :step(_, serial) {
+      kept[serial] = position
+    }
+  }
+
+  kept
+}
+
+// Returns the first step that a collection has to look at, if it keeps these.
+fn Tape.first_changed(self, kept: Map<Serial, Position>, is_limited: Bool) -> Size {
+  // The folds that were left could be anywhere on the tape.
+  if @has_left_folds and not is_limited { return 0 }
+  var first = @first_fresh
+  for serial, position in @survivors {
+    if not kept.has(serial) { first = min(first, Int(position)) }
+  }
+
+  first
+}
+
+// Runs the collector, and updates `inputs` and `kept` to where their steps are now.
+fn compact<N: Scalar>(
+  edit steps: Steps<N>,
+  edit inputs: [Position],
+  edit kept: Map<Serial, Position>,
+  first_changed: Size,
+  is_limited: Bool,
+  width: Width,
+) -> Compacted {
+  proved require every position in inputs + kept.values() { position < steps.ends.size }
+
+  var named = inputs + kept.values()
+  spec (old_kept, old_named) = (kept, named)
+  compacted = collector.compact(edit steps, edit named, first_changed, is_limited, width)
+  inputs.copy_from(named[..inputs.size])
+  move_to(edit kept, named[inputs.size..])
+  prove every serial: Serial {
+    if old_kept.position(serial) is some(index) {
+      old_kept.get(serial) == old_named[inputs.size + index]
+        and kept.get(serial) == named[inputs.size + index]
+    } else {
+      not old_kept.has(serial) and not kept.has(serial)
+    }
+  }
+
+  compacted
+}
+
+// Gives the entries new positions, in their order.
+fn move_to(edit steps: Map<Serial, Position>, positions: [Position]) {
+  proved require positions.size == steps.size
+  claim steps.size == positions.size
+  claim every i, entry in steps.entry_list() {
+    entry.key == (old steps).entry_list()[i].key and entry.value == positions[i]
+  }
+
+  for index, position in positions { steps.value_at(index) = position }
+}
+
+// Notes what decides when the next collection is due, and how far back it has to look.
+fn Tape.plan_next_collection(edit self, compacted: Compacted, was_limited: Bool) {
+  @revisited = max(@inputs.size + @survivors.size, @steps.size_from(compacted.cut))
+  @has_left_folds = was_limited and (@has_left_folds or compacted.has_left_folds)
+}
+
+// Call this before the tape shrinks.
+fn Tape.note_peak_size(edit self) { @peak_size = max(@peak_size, @steps.size_from(0)) }
+
+fn Tape.has_spare_memory(self) -> Bool { @peak_size > 2 * @steps.size_from(0) + spare_room }
+
+fn Tape.give_memory_back(edit self) {
+  claim identical(self, Tape { ..old self, peak_size: 0, holds: @holds })
+  claim @holds.entry_list() == (old @holds).entry_list()
+
+  @steps.shrink()
+  @holds.shrink_to_fit()
+  @peak_size = 0
 }

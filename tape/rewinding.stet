@@ -46,7 +46,7 @@ pub fn Tape.rewind(edit self, mark: Mark) fails Problem {
   proof @serials.rise()
   if @is_stale(mark) { fail :stale_mark }
   if @has_input_from(mark.step_count) or @has_hold_from(mark.step_count) { fail :in_use }
-  @peak_size = max(@peak_size, @steps.size_from(0))
+  @note_peak_size()
   @serials.rewind(@steps.count(), mark.step_count)
   @steps.truncate(mark.step_count)
   proof before.steps.keeps_earlier_derivatives(@steps)
