@@ -49,6 +49,10 @@ fn Tape.derivatives_along(self, direction: [N], values: [Value<N>]) -> List<N> f
 
 // The folds don't depend on the slopes, so any numbers can stand in for them. Scrambled ones are
 // best, since a wrong link wouldn't show behind slopes that were zero, or that canceled.
+//
+// The twin needs every field that finds a value or has a say in the folds. It does without
+// `collections`, `revisited` and `peak_size`, which only decide whether a mark is stale, when a
+// collection is due, and when memory is given back. It's collected just once, and then thrown away.
 fn Tape.exact_twin<N: Real>(self) -> Tape<Residue> {
   var rng = random.new(0)
   Tape {
