@@ -5,11 +5,9 @@ part proofs/folding
 
 import ./budget { Budget }
 import ./graph { Graph, Neighbor, Node, Side, no_node }
+import ./long_lists { LongLists }
 import ./proofs/linear { Values, congruent }
 import ./scalar { Scalar }
-
-// A list of at most this many neighbors isn't worth copying.
-const short_list = 16
 
 // A stuck node was tested and couldn't be folded, or its test couldn't be paid for. Nothing that
 // the test reads is known to have changed since.
@@ -20,10 +18,7 @@ type Folder<N: Scalar> {
   budget: Budget,
   queue: Queue = Queue {},
   stuck_count: Size = 0,
-  // Copies of the long lists of neighbors that have been searched, since following a list can miss
-  // the cache at each link. The newest link is last, and folded nodes may not have been removed
-  // yet.
-  searched: Map<(Node, Side), List<Node>> = Map(),
+  long_lists: LongLists = LongLists.new(),
   // The unnamed neighbors of the node that's being folded.
   heirs: List<Node> = [],
 }
@@ -215,12 +210,11 @@ fn Folder.fold(edit self, edit graph: Graph<N>, node: Node, edit crossing: Cross
   crossing.bypass(edit graph, node, (so_far, source, user) => {
     invariant has_same_fates(states, @states)
 
-    if edit @searched.get((source, :users)) is some(users) { users.push(user) }
-    if edit @searched.get((user, :sources)) is some(sources) { sources.push(source) }
+    @long_lists.note_new_link(source, user)
     if @stuck_count > 0 { @wake_between(so_far, source, user) }
   })
 
-  for side in Side.all { @searched.swap_remove((node, side)) }
+  @long_lists.note_fold(node)
   @heirs.clear()
   for source in crossing.sources { @add_heir(source.node) }
   for user in crossing.users { @add_heir(user.node) }
@@ -293,50 +287,41 @@ inline fn copy_neighbors<N: Scalar>(
 fn Folder.wake_between(edit self, graph: Graph<N>, source: Node, user: Node) {
   claim has_same_fates(old @states, @states)
 
-  (forward, backward) = (graph.degree(source, :users), graph.degree(user, :sources))
-  (end, side, work) = if forward <= backward {
-    (source, Side.users, forward)
+  // Such a node is in a list at each end, so the shorter one will do.
+  if graph.degree(source, :users) <= graph.degree(user, :sources) {
+    @wake_neighbors(graph, source, :users, between => graph.has_link(between, user))
   } else {
-    (user, Side.sources, backward)
-  }
-
-  if not @budget.approves(end, work) { return }
-  @budget.spend(end, work)
-  for between in @stuck_neighbors(graph, end, side) {
-    is_between = if side == :users {
-      graph.has_link(between, user)
-    } else {
-      graph.has_link(source, between)
-    }
-
-    if is_between { @wake(graph, between) }
+    @wake_neighbors(graph, user, :sources, between => graph.has_link(source, between))
   }
 }
 
-// Returns them in the graph's order.
+// Wakes some of a node's stuck neighbors, if it can pay for the search.
+inline fn Folder.wake_neighbors(
+  edit self,
+  graph: Graph<N>,
+  node: Node,
+  side: Side,
+  should_wake: pure fn(Node) -> Bool,
+) {
+  claim has_same_fates(old @states, @states)
+
+  work = graph.degree(node, side)
+  if not @budget.approves(node, work) { return }
+  @budget.spend(node, work)
+  for neighbor in @stuck_neighbors(graph, node, side) {
+    if should_wake(neighbor) { @wake(graph, neighbor) }
+  }
+}
+
+// Returns them in the graph's order, however long the list is. The order that nodes are woken in
+// decides which is folded first, and so which folds are made, and how floats are rounded.
 fn Folder.stuck_neighbors(edit self, graph: Graph<N>, node: Node, side: Side) -> List<Node> {
-  claim identical(self, Folder { ..old self, searched: @searched })
+  claim identical(self, Folder { ..old self, long_lists: @long_lists })
 
   var stuck = List<Node>()
-  if graph.degree(node, side) <= short_list {
-    for neighbor in graph.neighbors(node, side) {
-      if @states[neighbor.node] == :stuck { stuck.push(neighbor.node) }
-    }
-
-    return stuck
-  }
-
-  edit neighbors = @searched.get_or_insert_by(
-    (node, side),
-    () => graph.neighbors(node, side).map(neighbor => neighbor.node).reversed(),
-  )
-  if neighbors.size > 2 * graph.degree(node, side) {
-    neighbors.retain(neighbor => @states[neighbor] != :folded)
-  }
-
-  for neighbor in reverse neighbors {
+  @long_lists.visit_neighbors(graph, node, side, neighbor => {
     if @states[neighbor] == :stuck { stuck.push(neighbor) }
-  }
+  })
 
   stuck
 }
