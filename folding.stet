@@ -74,14 +74,18 @@ pub fn fold_all<N: Scalar>(
   }
 
   while folder.queue.pop() is some((node, queued_rank)) {
-    invariant has_folded(before, all, first_unnamed, graph, folder.states)
+    invariant has_folded(before, all, first_unnamed, graph, are_gone(folder.states))
+    invariant every other, state in folder.states {
+      state == :named or (other >= first_unnamed and any listed in all { listed == other })
+    }
 
-    spec (so_far, states) = (graph, folder.states)
+    spec (so_far, old_gone) = (graph, are_gone(folder.states))
     if rank(graph, node) > queued_rank {
       folder.enqueue(graph, node)
     } else if pay_for_fold(edit folder.budget, graph, node) {
       folder.fold(edit graph, node, edit crossing)
-      proof folds_one_more(before, all, first_unnamed, so_far, states, node, graph, folder.states)
+      spec gone = are_gone(folder.states)
+      proof folds_one_more(before, all, first_unnamed, so_far, old_gone, node, graph, gone)
     } else {
       folder.states[node] = :stuck
       folder.stuck_count += 1
@@ -114,22 +118,24 @@ pub fn fold_together<N: Scalar>(edit graph: Graph<N>, edit order: List<Node>, fi
     }
   }
 
-  var states = List.filled(graph.node_count(), State.named), crossing = Crossing<N> {}
+  var crossing = Crossing<N> {}
+  spec var gone = graph.positions.map(_ => false)
 
   // Going backward, a node's users are all named when its turn comes, and it has gained no sources.
   // So the work is at most the links times the named nodes that they lead to.
-  for node in reverse order {
+  for at, node in reverse order {
     // The nodes that are left still get what they did, whatever the number of links is by now.
-    invariant has_folded(before, all, first_unnamed, graph, states)
+    invariant has_folded(before, all, first_unnamed, graph, gone)
+    invariant every i, other in order { gone.get(other) == (i >= at and other >= first_unnamed) }
 
     if node < first_unnamed { continue }
-    spec (so_far, old_states) = (graph, states)
+    spec (so_far, old_gone) = (graph, gone)
     crossing.bypass(edit graph, node, (_, _, _) => {})
-    states[node] = :folded
-    proof folds_one_more(before, all, first_unnamed, so_far, old_states, node, graph, states)
+    spec gone = gone.with_item_at(node, true)
+    proof folds_one_more(before, all, first_unnamed, so_far, old_gone, node, graph, gone)
   }
 
-  order.retain(node => states[node] != :folded)
+  order.retain(node => node < first_unnamed)
 }
 
 pub spec fn is_unused<N: Scalar>(graph: Graph<N>, node: Node) -> Bool {

@@ -227,27 +227,28 @@ spec fn has_same_fates(before: [State], after: [State]) -> Bool {
   }
 }
 
-// What's true between two of `fold_all`'s folds.
+spec fn are_gone(states: [State]) -> [Bool] { states.map(state => state == :folded) }
+
+// What's true between two folds. `gone` says of each node whether it has been folded.
 spec fn has_folded<N: Scalar>(
   before: Graph<N>,
   all: [Node],
   first_unnamed: Int,
   graph: Graph<N>,
-  states: [State],
+  gone: [Bool],
 ) -> Bool {
   opaque
 
-  states.size == graph.positions.size
+  gone.size == graph.positions.size
     and graph.positions == before.positions
     and (every node: Node {
-      if states.get(node) is some(state) {
-        (state == :named or (node >= first_unnamed and all.has(node)))
-          and (state != :folded or is_unused(graph, node))
+      if gone.get(node) == true {
+        node >= first_unnamed and all.has(node) and is_unused(graph, node)
       }
     })
     and every values: Values {
       every node: Node {
-        if are_balanced(before, all, first_unnamed, values) and states.get(node) != :folded {
+        if are_balanced(before, all, first_unnamed, values) and gone.get(node) != true {
           congruent(graph.inflow(node, values), before.inflow(node, values))
         }
       }
@@ -259,22 +260,22 @@ proof fn folds_one_more<N: Scalar>(
   all: [Node],
   first_unnamed: Int,
   so_far: Graph<N>,
-  old_states: [State],
+  old_gone: [Bool],
   node: Node,
   graph: Graph<N>,
-  states: [State],
+  gone: [Bool],
 ) {
-  require has_folded(before, all, first_unnamed, so_far, old_states),
-    node < old_states.size,
-    old_states[node] != :folded
+  require has_folded(before, all, first_unnamed, so_far, old_gone),
+    node < old_gone.size,
+    not old_gone[node]
   require node >= first_unnamed, all.has(node)
-  require has_same_fates(old_states.with_item_at(node, :folded), states)
+  require gone == old_gone.with_item_at(node, true)
   require is_folded(so_far, graph, node), graph.positions == so_far.positions
-  claim has_folded(before, all, first_unnamed, graph, states)
+  claim has_folded(before, all, first_unnamed, graph, gone)
 
   prove every values: Values {
     every user: Node {
-      if are_balanced(before, all, first_unnamed, values) and states.get(user) != :folded {
+      if are_balanced(before, all, first_unnamed, values) and gone.get(user) != true {
         congruent(graph.inflow(user, values), before.inflow(user, values))
       }
     }
