@@ -116,8 +116,9 @@ fn fold_singly<N: Scalar>(
     // A link across the cut costs a hash lookup, so it isn't worth leaving out just a few steps.
     if 8 * steps.size_from(cut) >= 7 * steps.size_from(0) { cut = 0 }
     spec (so_far, names) = (steps, named)
-    (traced, is_costly) = trace_and_fold(steps, named, cut, is_limited)
-    has_left_folds = has_left_folds or is_costly
+    pass = trace_and_fold(steps, named, cut, :singly(is_limited))
+    traced = pass.traced
+    has_left_folds = has_left_folds or pass.has_left_folds
     dropped += traced.dropped
     disturbed = first_disturbed(steps, named, cut, first_removed(traced, cut))
     write_back(traced, edit steps, edit named, cut)
@@ -126,7 +127,7 @@ fn fold_singly<N: Scalar>(
     // Each pass goes at least twice as far back as the last, so there are few of them. One that
     // ran out of budget would do so again, so then the next also covers at least twice the size.
     position = disturbed else return Compacted { dropped, cut, has_left_folds }
-    further = max(first_changed - cut, if is_costly { steps.size_from(cut) } else { 0 })
+    further = max(first_changed - cut, if pass.has_left_folds { steps.size_from(cut) } else { 0 })
     cut = max(0, min(Int(position), cut - further))
   }
 }
@@ -142,7 +143,7 @@ fn fold_group<N: Scalar>(edit steps: Steps<N>, edit named: [Position], group: Gr
 
   var staying = named + group.bystanders
   spec old_staying = staying
-  traced = trace_and_fold_together(steps, staying, group.start)
+  Pass { traced, .. } = trace_and_fold(steps, staying, group.start, :together)
 
   // The abandoned steps would go anyway, so their links don't pay for any of the group's.
   links_left = steps.start(group.start) + traced.graph.link_count
@@ -183,23 +184,36 @@ pub spec fn keeps_pair<N: Scalar>(
     and (not N.is_exact() or congruent(after.derivative(of, by), before.derivative(old_of, old_by)))
 }
 
-// Also says whether folds may have been left unmade.
+// Whether unnamed steps are judged one at a time, or are all folded, even if that adds links.
+type Strategy = singly(is_limited: Bool) | together
+
+type Pass<N: Scalar> { traced: Traced<N>, has_left_folds: Bool }
+
+// Works out what would be left of the steps from the cut on, without changing the record.
 fn trace_and_fold<N: Scalar>(
   steps: Steps<N>,
   named: [Position],
   cut: Size,
-  is_limited: Bool,
-) -> (Traced<N>, Bool) {
+  strategy: Strategy,
+) -> Pass<N> {
   require cut <= steps.count()
-  claim is_ready(result.0, named, cut) and result.0.has_derivatives(steps, named)
-  claim every node in result.0.order { result.0.graph.positions[node] < steps.ends.size }
-  claim steps.first_link(cut) + result.0.graph.link_count <= steps.sources.size
-  claim cut + result.0.order.size <= steps.ends.size
+  claim is_ready(result.traced, named, cut) and result.traced.has_derivatives(steps, named)
+  claim every node in result.traced.order { result.traced.graph.positions[node] < steps.ends.size }
+  claim strategy == :together
+    or steps.first_link(cut) + result.traced.graph.link_count <= steps.sources.size
+  claim cut + result.traced.order.size <= steps.ends.size
 
   var traced = trace_back(steps, named, cut)
   spec unfolded = traced
-  has_left_folds =
-    folding.fold_all(edit traced.graph, edit traced.order, traced.named_count, is_limited)
+  has_left_folds = match strategy {
+    :singly(is_limited) =>
+      folding.fold_all(edit traced.graph, edit traced.order, traced.named_count, is_limited)
+    :together => {
+      folding.fold_together(edit traced.graph, edit traced.order, traced.named_count)
+      false
+    }
+  }
+
   prove every by in named {
     every node in traced.order {
       if N.is_exact() { has_inflow(traced.graph, steps, node, by) }
@@ -208,27 +222,7 @@ fn trace_and_fold<N: Scalar>(
     unnamed_are_balanced(unfolded, steps, named, cut, by)
   }
 
-  (traced, has_left_folds)
-}
-
-fn trace_and_fold_together<N: Scalar>(steps: Steps<N>, named: [Position], cut: Size) -> Traced<N> {
-  require cut <= steps.count()
-  claim is_ready(result, named, cut) and result.has_derivatives(steps, named)
-  claim every node in result.order { result.graph.positions[node] < steps.ends.size }
-  claim cut + result.order.size <= steps.ends.size
-
-  var traced = trace_back(steps, named, cut)
-  spec unfolded = traced
-  folding.fold_together(edit traced.graph, edit traced.order, traced.named_count)
-  prove every by in named {
-    every node in traced.order {
-      if N.is_exact() { has_inflow(traced.graph, steps, node, by) }
-    }
-  } by {
-    unnamed_are_balanced(unfolded, steps, named, cut, by)
-  }
-
-  traced
+  Pass { traced, has_left_folds }
 }
 
 // Returns the position of the first step that was dropped or folded, or else the record's size.
