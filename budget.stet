@@ -20,7 +20,8 @@ pub type Budget {
   allowances: List<Int>,
   reserve: Int,
   is_limited: Bool,
-  pub readonly has_refused: Bool = false,
+  // Whether any job was refused, so that a fold may have been left unmade.
+  pub readonly has_left_folds: Bool = false,
 }
   claim every allowance in @allowances { allowance >= 0 }
 
@@ -41,10 +42,10 @@ spec fn Budget.total(self) -> Int { @allowances.sum() + @reserve }
 
 // Says whether a job on a node can be paid for, and remembers if it can't.
 pub fn Budget.approves(edit self, node: Node, work: Int) -> Bool {
-  claim identical(self, Budget { ..old self, has_refused: old @has_refused or not result })
+  claim identical(self, Budget { ..old self, has_left_folds: old @has_left_folds or not result })
 
   if work <= free_work or not @is_limited or work <= @allowances[node] + @reserve { return true }
-  @has_refused = true
+  @has_left_folds = true
   false
 }
 

@@ -13,10 +13,10 @@ test "allowances and the reserve go by the graph's size" {
 
 test "a job is paid for by its node, and then by the reserve, but never by another node" {
   var budget = Budget { allowances: [1000, 500], reserve: 300, is_limited: true }
-  expect budget.approves(0, 1300) and not budget.has_refused
+  expect budget.approves(0, 1300) and not budget.has_left_folds
   budget.spend(0, 1200)
   expect budget.allowances == [0, 500] and budget.reserve == 100
-  expect not budget.approves(0, 101) and budget.has_refused
+  expect not budget.approves(0, 101) and budget.has_left_folds
   expect budget.approves(1, 600) and not budget.approves(1, 601)
 }
 
@@ -27,7 +27,7 @@ test "a small job is free, and so is any job if there's no limit" {
   expect budget.reserve == 0
 
   var unlimited = small_budget(is_limited: false)
-  expect unlimited.approves(0, 1 << 60) and not unlimited.has_refused
+  expect unlimited.approves(0, 1 << 60) and not unlimited.has_left_folds
 }
 
 test "what's left of an allowance is shared among its heirs" {

@@ -83,7 +83,7 @@ fn fold_stretches<N: Scalar>(
 
   group = try stretches(original, old_named, width)
   var steps = copy original, named = copy old_named
-  disturbed = fold_group(edit steps, edit named, group)
+  disturbed = fold_group(edit steps, edit named, group) else first_changed
   compacted = fold_singly(edit steps, edit named, min(first_changed, disturbed), is_limited)
   Rival { steps, named, has_left_folds: compacted.has_left_folds }
 }
@@ -132,11 +132,11 @@ fn fold_singly<N: Scalar>(
   }
 }
 
-// Folds a group of unnamed steps together, and drops the abandoned steps from its first one on. It
-// does nothing if that would add links.
+// Folds a group of unnamed steps together, and drops the abandoned steps from its first one on.
 //
-// Returns the first step that has changed, or may have become abandoned or foldable.
-fn fold_group<N: Scalar>(edit steps: Steps<N>, edit named: [Position], group: Group) -> Size {
+// Returns the first step that has changed, or may have become abandoned or foldable. If the fold
+// would add links, it does nothing and returns none.
+fn fold_group<N: Scalar>(edit steps: Steps<N>, edit named: [Position], group: Group) -> Size? {
   proved require every position in named { position < steps.ends.size }
   claim keeps_names(old steps, old named, steps, named)
   claim steps.sources.size <= old steps.sources.size and steps.ends.size <= old steps.ends.size
@@ -147,7 +147,7 @@ fn fold_group<N: Scalar>(edit steps: Steps<N>, edit named: [Position], group: Gr
 
   // The abandoned steps would go anyway, so their links don't pay for any of the group's.
   links_left = steps.start(group.start) + traced.graph.link_count
-  if links_left > steps.link_count() - traced.dropped_links { return steps.count() }
+  if links_left > steps.link_count() - traced.dropped_links { return none }
   disturbed = first_disturbed(steps, named, group.start, group.start)
   write_back(traced, edit steps, edit staying, group.start)
   proof compaction_keeps_names(traced, group.start, old steps, old_staying, steps, staying)

@@ -35,6 +35,6 @@ test "a group is folded on a tie, and left if it would add links" {
 
 test "an abandoned step's links don't make up for those that a group would add" {
   var steps = layers([3, 1, 3, 10]), named: List<Position> = [0, 1, 2, 4, 5, 6]
-  _ = fold_group(edit steps, edit named, Group { start: 3, bystanders: [] })
+  expect fold_group(edit steps, edit named, Group { start: 3, bystanders: [] }) is none
   expect steps == layers([3, 1, 3, 10])
 }

@@ -93,7 +93,7 @@ pub fn fold_all<N: Scalar>(
   }
 
   order.retain(node => folder.states[node] != :folded)
-  folder.budget.has_refused
+  folder.budget.has_left_folds
 }
 
 // Folds every node from `first_unnamed` on, whatever that does to the number of links, and removes
