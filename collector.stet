@@ -39,16 +39,27 @@ pub fn compact<N: Scalar>(
   claim width != 0
     or steps.sources.size == links_left_singly(old steps, old named, first_changed, is_limited)
 
+  if width == 0 {
+    fold_singly(edit steps, edit named, first_changed, is_limited)
+  } else {
+    fold_with_groups(edit steps, edit named, first_changed, is_limited, width)
+  }
+}
+
+fn fold_with_groups<N: Scalar>(
+  edit steps: Steps<N>,
+  edit named: [Position],
+  first_changed: Size,
+  is_limited: Bool,
+  width: Int,
+) -> Compacted {
+  proved require every position in named { position < steps.ends.size }
+  claim keeps_names(old steps, old named, steps, named)
+
   // Single folds blur the narrow places between a loop's rounds, so its stretches have to be folded
   // before them. That's done on a copy, which is only kept if it ends up with fewer links.
-  rival = if width == 0 {
-    none
-  } else {
-    fold_stretches(steps, named, first_changed, is_limited, width)
-  }
-
+  rival = fold_stretches(steps, named, first_changed, is_limited, width)
   var compacted = fold_singly(edit steps, edit named, first_changed, is_limited)
-  if width == 0 { return compacted }
   if take rival is some(better) and better.steps.link_count() < steps.link_count() {
     named.copy_from(better.named)
     compacted.has_left_folds = better.has_left_folds
