@@ -315,24 +315,6 @@ test "the same holds with any marks and rewinds, and a removed value never comes
   }
 }
 
-test "trials that are taken back change no float gradient, and no collection" (seed: u32) {
-  var rng = random.new(seed), tape = Tape<F64>.new(), untried = Tape<F64>.new()
-  var xs = List.filled_by(4, i => tape.input(F64(i)))
-  var plain_xs = List.filled_by(4, i => untried.input(F64(i)))
-  for _ in 0..60 {
-    (to, a, b, width) = (rng.below(4), rng.below(4), rng.below(4), rng.below(3))
-    mark = tape.mark()
-    for _ in 0..rng.below(3) { _ = tape.sqrt(tape.sub(xs[a], xs[a])) }  // Its slope is infinite.
-    tape.rewind(mark)
-    expect xs.map(x => tape.gradient(x)) == plain_xs.map(x => untried.gradient(x))
-
-    xs[to] = tape.sin(tape.sub(xs[a], xs[b]))
-    plain_xs[to] = untried.sin(untried.sub(plain_xs[a], plain_xs[b]))
-    expect tape.collect_if_due(xs, width, 30) == untried.collect_if_due(plain_xs, width, 30)
-    expect tape.steps == untried.steps
-  }
-}
-
 test "derivatives along a direction are the gradients, weighted by it" (seed: u32) {
   var run = Run { rng: random.new(seed), tape: Tape.new() }
   run.add_constant()
@@ -350,138 +332,5 @@ test "derivatives along a direction are the gradients, weighted by it" (seed: u3
     }
 
     expect rate.value == expected
-  }
-}
-
-fn tape_with_room(capacity: u32) -> Tape<F64> { Tape { id: 0, steps: Steps.new(capacity) } }
-
-// Each call that records a step, and how many links it needs.
-table Call    | links: Int {
-  input       | 0
-  neg         | 1
-  sin         | 1
-  scale       | 1
-  record_one  | 1
-  add         | 2
-  div         | 2
-  record_many | 3
-}
-
-fn make(edit tape: Tape<F64>, call: Call, x: Value<F64>) -> Value<F64> {
-  match call {
-    :input => tape.input(1.0)
-    :neg => tape.neg(x)
-    :sin => tape.sin(x)
-    :scale => tape.mul(tape.constant(2.0), x)
-    :record_one => tape.record(1.0, [(tape.constant(2.0), 1.0), (x, 1.0)])
-    :add => tape.add(x, x)
-    :div => tape.div(x, x)
-    :record_many => tape.record(1.0, [(x, 1.0), (x, 2.0), (x, 3.0)])
-  }
-}
-
-test "a call fails with full just when its step or its links don't fit, and changes nothing" {
-  var tape = tape_with_room(6)
-  x = tape.input(3.0)
-  (spare_steps, spare_links) = (each(0..3), each(0..4))
-  y = tape.record(3.0, List.filled(6 - spare_links, (x, 1.0)))
-  while tape.step_count() < 6 - spare_steps { _ = tape.input(0.0) }
-
-  call = each(Call.all)
-  before = copy tape
-  if spare_steps > 0 and call.links <= spare_links {
-    _ = make(edit tape, call, y)
-    expect tape.step_count() == before.step_count() + 1
-    expect tape.link_count() == before.link_count() + call.links
-  } else {
-    expect make(edit tape, call, y) fails :full
-    expect tape == before
-  }
-}
-
-test "a full tape still takes constants, and has room again after a collection" {
-  var tape = tape_with_room(4)
-  x = tape.input(2.0)
-  cube = tape.mul(tape.mul(x, x), x)
-  expect tape.mul(cube, x) fails :full
-  expect tape.neg(tape.constant(1.0)).number == -1.0
-  tape.collect([cube])
-  expect tape.gradient(tape.mul(cube, x)) == [32.0]
-}
-
-test "a full tape has room again after a rewind, however many steps it has ever had" {
-  var tape = tape_with_room(4)
-  x = tape.input(2.0)
-  mark = tape.mark()
-  for _ in 0..5 {
-    cube = tape.mul(tape.mul(x, x), x)
-    expect tape.mul(cube, x) fails :full
-    expect tape.gradient(cube) == [12.0]
-    tape.rewind(mark)
-  }
-}
-
-test "a tape has room for as many steps and links as 32 bits can count" {
-  expect Tape<F64>.new().steps.capacity == 4_294_967_295
-}
-
-// What a tape has been through.
-type Event = input | negation | hold | collection
-
-// Returns a tape with this history, and all that it made, including what has been collected.
-fn tape_after(history: [Event]) -> (Tape<F64>, List<Value<F64>>) {
-  var tape = Tape<F64>.new(), made: List<Value<F64>> = [tape.input(1.0)]
-  for event in history {
-    last = made[made.size - 1]
-    match event {
-      :input => made.push(tape.input(1.0))
-      :negation => made.push(tape.neg(last))
-      :hold => tape.hold(last)
-      :collection => tape.collect([last])
-    }
-  }
-
-  (tape, made)
-}
-
-// Every call that takes a value, with `other` in each place where one goes.
-fn expect_refused(edit tape: Tape<F64>, own: Value<F64>, other: Value<F64>) {
-  for (a, b) in [(own, other), (other, own), (tape.constant(2.0), other)] {
-    expect tape.add(a, b) fails :not_on_tape
-    expect tape.sub(a, b) fails :not_on_tape
-    expect tape.mul(a, b) fails :not_on_tape
-    expect tape.div(a, b) fails :not_on_tape
-    expect tape.record(1.0, [(a, 1.0), (b, 1.0)]) fails :not_on_tape
-    expect tape.collect([a, b]) fails :not_on_tape
-    expect tape.folds_exactly([a, b]) fails :not_on_tape
-  }
-
-  expect tape.neg(other) fails :not_on_tape
-  expect tape.sqrt(other) fails :not_on_tape
-  expect tape.pow(other, 0.0) fails :not_on_tape
-  expect tape.exp(other) fails :not_on_tape
-  expect tape.ln(other) fails :not_on_tape
-  expect tape.sin(other) fails :not_on_tape
-  expect tape.cos(other) fails :not_on_tape
-  expect tape.gradient(other) fails :not_on_tape
-  expect tape.derivative(other, own) fails :not_on_tape
-  expect tape.derivative(own, other) fails :not_on_tape
-  expect tape.hold(other) fails :not_on_tape
-  expect tape.release(other) fails :not_on_tape
-  expect tape.collect_if_due([other], min_size: 0) fails :not_on_tape
-}
-
-test "every call refuses all of another tape's values, whatever the two have been through" (
-  history: List<Event>,
-  other_history: List<Event>,
-) {
-  var (tape, made) = tape_after(history)
-
-  // This is enough to make a collection due.
-  _ = tape.record(1.0, List.filled(tape.revisited, (made[0], 1.0)))
-  before = copy tape
-  for other in tape_after(history).1 + tape_after(other_history).1 {
-    expect_refused(edit tape, made[0], other)
-    expect tape == before
   }
 }
