@@ -1,4 +1,5 @@
 // Runs random calculations on an exact tape, and beside it in forward mode, which needs no tape.
+// After each collection, a slow model of folding also checks that nothing is left to remove.
 
 import random
 
@@ -178,27 +179,13 @@ fn expect_narrow_parts_folded(tape: Tape<Residue>, named: [Position], width: Int
 }
 
 fn expect_compact(steps: Steps<Residue>, named: [Position]) {
-  var links = Set<(Int, Int)>()
-  for user in 0..steps.count() {
-    for link in steps.start(user)..steps.ends[user] {
-      expect steps.sources[link] < user
-      links.add((steps.sources[link], user))
-    }
-  }
-
-  expect links.size == steps.link_count()  // None are parallel.
-  for step in 0..steps.count() {
-    if named.has(Position(step)) { continue }
-    sources = links.filter_map(link => if link.1 == step { link.0 } else { none })
-    users = links.filter_map(link => if link.0 == step { link.1 } else { none })
-    expect not users.is_empty()  // It isn't abandoned.
-
-    var if_folded = links.filter(link => link.0 != step and link.1 != step)
-    for source in sources {
-      for user in users { if_folded.add((source, user)) }
-    }
-
-    expect if_folded.size > links.size
+  links = links_of(steps)
+  expect links.all(link => link.0 < link.1)  // They're in dependency order.
+  expect links.size == steps.link_count()    // None are parallel.
+  for step in Position(0)..Position(steps.count()) {
+    if named.has(step) { continue }
+    expect links.any(link => link.0 == step)  // It isn't abandoned.
+    expect links_after_folding(links, step).size > links.size
   }
 }
 
@@ -222,7 +209,7 @@ test "gradients agree with forward mode, before and after each collection" (seed
   }
 }
 
-test "the same holds of frequent collections, on a tape that mostly can't be folded" (seed: u32) {
+test "gradients survive frequent collections of a tape that mostly can't be folded" (seed: u32) {
   var run = Run { rng: random.new(seed), tape: Tape.new() }
   window = 4 + run.rng.below(4)
   for _ in 0..4 { run.add_input() }
@@ -239,7 +226,7 @@ test "the same holds of frequent collections, on a tape that mostly can't be fol
   }
 }
 
-test "the same holds with any widths, which fold the parts that they cover" (seed: u32) {
+test "gradients survive any widths, which fold the parts that they cover" (seed: u32) {
   var run = Run { rng: random.new(seed), tape: Tape.new() }
   window = 3 + run.rng.below(5)
   for _ in 0..3 { run.add_input() }
@@ -286,7 +273,7 @@ fn Run.rewind(edit self, to: Marked) -> List<Known> {
   @known.split_off(to.known)
 }
 
-test "the same holds with any marks and rewinds, and a removed value never comes back" (seed: u32) {
+test "gradients survive any rewinds, and a removed value never comes back" (seed: u32) {
   var run = Run { rng: random.new(seed), tape: Tape.new() }
   var marks = List<Marked>(), removed = List<Known>()
   for _ in 0..2 { run.add_input() }
