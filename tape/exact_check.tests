@@ -1,5 +1,7 @@
 // The exact twin has to be folded just as the floats are, and the check has to notice a wrong link.
 
+import /test/support/shapes { filter_round }
+
 test "floats are folded just as their exact twin is, and keep their gradients" (seed: u32) {
   var rng = random.new(seed), tape = Tape<F64>.new(), uncollected = Tape<F64>.new()
   var xs = List.filled_by(4, i => tape.input(F64(i)))
@@ -28,10 +30,9 @@ test "floats are folded just as their exact twin is, and keep their gradients" (
 }
 
 test "floats leave the same folds unmade as their exact twin, and then make the same ones" {
-  var tape = Tape<F64>.new(), xs = List.filled(3, tape.constant(0.0))
+  var tape = Tape<F64>.new(), xs = [tape.constant(0.0); 3]
   for _ in 0..180 {
-    operands = xs.map(x => (x, 0.25)) + [(tape.input(1.0), 1.0)]
-    xs = [xs[1], xs[2], tape.record(1.0, operands)]
+    xs = filter_round(edit tape, xs, tape.input(1.0), [0.25, 0.25, 0.25, 1.0])
   }
 
   for leaves_folds in [true, false] {

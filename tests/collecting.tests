@@ -1,5 +1,7 @@
 import tapes { Collection, Tape, Value }
 
+import /test/support/shapes { filter_round, new_inputs, total_size, weighted_sum_by }
+
 test "abandoned steps are dropped, and a chain is folded into one link" {
   var tape = Tape<F64>.new()
   x = tape.input(3.0)
@@ -71,7 +73,7 @@ test "a long iteration never gets min_size past its compact form" {
   for _ in 0..1000 {
     x = tape.add(x, step)
     tape.collect_if_due([x], min_size: 50)
-    expect tape.step_count() + tape.link_count() < 5 + 50  // That has three steps and two links.
+    expect total_size(tape) < 5 + 50  // That has three steps and two links.
   }
 
   expect tape.gradient(x) == [1.0, 1000.0]
@@ -108,14 +110,14 @@ test "a loop goes through no more entries than it records, and its tape fits its
   min_size: u8,
 ) {
   var tape = Tape<F64>.new(), keep = list_of(edit tape, entries) + [tape.input(1.0)]
-  var recorded = tape.step_count() + tape.link_count(), gone_through = 0
+  var recorded = total_size(tape), gone_through = 0
   limit = recorded + 2 + max(Int(min_size), 3 * keep.size + 3)
   for _ in 0..300 {
     keep[entries.size] = tape.neg(keep[entries.size])
     recorded += 2
     if tape.collect_if_due(keep, min_size: min_size) is not none { gone_through += keep.size }
     expect gone_through <= recorded
-    expect tape.step_count() + tape.link_count() <= limit
+    expect total_size(tape) <= limit
   }
 }
 
@@ -167,14 +169,14 @@ test "trials that were taken back don't bring a collection forward, even with a 
 }
 
 // Each of three values depends on all three of the last round's, so folding one would add links.
-fn mix(edit tape: Tape<F64>, xs: [Value<F64>]) -> List<Value<F64>> {
-  List.filled_by(3, _ => tape.record(1.0, [(xs[0], 0.5), (xs[1], 0.25), (xs[2], 0.25)]))
+fn coupled_round(edit tape: Tape<F64>, xs: [Value<F64>]) -> List<Value<F64>> {
+  List.filled_by(3, _ => weighted_sum_by(edit tape, xs, i => [0.5, 0.25, 0.25][i]))
 }
 
 test "steps that earlier collections couldn't fold go once they can" {
-  var tape = Tape<F64>.new(), xs = List.filled_by(3, _ => tape.input(1.0))
+  var tape = Tape<F64>.new(), xs = new_inputs(edit tape, 3)
   for _ in 0..40 {
-    xs = mix(edit tape, xs)
+    xs = coupled_round(edit tape, xs)
     expect tape.collect(xs).folded == 0
   }
 
@@ -184,9 +186,9 @@ test "steps that earlier collections couldn't fold go once they can" {
 }
 
 test "steps that earlier collections kept are dropped once they're abandoned" {
-  var tape = Tape<F64>.new(), xs = List.filled_by(3, _ => tape.input(1.0))
+  var tape = Tape<F64>.new(), xs = new_inputs(edit tape, 3)
   for _ in 0..40 {
-    xs = mix(edit tape, xs)
+    xs = coupled_round(edit tape, xs)
     tape.collect(xs)
   }
 
@@ -194,11 +196,10 @@ test "steps that earlier collections kept are dropped once they're abandoned" {
 }
 
 test "each fold of a recurrence makes the next possible, until a round whose values are held" {
-  var tape = Tape<F64>.new(), xs = List.filled(3, tape.constant(0.0))
+  var tape = Tape<F64>.new(), xs = [tape.constant(0.0); 3]
   is_held = each(false, true)
   for round in 1..=100 {
-    operands = xs.map(x => (x, 0.25)) + [(tape.input(1.0), 1.0)]
-    xs = [xs[1], xs[2], tape.record(1.0, operands)]
+    xs = filter_round(edit tape, xs, tape.input(1.0), [0.25, 0.25, 0.25, 1.0])
     if is_held and round == 10 {
       for x in xs { tape.hold(x) }
     }

@@ -2,38 +2,26 @@
 
 import tapes { Residue, Tape, Value }
 
+import /test/support/shapes { filter_round, new_inputs, total_size, weighted_sum }
+
 type Number = Value<Residue>
-
-fn mix(edit tape: Tape<Residue>, operands: [Number]) -> Number {
-  tape.record(Residue(1), List.filled_by(operands.size, i => (operands[i], Residue(i + 2))))
-}
-
-fn inputs(edit tape: Tape<Residue>, count: Int) -> List<Number> {
-  List.filled_by(count, _ => tape.input(Residue(1)))
-}
-
-fn size_of(tape: Tape<Residue>) -> Int { tape.step_count() + tape.link_count() }
 
 // A three-term recurrence that takes its inputs in turn. It returns its last three values.
 fn filter(edit tape: Tape<Residue>, rounds: Int, input_count: Int) -> List<Number> {
-  terms = inputs(edit tape, input_count)
-  var last = List.filled(3, tape.constant(Residue(0)))
+  terms = new_inputs(edit tape, input_count)
+  weights = [Residue(2), Residue(3), Residue(4), Residue(5)]
+  var last = [tape.constant(Residue(0)); 3]
   for round in 0..rounds {
-    last = [
-      last[1],
-      last[2],
-      mix(edit tape, [last[0], last[1], last[2], terms[round % terms.size]]),
-    ]
+    last = filter_round(edit tape, last, terms[round % terms.size], weights)
   }
 
-  last
+  copy last[..]
 }
 
 test "a filter of 100 rounds is folded all the way" {
   var tape = Tape<F64>.new(), last = [tape.constant(0.0); 3]
   for _ in 0..100 {
-    operands = [(last[0], 0.25), (last[1], 0.25), (last[2], 0.5), (tape.input(1.0), 1.0)]
-    last = [last[1], last[2], tape.record(1.0, operands)]
+    last = filter_round(edit tape, last, tape.input(1.0), [0.25, 0.25, 0.5, 1.0])
     expect tape.collect_if_due(last) is none
   }
 
@@ -45,7 +33,7 @@ test "a collection that begins with 1,000 steps and links makes every fold, and 
   var tape = Tape<Residue>.new()
   last = filter(edit tape, 167, 167)
   size = each(1000, 1001)
-  _ = inputs(edit tape, size - size_of(tape))
+  _ = new_inputs(edit tape, size - total_size(tape))
   expect (tape.collect(last).folded == 164) == (size == 1000)
 }
 
@@ -55,7 +43,7 @@ test "the folds that were left are made once the tape is small, though nothing n
   for value in last { tape.hold(value) }
   gradient = tape.gradient(last[2])
   first = tape.collect().folded
-  expect first < 177 and size_of(tape) <= 1000
+  expect first < 177 and total_size(tape) <= 1000
 
   // A collection that leaves no fold of its own mustn't hide the ones that were left earlier.
   if each(false, true) {
@@ -69,8 +57,12 @@ test "the folds that were left are made once the tape is small, though nothing n
 
 test "where folds are left, abandoned steps are still dropped and parallel links merged" {
   var tape = Tape<Residue>.new(), last = List.filled(3, tape.constant(Residue(0)))
-  for input in inputs(edit tape, 1000) {
-    last = [last[1], last[2], mix(edit tape, [last[0], last[1], last[2], input, last[0], input])]
+  for input in new_inputs(edit tape, 1000) {
+    last = [
+      last[1],
+      last[2],
+      weighted_sum(edit tape, [last[0], last[1], last[2], input, last[0], input]),
+    ]
     _ = tape.mul(last[2], input)
   }
 
@@ -91,30 +83,30 @@ fn cheap_part(edit tape: Tape<Residue>, part: CheapPart) -> List<Number> {
     :short_filter => filter(edit tape, 60, 60)
     :filter_of_30_inputs => filter(edit tape, 300, 30)
     :wide_step => {
-      terms = inputs(edit tape, 2000)
-      sum = mix(edit tape, terms)
-      [tape.neg(sum), mix(edit tape, terms + [sum])]
+      terms = new_inputs(edit tape, 2000)
+      sum = weighted_sum(edit tape, terms)
+      [tape.neg(sum), weighted_sum(edit tape, terms + [sum])]
     }
     :running_total => {
       // `total` starts with few links, but has one from each input by the time that it's folded.
       var sum = tape.constant(Residue(0)), area = sum
-      for input in inputs(edit tape, 2000) {
+      for input in new_inputs(edit tape, 2000) {
         sum = tape.add(sum, input)
         area = tape.add(area, sum)
       }
 
-      extras = inputs(edit tape, 4)
-      total = mix(edit tape, extras + [sum])
-      [tape.neg(total), mix(edit tape, extras + [area, total])]
+      extras = new_inputs(edit tape, 4)
+      total = weighted_sum(edit tape, extras + [sum])
+      [tape.neg(total), weighted_sum(edit tape, extras + [area, total])]
     }
     :between_hubs => {
       // `stuck` may only be folded after `helper`, and the steps on both sides have many links.
-      (shared, others) = (inputs(edit tape, 3), inputs(edit tape, 100))
-      (helper, stuck) = (mix(edit tape, shared[..2]), mix(edit tape, shared))
+      (shared, others) = (new_inputs(edit tape, 3), new_inputs(edit tape, 100))
+      (helper, stuck) = (weighted_sum(edit tape, shared[..2]), weighted_sum(edit tape, shared))
       operands = others + [helper, stuck]
-      List.filled_by(3, _ => mix(edit tape, operands))
-        + [mix(edit tape, [shared[0], shared[1], helper])]
-        + List.filled_by(100, _ => mix(edit tape, shared))
+      List.filled_by(3, _ => weighted_sum(edit tape, operands))
+        + [weighted_sum(edit tape, [shared[0], shared[1], helper])]
+        + List.filled_by(100, _ => weighted_sum(edit tape, shared))
     }
   }
 }

@@ -1,5 +1,7 @@
 import tapes { Residue, Tape, Value }
 
+import /test/support/shapes { total_size }
+
 test "another tape's input and step are refused, and leave this tape as it was" {
   var a = Tape<F64>.new(), b = Tape<F64>.new()
   x = a.input(3.0)
@@ -98,7 +100,7 @@ test "every call refuses all of another tape's values, whatever the two have bee
 
   // After one collection, doubling the tape is enough to make the next due.
   if history.has(:collection) {
-    _ = tape.record(1.0, List.filled(tape.step_count() + tape.link_count(), (made[0], 1.0)))
+    _ = tape.record(1.0, List.filled(total_size(tape), (made[0], 1.0)))
   }
 
   before = copy tape

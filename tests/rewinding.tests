@@ -1,6 +1,6 @@
 import tapes { Collection, Residue, Tape }
 
-fn size_of(tape: Tape<F64>) -> (Int, Int) { (tape.step_count(), tape.link_count()) }
+import /test/support/shapes { steps_and_links }
 
 test "a rewind removes a trial, whose values aren't mistaken for the steps in their places" {
   var tape = Tape<F64>.new()
@@ -9,13 +9,13 @@ test "a rewind removes a trial, whose values aren't mistaken for the steps in th
   mark = tape.mark()
   z = tape.mul(y, x)
   w = tape.add(z, y)
-  expect size_of(tape) == (4, 6)
+  expect steps_and_links(tape) == (4, 6)
   tape.rewind(mark)
-  expect size_of(tape) == (2, 2) and tape.gradient(y) == [6.0]
+  expect steps_and_links(tape) == (2, 2) and tape.gradient(y) == [6.0]
 
   u = tape.add(y, x)
   v = tape.neg(u)
-  expect size_of(tape) == (4, 5)
+  expect steps_and_links(tape) == (4, 5)
   expect tape.gradient(u) == [7.0] and tape.gradient(v) == [-7.0]
   expect tape.gradient(z) fails :not_on_tape
   expect tape.add(w, x) fails :not_on_tape
@@ -25,7 +25,7 @@ test "a rewind removes a trial, whose values aren't mistaken for the steps in th
   expect tape.folds_exactly([z]) fails :not_on_tape
   for _ in 0..2 {
     tape.rewind(mark)
-    expect size_of(tape) == (2, 2)
+    expect steps_and_links(tape) == (2, 2)
   }
 }
 
@@ -44,9 +44,9 @@ test "marks nest, and one goes stale when a step from before it is removed" {
 
   _ = tape.neg(tape.neg(tape.neg(x)))
   expect tape.rewind(second) fails :stale_mark
-  expect size_of(tape) == (4, 3)
+  expect steps_and_links(tape) == (4, 3)
   tape.rewind(first)
-  expect size_of(tape) == (1, 0)
+  expect steps_and_links(tape) == (1, 0)
 }
 
 test "a rewind to an older mark at the same place leaves a newer one usable" {
@@ -59,7 +59,7 @@ test "a rewind to an older mark at the same place leaves a newer one usable" {
   for mark in [older, newer, older] {
     _ = tape.neg(x)
     tape.rewind(mark)
-    expect size_of(tape) == (1, 0)
+    expect steps_and_links(tape) == (1, 0)
   }
 }
 
@@ -76,13 +76,13 @@ test "only a collection that runs makes a mark stale, and another tape refuses t
   expect tape.collect([other_x]) fails :not_on_tape
   expect tape.folds_exactly([y])
   tape.rewind(mark)
-  expect size_of(tape) == (2, 2)
+  expect steps_and_links(tape) == (2, 2)
   expect other.rewind(mark) fails :stale_mark
 
   tape.collect([y])
   _ = tape.neg(y)
   expect tape.rewind(mark) fails :stale_mark
-  expect size_of(tape) == (3, 2)
+  expect steps_and_links(tape) == (3, 2)
 }
 
 test "an empty tape can be rewound, until a collection that removes nothing" {
@@ -145,7 +145,7 @@ test "a rewind removes a held value only once it's released, however many others
   }
 
   tape.rewind(mark)
-  expect size_of(tape) == (1 + earlier, earlier)
+  expect steps_and_links(tape) == (1 + earlier, earlier)
 }
 
 test "a rewind doesn't undo a hold or a release of an earlier value" {

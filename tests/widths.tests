@@ -2,23 +2,15 @@
 
 import tapes { Collection, Residue, Tape, Value }
 
+import /test/support/shapes { new_inputs, steps_and_links, weighted_sum_by }
+
 type Number = Value<Residue>
-
-fn size_of(tape: Tape<Residue>) -> (Int, Int) { (tape.step_count(), tape.link_count()) }
-
-fn inputs(edit tape: Tape<Residue>, count: Int) -> List<Number> {
-  List.filled_by(count, _ => tape.input(Residue(1)))
-}
-
-fn weigh(edit tape: Tape<Residue>, operands: [Number], weight: fn(Int) -> Int) -> Number {
-  tape.record(Residue(1), List.filled_by(operands.size, i => (operands[i], Residue(weight(i)))))
-}
 
 // In each round, every value depends on all of the last round's.
 fn couple(edit tape: Tape<Residue>, start: [Number], rounds: Int) -> List<Number> {
   var xs = copy start
   for _ in 0..rounds {
-    xs = List.filled_by(xs.size, k => weigh(edit tape, xs, i => 1 + i * k))
+    xs = List.filled_by(xs.size, k => weighted_sum_by(edit tape, xs, i => Residue(1 + i * k)))
   }
 
   xs
@@ -26,9 +18,12 @@ fn couple(edit tape: Tape<Residue>, start: [Number], rounds: Int) -> List<Number
 
 // Four results that depend on the inputs through two steps.
 fn bottleneck(edit tape: Tape<Residue>, input_count: Int) -> List<Number> {
-  xs = inputs(edit tape, input_count)
-  middle = [weigh(edit tape, xs, _ => 1), weigh(edit tape, xs, i => i + 1)]
-  List.filled_by(4, k => weigh(edit tape, middle, i => [1, k + 1][i]))
+  xs = new_inputs(edit tape, input_count)
+  middle = [
+    weighted_sum_by(edit tape, xs, _ => Residue(1)),
+    weighted_sum_by(edit tape, xs, i => Residue(i + 1)),
+  ]
+  List.filled_by(4, k => weighted_sum_by(edit tape, middle, i => Residue([1, k + 1][i])))
 }
 
 test "a group is folded on a tie, if the width covers its part" {
@@ -36,7 +31,7 @@ test "a group is folded on a tie, if the width covers its part" {
   kept = bottleneck(edit tape, 4)
   width = each(0, 4, Int.max_value())
   tape.collect(kept, width)
-  expect size_of(tape) == if width == 0 { (10, 16) } else { (8, 16) }
+  expect steps_and_links(tape) == if width == 0 { (10, 16) } else { (8, 16) }
   expect tape.gradient(kept[3]) == [5, 9, 13, 17].map(n => Residue(n))
 }
 
@@ -45,7 +40,7 @@ test "a value counts once toward the width, and inputs and constants don't count
   kept = bottleneck(edit tape, 4)
   tape.hold(kept[0])
   tape.collect(kept + kept + [tape.input(Residue(1)), tape.constant(Residue(1))], width: 4)
-  expect size_of(tape) == (9, 16)
+  expect steps_and_links(tape) == (9, 16)
 }
 
 test "a group that would add links is left, whatever another part saves" {
@@ -53,16 +48,16 @@ test "a group that would add links is left, whatever another part saves" {
   kept = bottleneck(edit tape, 5)
   width = each(0, 1, 3, 4, 5, 1_000_000_000)
   tape.collect(kept, width)
-  expect size_of(tape) == (11, 18)
+  expect steps_and_links(tape) == (11, 18)
 
-  tape.collect(kept + couple(edit tape, inputs(edit tape, 3), 20), max(width, 3))
-  expect size_of(tape) == (11 + 6, 18 + 9)
+  tape.collect(kept + couple(edit tape, new_inputs(edit tape, 3), 20), max(width, 3))
+  expect steps_and_links(tape) == (11 + 6, 18 + 9)
 }
 
 test "a part that would gain just one link is left, and doesn't stop another from being folded" {
   var tape = Tape<F64>.new(), kept = List<Value<F64>>()
   for (input_count, result_count) in [(7, 3), (4, 4)] {
-    var layer = List.filled_by(input_count, _ => tape.input(1.0))
+    var layer = new_inputs(edit tape, input_count)
     for size in [2, result_count] {
       sum = layer.sum(value => value.number)
       layer = List.filled_by(size, _ => tape.record(sum, layer.map(value => (value, 1.0))))
@@ -72,13 +67,13 @@ test "a part that would gain just one link is left, and doesn't stop another fro
   }
 
   expect tape.collect(kept, width: 4) == Collection { dropped: 0, folded: 2, links_removed: 0 }
-  expect tape.step_count() == 20 and tape.link_count() == 36
+  expect steps_and_links(tape) == (20, 36)
   expect tape.gradient(kept[0]) == List.filled(7, 2.0) + List.filled(4, 0.0)
 }
 
 test "a width doesn't spend the links that single folds would save" {
   var tape = Tape<Residue>.new(), sum = tape.input(Residue(1))
-  for input in inputs(edit tape, 49) { sum = tape.add(sum, input) }
+  for input in new_inputs(edit tape, 49) { sum = tape.add(sum, input) }
   for _ in 0..100 { sum = tape.neg(sum) }
   kept = [2, 3, 4].map(n => tape.mul(tape.constant(Residue(n)), sum))
   expect tape.link_count() == 201
@@ -88,14 +83,14 @@ test "a width doesn't spend the links that single folds would save" {
 
 test "a width folds what earlier collections left, though nothing has changed since" {
   var tape = Tape<Residue>.new()
-  kept = couple(edit tape, inputs(edit tape, 4), 100)
+  kept = couple(edit tape, new_inputs(edit tape, 4), 100)
   expect tape.collect(kept, each(0, 1)).folded == 0
   expect tape.collect(kept, width: 4) == Collection { dropped: 0, folded: 396, links_removed: 1584 }
 }
 
 test "a part is folded once it's no longer joined to a wide one" {
   var tape = Tape<Residue>.new()
-  shared = inputs(edit tape, 20)
+  shared = new_inputs(edit tape, 20)
   kept = couple(edit tape, shared[..3], 50) + couple(edit tape, shared, 3)
   tape.collect(kept + [tape.add(kept[0], kept[3])])
   expect tape.collect(kept, width: 3) == Collection { dropped: 1, folded: 147, links_removed: 443 }
@@ -103,31 +98,34 @@ test "a part is folded once it's no longer joined to a wide one" {
 
 test "with a width, a collected value is refused, and the call changes nothing" {
   var tape = Tape<Residue>.new()
-  gone = couple(edit tape, inputs(edit tape, 3), 5)
+  gone = couple(edit tape, new_inputs(edit tape, 3), 5)
   kept = couple(edit tape, gone, 5)
   tape.collect(kept, width: 3)
   later = couple(edit tape, kept, 5)
   expect tape.gradient(gone[0]) fails :not_on_tape
   expect tape.collect(later + gone, width: 3) fails :not_on_tape
   expect tape.collect_if_due(later + gone, width: 3, min_size: 0) fails :not_on_tape
-  expect size_of(tape) == (21, 54)
+  expect steps_and_links(tape) == (21, 54)
 }
 
 test "a tape with nothing calculated can be collected with a width" {
   var tape = Tape<Residue>.new()
-  kept = inputs(edit tape, each(0, 2))
+  kept = new_inputs(edit tape, each(0, 2))
   expect tape.collect(kept, width: 3) == Collection { dropped: 0, folded: 0, links_removed: 0 }
 }
 
 test "a group leaves a link wherever it had a path, even if the slopes are zero" {
-  var tape = Tape<Residue>.new(), xs = inputs(edit tape, 3)
-  for _ in 0..5 { xs = List.filled_by(3, _ => weigh(edit tape, xs, _ => 0)) }
+  var tape = Tape<Residue>.new(), xs = new_inputs(edit tape, 3)
+  for _ in 0..5 {
+    xs = List.filled_by(3, _ => weighted_sum_by(edit tape, xs, _ => Residue(0)))
+  }
+
   tape.collect(xs, width: 3)
-  expect size_of(tape) == (6, 9)
+  expect steps_and_links(tape) == (6, 9)
 }
 
 test "an infinite or NaN slope in a group only reaches the derivatives with a path through it" {
-  var tape = Tape<F64>.new(), xs = List.filled_by(3, _ => tape.input(1.0))
+  var tape = Tape<F64>.new(), xs = new_inputs(edit tape, 3)
   (extra, slope) = (tape.input(1.0), each(F64.infinity(), 0.0 / 0.0))
   var total = tape.constant(0.0)
   for _ in 0..5 {
@@ -144,7 +142,7 @@ test "an infinite or NaN slope in a group only reaches the derivatives with a pa
 
 test "a loop grows with the values that are held on the way, and not with the rounds between them" {
   (rounds, width, min_size) = (each(5, 100), each(3, 1000), each(0, 300, 100_000))
-  var tape = Tape<Residue>.new(), xs = inputs(edit tape, 3)
+  var tape = Tape<Residue>.new(), xs = new_inputs(edit tape, 3)
   for _ in 0..40 {
     for _ in 0..rounds {
       xs = couple(edit tape, xs, 1)
