@@ -2,40 +2,17 @@
 // uses all the earlier ones. Only a built program shows how long that takes.
 
 import tapes { Collection, Residue, Scalar, Tape, Value }
-import tasks
 
-data Unmet { expectation: Text }
+import ./support/checks { are_near, check, run_timed }
+import ./support/shapes { filter_round, new_inputs, steps_and_links }
 
-fn check(expectation: Str, is_met: Bool) {
-  if not is_met { fail Unmet { expectation } }
-}
-
-fn are_near(numbers: [F64], expected: [F64]) -> Bool {
-  numbers.size == expected.size
-    and List.filled_by(numbers.size, i => numbers[i] - expected[i]).all(gap => gap.abs() <= 1e-9)
-}
-
-fn size_of<N: Scalar>(tape: Tape<N>) -> (Int, Int) { (tape.step_count(), tape.link_count()) }
-
-// Records one round, given the last three values and a term to add, and returns the new last three.
-fn advance<N: Scalar>(
-  edit tape: Tape<N>,
-  last: [Value<N>; 3],
-  slopes: [N; 3],
-  term: Value<N>,
-) -> [Value<N>; 3] {
-  [a, b, c] = last
-  operands = [(a, slopes[0]), (b, slopes[1]), (c, slopes[2]), (term, N.from_int(1))]
-  var number = N.from_int(0)
-  for (operand, slope) in operands { number = number.plus(slope.times(operand.number)) }
-  [b, c, tape.record(number, operands)]
-}
+const tolerance = 1e-9
 
 // Starts from constants, and has a new input in each round.
 fn run_filter(edit tape: Tape<F64>) -> [Value<F64>; 3] {
   var last = [tape.constant(0.0); 3]
   for _ in 0..200_000 {
-    last = advance(edit tape, last, [0.25, 0.25, 0.5], tape.input(1.0))
+    last = filter_round(edit tape, last, tape.input(1.0), [0.25, 0.25, 0.5, 1.0])
     tape.collect_if_due(last)
   }
 
@@ -44,11 +21,11 @@ fn run_filter(edit tape: Tape<F64>) -> [Value<F64>; 3] {
 }
 
 // Starts from inputs, and holds a reading from each round.
-fn run_readings<N: Scalar>(edit tape: Tape<N>, slopes: [N; 3]) -> List<Value<N>> {
+fn run_readings<N: Scalar>(edit tape: Tape<N>, weights: [N; 4]) -> List<Value<N>> {
   (zero, one) = (tape.constant(N.from_int(0)), N.from_int(1))
   var last = [tape.input(one), tape.input(one), tape.input(one)], readings = List<Value<N>>()
   for _ in 0..200_000 {
-    last = advance(edit tape, last, slopes, zero)
+    last = filter_round(edit tape, last, zero, weights)
     reading = tape.mul(tape.constant(N.from_int(2)), last[2])
     tape.hold(reading)
     readings.push(reading)
@@ -73,19 +50,25 @@ fn negate_a_million_times(edit tape: Tape<F64>, start: Value<F64>) -> Value<F64>
 fn filter() {
   var tape = Tape<F64>.new()
   gradient = tape.gradient(run_filter(edit tape)[2])
-  check("4/7 by the first input", are_near(gradient[..1], [4.0 / 7.0]))
-  check("0.5, 0.5 and 1 by the last three", are_near(gradient.last_items(3), [0.5, 0.5, 1.0]))
+  check("4/7 by the first input", are_near(gradient[..1], [4.0 / 7.0], tolerance))
+  check(
+    "0.5, 0.5 and 1 by the last three",
+    are_near(gradient.last_items(3), [0.5, 0.5, 1.0], tolerance),
+  )
   check("no growth", tape.step_count() <= 400_000 and tape.link_count() <= 799_994)
 }
 
 fn readings() {
   var tape = Tape<F64>.new(), exact = Tape<Residue>.new()
-  held = run_readings(edit tape, [0.25, 0.25, 0.5])
-  check("the first reading's gradient", are_near(tape.gradient(held[0]), [0.5, 0.5, 1.0]))
+  held = run_readings(edit tape, [0.25, 0.25, 0.5, 1.0])
+  check(
+    "the first reading's gradient",
+    are_near(tape.gradient(held[0]), [0.5, 0.5, 1.0], tolerance),
+  )
   last = tape.gradient(held[held.size - 1])
-  check("the last reading's gradient", are_near(last, [2.0 / 7.0, 4.0 / 7.0, 8.0 / 7.0]))
-  _ = run_readings(edit exact, [Residue(1), Residue(1), Residue(2)])
-  check("the same size in exact mode", size_of(exact) == size_of(tape))
+  check("the last reading's gradient", are_near(last, [2.0 / 7.0, 4.0 / 7.0, 8.0 / 7.0], tolerance))
+  _ = run_readings(edit exact, [Residue(1), Residue(1), Residue(2), Residue(1)])
+  check("the same size in exact mode", steps_and_links(exact) == steps_and_links(tape))
 }
 
 fn chain_after_filter() {
@@ -100,22 +83,22 @@ fn chain_after_filter() {
 
 fn ten_inputs_in_turn() {
   var tape = Tape<F64>.new(), last = [tape.constant(0.0); 3]
-  inputs = List.filled_by(10, _ => tape.input(1.0))
+  inputs = new_inputs(edit tape, 10)
   for round in 0..1_000_000 {
-    last = advance(edit tape, last, [0.125, 0.125, 0.25], inputs[round % 10])
+    last = filter_round(edit tape, last, inputs[round % 10], [0.125, 0.125, 0.25, 1.0])
     tape.collect_if_due(last)
   }
 
   tape.collect(last)
-  check("13 steps and 33 links", size_of(tape) == (13, 33))
-  check("a gradient that adds up to 2", are_near([tape.gradient(last[2]).sum()], [2.0]))
+  check("13 steps and 33 links", steps_and_links(tape) == (13, 33))
+  check("a gradient that adds up to 2", are_near([tape.gradient(last[2]).sum()], [2.0], tolerance))
 }
 
 fn chain_after_wide_sum() {
   var tape = Tape<F64>.new()
   sum = tape.record(100_000.0, List.filled_by(100_000, _ => (tape.input(1.0), 1.0)))
   x = negate_a_million_times(edit tape, sum)
-  check("100,001 steps and 100,000 links", size_of(tape) == (100_001, 100_000))
+  check("100,001 steps and 100,000 links", steps_and_links(tape) == (100_001, 100_000))
   check("a gradient of ones", tape.gradient(x).all(part => part == 1.0))
 }
 
@@ -137,22 +120,22 @@ fn two_means(width: Int) {
   kept = run_dense(edit tape, count => 1.0 / F64(count)).last_items(2)
   expected = Collection { dropped: 0, folded: 2998, links_removed: 4_501_497 }
   check("the counts", tape.collect(kept, width) == expected)
-  check("3 steps and 3 links", size_of(tape) == (3, 3))
-  check("gradients of 1", kept.all(value => are_near(tape.gradient(value), [1.0])))
+  check("3 steps and 3 links", steps_and_links(tape) == (3, 3))
+  check("gradients of 1", kept.all(value => are_near(tape.gradient(value), [1.0], tolerance)))
 }
 
 fn twenty_means() {
   var tape = Tape<F64>.new()
   kept = run_dense(edit tape, count => 1.0 / F64(count)).last_items(20)
   tape.collect(kept)
-  check("21 steps and 210 links", size_of(tape) == (21, 210))
+  check("21 steps and 210 links", steps_and_links(tape) == (21, 210))
 }
 
 fn two_exact_sums() {
   var tape = Tape<Residue>.new()
   kept = run_dense(edit tape, _ => Residue(1)).last_items(2)
   tape.collect(kept)
-  check("3 steps and 3 links", size_of(tape) == (3, 3))
+  check("3 steps and 3 links", steps_and_links(tape) == (3, 3))
   check(
     "512 and 1,024",
     kept.flat_map(value => tape.gradient(value)) == [Residue(512), Residue(1024)],
@@ -173,8 +156,7 @@ table Case             | limit: Duration {
 
 fn main() {
   for case in Case.all {
-    start = Clock.monotonic()
-    tasks.isolated(limits: tasks.Limits { cpu: :total(case.limit) }, () => match case {
+    run_timed(case.name, case.limit, () => match case {
       :filter => filter()
       :readings => readings()
       :chain_after_filter => chain_after_filter()
@@ -185,7 +167,5 @@ fn main() {
       :twenty_means => twenty_means()
       :two_exact_sums => two_exact_sums()
     })
-
-    Console.print("{case.name}: {(Clock.monotonic() - start).ms()} ms")
   }
 }

@@ -2,22 +2,13 @@
 // long that takes.
 
 import tapes { Collection, Residue, Scalar, Tape, Value }
-import tasks
+
+import ./support/checks { are_near, check, run_timed }
+import ./support/shapes { steps_and_links, total_size }
 
 type Number = Value<F64>
 
-data Unmet { expectation: Text }
-
-fn check(expectation: Str, is_met: Bool) {
-  if not is_met { fail Unmet { expectation } }
-}
-
-fn are_near(numbers: [F64], expected: [F64]) -> Bool {
-  numbers.size == expected.size
-    and List.filled_by(numbers.size, i => numbers[i] - expected[i]).all(gap => gap.abs() <= 1e-8)
-}
-
-fn size_of<N: Scalar>(tape: Tape<N>) -> (Int, Int) { (tape.step_count(), tape.link_count()) }
+const tolerance = 1e-8
 
 fn fraction<N: Scalar>(edit tape: Tape<N>, top: Int, bottom: Int = 1) -> Value<N> {
   tape.div(tape.constant(N.from_int(top)), tape.constant(N.from_int(bottom)))
@@ -52,7 +43,7 @@ fn Lorenz.run(edit self, edit tape: Tape<N>, rounds: Int, carried: Int) -> ignor
   var peak = 0
   for _ in 0..rounds {
     @advance(edit tape)
-    peak = max(peak, tape.step_count() + tape.link_count())
+    peak = max(peak, total_size(tape))
     tape.collect_if_due(@state, carried)  // A bare number is the width.
   }
 
@@ -63,15 +54,18 @@ fn lorenz(width: Int) {
   var tape = Tape<F64>.new(), system = Lorenz.new(edit tape)
   check("at most 20,000 steps and links", system.run(edit tape, 1_000_000, width) <= 20_000)
   tape.collect(system.state, width)
-  check("7 steps and 12 links", size_of(tape) == (7, 12))
-  check("x's derivative", are_near([tape.derivative(system.state[0], system.rho)], [0.272165527]))
+  check("7 steps and 12 links", steps_and_links(tape) == (7, 12))
+  check(
+    "x's derivative",
+    are_near([tape.derivative(system.state[0], system.rho)], [0.272165527], tolerance),
+  )
 }
 
 fn late_width<N: Scalar>(passes_check: fn(Tape<N>, [Value<N>]) -> Bool fails tapes.Problem) {
   var tape = Tape<N>.new(), system = Lorenz.new(edit tape)
   system.run(edit tape, 100_000, 0)
   tape.collect(system.state)
-  check("300,004 steps and 900,000 links", size_of(tape) == (300_004, 900_000))
+  check("300,004 steps and 900,000 links", steps_and_links(tape) == (300_004, 900_000))
   check("exact folds", passes_check(tape, system.state))
   expected = Collection { dropped: 0, folded: 299_997, links_removed: 899_988 }
   check("the counts", tape.collect(system.state, width: 3) == expected)
@@ -94,7 +88,7 @@ fn readings(width: Int) {
   tape.collect(system.state, width)
   check("a bounded size", tape.step_count() <= 10_000 and tape.link_count() <= 50_000)
   expected = [-0.239877746, -0.430308885, 0.310778751, -0.475060011]
-  check("the first reading's gradient", are_near(tape.gradient(held[0]), expected))
+  check("the first reading's gradient", are_near(tape.gradient(held[0]), expected, tolerance))
 }
 
 fn orbit_rates(edit tape: Tape<F64>, state: [Number], mu: Number) -> List<Number> {
@@ -124,9 +118,9 @@ fn orbit() {
   }
 
   tape.collect(state, width: 4)
-  check("9 steps and 20 links", size_of(tape) == (9, 20))
+  check("9 steps and 20 links", steps_and_links(tape) == (9, 20))
   expected = [-19.294735354, -1.000493736, -1.544514847, -20.590694323, 13.015452716]
-  check("x's gradient", are_near(tape.gradient(state[0]), expected))
+  check("x's gradient", are_near(tape.gradient(state[0]), expected, tolerance))
 }
 
 fn sums(width: Int) {
@@ -140,8 +134,14 @@ fn sums(width: Int) {
   }
 
   tape.collect(totals, width)
-  check("the size", if width == 0 { tape.step_count() == 100_006 } else { size_of(tape) == (6, 9) })
-  check("the gradient", are_near(tape.gradient(totals[2]), [450_000.0, 2_850_000.0, 20_250_000.0]))
+  check(
+    "the size",
+    if width == 0 { tape.step_count() == 100_006 } else { steps_and_links(tape) == (6, 9) },
+  )
+  check(
+    "the gradient",
+    are_near(tape.gradient(totals[2]), [450_000.0, 2_850_000.0, 20_250_000.0], tolerance),
+  )
 }
 
 fn spread(edit tape: Tape<F64>, cells: [Number], divisor: Number) -> List<Number> {
@@ -159,11 +159,11 @@ fn ring(rounds: Int) {
   }
 
   tape.collect(cells, width: 100)
-  check("the size", size_of(tape) == (200, if rounds == 10 { 2100 } else { 10_000 }))
+  check("the size", steps_and_links(tape) == (200, if rounds == 10 { 2100 } else { 10_000 }))
   if rounds == 10 {
     gradient = tape.gradient(cells[50])
     found = [gradient[0], gradient[50], gradient.sum()]
-    check("cell 50's gradient", are_near(found, [0.0, 8953.0 / 59049.0, 1.0]))
+    check("cell 50's gradient", are_near(found, [0.0, 8953.0 / 59049.0, 1.0], tolerance))
   }
 }
 
@@ -207,8 +207,7 @@ const cases: List<Case> = [
 
 fn main() {
   for case in cases {
-    start = Clock.monotonic()
-    tasks.isolated(limits: tasks.Limits { cpu: :total(10s) }, () => match case {
+    run_timed("{case}", 10s, () => match case {
       :lorenz(width) => lorenz(width)
       :late_width => late_width<F64>((tape, state) => tape.folds_exactly(state, width: 3))
       :late_width_exactly => late_width<Residue>(keeps_gradients)
@@ -218,7 +217,5 @@ fn main() {
       :ring(rounds) => ring(rounds)
       :lorenz_beside_ring => lorenz_beside_ring()
     })
-
-    Console.print("{case}: {(Clock.monotonic() - start).ms()} ms")
   }
 }

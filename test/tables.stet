@@ -2,18 +2,11 @@
 // program shows how long that takes.
 
 import tapes { Tape }
-import tasks
 
-data Unmet { expectation: Text }
+import ./support/checks { are_near, check, run_timed }
+import ./support/shapes { total_size }
 
-fn check(expectation: Str, is_met: Bool) {
-  if not is_met { fail Unmet { expectation } }
-}
-
-fn are_near(numbers: [F64], expected: [F64]) -> Bool {
-  numbers.size == expected.size
-    and List.filled_by(numbers.size, i => numbers[i] - expected[i]).all(gap => gap.abs() <= 1e-8)
-}
+const tolerance = 1e-8
 
 // What the cells start as, and what's left at the end. `by_s` is the last cell's derivative.
 table Start  | steps: Int | links: Int | by_s: F64 {
@@ -35,21 +28,20 @@ fn run(start: Start) {
   for round in 0..20_000_000 {
     at = round % 100
     cells[at] = tape.add(tape.mul(r, cells[at]), r)
-    peak = max(peak, tape.step_count() + tape.link_count())
+    peak = max(peak, total_size(tape))
     tape.collect_if_due(cells)
   }
 
   tape.collect(cells)
   check("at most 5 million steps and links", peak <= 5_000_000)
   check("the size", tape.step_count() == start.steps and tape.link_count() == start.links)
-  check("the first cell's gradient", are_near(tape.gradient(cells[0]), [4.0, 0.0]))
-  check("the last cell's gradient", are_near(tape.gradient(cells[999_999]), [0.0, start.by_s]))
+  check("the first cell's gradient", are_near(tape.gradient(cells[0]), [4.0, 0.0], tolerance))
+  check(
+    "the last cell's gradient",
+    are_near(tape.gradient(cells[999_999]), [0.0, start.by_s], tolerance),
+  )
 }
 
 fn main() {
-  for start in Start.all {
-    began = Clock.monotonic()
-    tasks.isolated(limits: tasks.Limits { cpu: :total(10s) }, () => run(start))
-    Console.print("{start.name}: {(Clock.monotonic() - began).ms()} ms")
-  }
+  for start in Start.all { run_timed(start.name, 10s, () => run(start)) }
 }

@@ -2,19 +2,13 @@
 // takes.
 
 import tapes { Tape, Value }
-import tasks
+
+import ./support/checks { check, run_timed }
+import ./support/shapes { steps_and_links, total_size }
 
 const million = 1_000_000
 
 type Number = Value<F64>
-
-data Unmet { expectation: Text }
-
-fn check(expectation: Str, is_met: Bool) {
-  if not is_met { fail Unmet { expectation } }
-}
-
-fn size_of(tape: Tape<F64>) -> (Int, Int) { (tape.step_count(), tape.link_count()) }
 
 // Records a * b + c, and takes it back.
 fn reject(edit tape: Tape<F64>, a: Number, b: Number, c: Number) {
@@ -34,7 +28,7 @@ fn after_a_chain(is_held: Bool) {
   }
 
   for _ in 0..million { reject(edit tape, y, x, y) }
-  check("the chain's size", size_of(tape) == (million + 1, million))
+  check("the chain's size", steps_and_links(tape) == (million + 1, million))
   check("its gradients", tape.gradient(first) == [-1.0] and tape.gradient(y) == [1.0])
 }
 
@@ -45,7 +39,7 @@ fn between_collections() {
   for _ in 0..million {
     reject(edit tape, x, x, rate)
     x = tape.mul(tape.mul(rate, x), tape.sub(tape.constant(1.0), x))
-    check("at most 20,000 steps and links", tape.step_count() + tape.link_count() <= 20_000)
+    check("at most 20,000 steps and links", total_size(tape) <= 20_000)
     tape.collect_if_due([x])
   }
 
@@ -63,10 +57,10 @@ fn all_along_a_chain() {
     mark
   })
 
-  check("the chain's size", size_of(tape) == (million + 1, million))
+  check("the chain's size", steps_and_links(tape) == (million + 1, million))
   check("its gradient", tape.gradient(chain[million]) == [1.0])
   for mark in reverse marks { tape.rewind(mark) }
-  check("just the input", size_of(tape) == (1, 0))
+  check("just the input", steps_and_links(tape) == (1, 0))
 }
 
 // The newest step is always held, so each rewind to the one mark is refused.
@@ -87,15 +81,12 @@ type Case = after_a_chain | after_a_held_chain | between_collections | all_along
 
 fn main() {
   for case in Case.all {
-    start = Clock.monotonic()
-    tasks.isolated(limits: tasks.Limits { cpu: :total(10s) }, () => match case {
+    run_timed("{case}", 10s, () => match case {
       :after_a_chain => after_a_chain(false)
       :after_a_held_chain => after_a_chain(true)
       :between_collections => between_collections()
       :all_along_a_chain => all_along_a_chain()
       :refused => refused()
     })
-
-    Console.print("{case}: {(Clock.monotonic() - start).ms()} ms")
   }
 }

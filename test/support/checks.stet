@@ -1,0 +1,21 @@
+// How the scripts check their answers and their times. Each gives its own tolerance and limit.
+
+import tasks
+
+pub data Unmet { expectation: Text }
+
+pub fn check(expectation: Str, is_met: Bool) {
+  if not is_met { fail Unmet { expectation } }
+}
+
+pub fn are_near(numbers: [F64], expected: [F64], tolerance: F64) -> Bool {
+  if numbers.size != expected.size { return false }
+  List.filled_by(numbers.size, i => numbers[i] - expected[i]).all(gap => gap.abs() <= tolerance)
+}
+
+// Runs a case and prints how long it took. Fails if it needs more processor time than the limit.
+pub fn run_timed<E: Copy>(name: Str, limit: Duration, run: concurrent fn() fails E) {
+  start = Clock.monotonic()
+  tasks.isolated(limits: tasks.Limits { cpu: :total(limit) }, () => run())
+  Console.print("{name}: {(Clock.monotonic() - start).ms()} ms")
+}
