@@ -3,5 +3,5 @@
 # slower, and a limit that allowed for that would also let a slow collector pass.
 set -e
 mkdir -p tmp
-stet build bench/dense.stet -o tmp/dense
-tmp/dense
+stet build test/optimized/dense-tapes.stet -o tmp/dense-tapes
+tmp/dense-tapes
