@@ -3,6 +3,8 @@
 
 import random
 
+import /test/support/shapes { steps_and_links }
+
 const modulus = 2_305_843_009_213_693_951
 
 fn reduced(n: i128) -> Int { Int((n % modulus + modulus) % modulus) }
@@ -64,7 +66,7 @@ fn Run.calculate(edit self, window: Int) {
 }
 
 // Records a weighted sum of most of the last few values. Such steps are often too costly to fold.
-fn Run.mix(edit self, window: Int) {
+fn Run.add_weighted_sum(edit self, window: Int) {
   var operands = List<(Value<Residue>, Residue)>(), gradient = [0; max_inputs]
   for known in @known.last_items(window) {
     if @rng.below(5) == 0 { continue }
@@ -218,7 +220,7 @@ test "gradients survive frequent collections of a tape that mostly can't be fold
       match run.rng.below(20) {
         0 => run.hold_or_release()
         1 => run.calculate(run.known.size)
-        else => run.mix(window)
+        else => run.add_weighted_sum(window)
       }
     }
 
@@ -239,7 +241,7 @@ test "gradients survive any widths, which fold the parts that they cover" (seed:
         3..=6 => run.calculate(window)
         // What comes next starts from the inputs again, and so is a new part.
         7 => run.known.extend(List.filled_by(window, i => Known { ..run.known[i % 3], holds: 0 }))
-        else => run.mix(window)
+        else => run.add_weighted_sum(window)
       }
     }
 
@@ -249,8 +251,6 @@ test "gradients survive any widths, which fold the parts that they cover" (seed:
 
 // A mark, with how many values were known at it and the tape's size then.
 type Marked { mark: Mark, known: Size, size: (Int, Int), is_stale: Bool = false }
-
-fn Run.size(self) -> (Int, Int) { (@tape.step_count(), @tape.link_count()) }
 
 // Tries a rewind, and returns the values that it removed. The run must have no constants.
 fn Run.rewind(edit self, to: Marked) -> List<Known> {
@@ -269,7 +269,7 @@ fn Run.rewind(edit self, to: Marked) -> List<Known> {
   }
 
   @tape.rewind(to.mark)
-  expect @size() == to.size
+  expect steps_and_links(@tape) == to.size
   @known.split_off(to.known)
 }
 
@@ -282,8 +282,11 @@ test "gradients survive any rewinds, and a removed value never comes back" (seed
       match run.rng.below(30) {
         0 if run.inputs < max_inputs => run.add_input()
         1..=3 => run.hold_or_release()
-        4..=9 =>
-          marks.push(Marked { mark: run.tape.mark(), known: run.known.size, size: run.size() })
+        4..=9 => marks.push(Marked {
+          mark: run.tape.mark(),
+          known: run.known.size,
+          size: steps_and_links(run.tape),
+        })
         10..=15 => {
           to = run.rng.choice(marks.last_items(1 << run.rng.below(6))) else continue
           removed.append(run.rewind(to))

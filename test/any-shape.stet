@@ -4,7 +4,9 @@
 
 import random
 import tapes { Residue, Tape, Value }
-import tasks
+
+import ./support/checks { Outcome, is_exact_in_time }
+import ./support/shapes { new_inputs, random_weighted_sum, total_size }
 
 type Number = Value<Residue>
 
@@ -14,17 +16,12 @@ const time_per_item = 20us
 // A run that doesn't collect gives the size and the gradient to compare with.
 type Run { tape: Tape<Residue>, rng: random.Rng = random.new(0), is_collected: Bool, width: Int }
 
-fn Run.inputs(edit self, count: Int) -> List<Number> {
-  List.filled_by(count, _ => @tape.input(Residue(1)))
-}
-
-// Records a weighted sum.
-fn Run.mix(edit self, operands: [Number]) -> Number {
-  @tape.record(Residue(1), operands.map(operand => (operand, Residue(@rng.below(tapes.prime)))))
+fn Run.weighted_sum(edit self, operands: [Number]) -> Number {
+  random_weighted_sum(edit @tape, edit @rng, operands)
 }
 
 fn Run.hold(edit self, operands: [Number]) -> Number {
-  value = @mix(operands)
+  value = @weighted_sum(operands)
   @tape.hold(value)
   value
 }
@@ -67,17 +64,17 @@ fn draw_count(edit rng: random.Rng) -> Int {
 }
 
 fn Run.iterate(edit self, plan: Loop) -> List<Number> {
-  start = @inputs(plan.start_width)
-  inputs = @inputs(plan.inputs_in_turn)
-  var live = List.filled(plan.terms, @mix(start)), result = @tape.constant(Residue(0))
+  start = new_inputs(edit @tape, plan.start_width)
+  inputs = new_inputs(edit @tape, plan.inputs_in_turn)
+  var live = List.filled(plan.terms, @weighted_sum(start)), result = @tape.constant(Residue(0))
   for round in 0..rounds {
     if not inputs.is_empty() { live.push(inputs[round % inputs.size]) }
-    next = @mix(live)
+    next = @weighted_sum(live)
     live = live[1..plan.terms] + [next]
     result = match plan.reading {
       :ignored => next
       :held => @hold([next])
-      :summed => @mix([result, next])
+      :summed => @weighted_sum([result, next])
     }
 
     if @is_collected and plan.is_collected_as_it_goes {
@@ -92,38 +89,38 @@ fn Run.iterate(edit self, plan: Loop) -> List<Number> {
 // each may be folded, which visits all the pairs. If the links from three inputs are missing, none
 // may be, and a test can visit nearly all the pairs before it finds that out.
 fn Run.crossings(edit self, width: Int, is_stuck: Bool) -> List<Number> {
-  inputs = @inputs(width)
-  middle = List.filled_by(width, _ => @mix(inputs))
+  inputs = new_inputs(edit @tape, width)
+  middle = List.filled_by(width, _ => @weighted_sum(inputs))
   operands = middle + inputs[if is_stuck { 3 } else { 0 }..]
-  List.filled_by(width, _ => @mix(operands))
+  List.filled_by(width, _ => @weighted_sum(operands))
 }
 
 // Each fold links much-used inputs to wide results, and a stuck step might lie between any two.
 fn Run.hubs(edit self) -> List<Number> {
-  inputs = @inputs(1600)
+  inputs = new_inputs(edit @tape, 1600)
   var results = List<Number>()
   for _ in 0..inputs.size / 8 {
-    copies = inputs.map(input => @mix([input]))
-    for _ in 0..8 { results.push(@mix(copies)) }
+    copies = inputs.map(input => @weighted_sum([input]))
+    for _ in 0..8 { results.push(@weighted_sum(copies)) }
   }
 
-  stuck = @mix(inputs[..3])
-  for _ in 0..3 { results.push(@mix([stuck])) }
+  stuck = @weighted_sum(inputs[..3])
+  for _ in 0..3 { results.push(@weighted_sum([stuck])) }
   results
 }
 
 // An old part of the tape unravels a little further with each pass, and a costly part follows it.
 fn Run.unraveling(edit self) -> List<Number> {
-  var three = @inputs(3)
-  for _ in 0..rounds { three = List.filled_by(3, _ => @mix(three)) }
+  var three = new_inputs(edit @tape, 3)
+  for _ in 0..rounds { three = List.filled_by(3, _ => @weighted_sum(three)) }
   @collect(three)
   @crossings(600, is_stuck: false) + [three[0]]
 }
 
 type Shape = iteration(Loop) | crossings | stuck_crossings | hubs | unraveling
 
-// Returns the gradient of a sum of the shape's results, and the size that the tape ends at.
-fn run(shape: Shape, is_collected: Bool, width: Int = 0) -> (List<Residue>, Int) {
+// The gradient is that of a sum of the shape's results.
+fn run(shape: Shape, is_collected: Bool, width: Int = 0) -> Outcome {
   var recording = Run { tape: Tape.new(), is_collected, width }
   results = match shape {
     :iteration(plan) => recording.iterate(plan)
@@ -134,29 +131,17 @@ fn run(shape: Shape, is_collected: Bool, width: Int = 0) -> (List<Residue>, Int)
   }
 
   recording.collect(results)
-  size = recording.tape.step_count() + recording.tape.link_count()
-  sum = recording.mix(results)
-  (recording.tape.gradient(sum), size)
+  size = total_size(recording.tape)
+  sum = recording.weighted_sum(results)
+  Outcome { gradient: recording.tape.gradient(sum), size }
 }
 
 // Says whether a shape is collected in time, and keeps its gradient.
 fn passes(shape: Shape, width: Int) -> Bool {
-  (expected, size) = run(shape, is_collected: false)
-  start = Clock.monotonic()
-  limits = tasks.Limits { cpu: :total(max(time_per_item * size * max(1, width), 1s)) }
-  (gradient, size_left) = tasks.isolated(
-    limits: limits,
-    () => run(shape, is_collected: true, width: width),
-  ) catch tasks.StopReport(_) {
-    Console.print("{shape}, width {width}: stopped")
-    return false
-  }
-
-  time = (Clock.monotonic() - start).ms()
-  Console.print(
-    "{shape}, width {width}: {size} to {size_left} in {time} ms, exact={gradient == expected}"
-  )
-  gradient == expected
+  uncollected = run(shape, is_collected: false)
+  limit = max(time_per_item * uncollected.size * max(1, width), 1s)
+  name = "{shape}, width {width}"
+  is_exact_in_time(name, uncollected, limit, () => run(shape, is_collected: true, width: width))
 }
 
 fn main() -> u8 {

@@ -4,6 +4,8 @@
 import random
 import tapes { Residue, Tape, Value }
 
+import ./support/shapes { new_inputs, random_weighted_sum }
+
 type Number = Value<Residue>
 
 // How a round calculates one of the values that it passes on.
@@ -45,14 +47,14 @@ fn draw_loop(edit rng: random.Rng) -> Loop {
 
 type Run { plan: Loop, tape: Tape<Residue>, wiring: random.Rng, slopes: random.Rng = random.new(0) }
 
-fn Run.sum(edit self, operands: [Number]) -> Number {
-  @tape.record(Residue(1), operands.map(operand => (operand, Residue(@slopes.below(tapes.prime)))))
+fn Run.weighted_sum(edit self, operands: [Number]) -> Number {
+  random_weighted_sum(edit @tape, edit @slopes, operands)
 }
 
-fn Run.mix(edit self, layer: [Number]) -> Number {
+fn Run.weighted_sum_of_some(edit self, layer: [Number]) -> Number {
   var operands = layer.filter(_ => @wiring.below(100) < @plan.percent)
   if operands.is_empty() { operands.push(layer[@wiring.below(layer.size)]) }
-  @sum(operands)
+  @weighted_sum(operands)
 }
 
 fn Run.hold(edit self, values: [Number]) {
@@ -60,9 +62,12 @@ fn Run.hold(edit self, values: [Number]) {
 }
 
 fn Run.start(edit self) -> List<Number> {
-  var cells = List.filled_by(20, _ => @tape.input(Residue(1)))
+  var cells = new_inputs(edit @tape, 20)
   if @plan.starts_from_wide_part {
-    for _ in 0..3 { cells = List.filled_by(cells.size, _ => @sum(cells)) }
+    for _ in 0..3 {
+      cells = List.filled_by(cells.size, _ => @weighted_sum(cells))
+    }
+
     @hold(cells)
   }
 
@@ -72,12 +77,15 @@ fn Run.start(edit self) -> List<Number> {
 fn Run.advance(edit self, edit state: List<Number>, round: Int, is_read: Bool) {
   if not @plan.varies { @wiring = random.new(@plan.seed) }
   var layer = copy state
-  for size in copy @plan.layers { layer = List.filled_by(size, _ => @mix(layer)) }
+  for size in copy @plan.layers {
+    layer = List.filled_by(size, _ => @weighted_sum_of_some(layer))
+  }
+
   for i, update in copy @plan.updates {
-    term = @mix(layer)
+    term = @weighted_sum_of_some(layer)
     state[i] = match update {
       :mixed => term
-      :summed => @sum([state[i], term])
+      :summed => @weighted_sum([state[i], term])
       :delayed => state[(i + 1) % state.size]
       :seldom => if round % 37 == 0 { term } else { state[i] }
     }
@@ -88,12 +96,14 @@ fn Run.advance(edit self, edit state: List<Number>, round: Int, is_read: Bool) {
     :nothing => {}
     :one_value => @hold(state[..1])
     :every_value => @hold(state)
-    :side_value => @hold([@sum(state)])
+    :side_value => @hold([@weighted_sum(state)])
     :temporary => @hold(layer[..1])
     :every_temporary => @hold(layer)
   }
 
-  if @plan.makes_inputs { state[0] = @sum([state[0], @tape.input(Residue(1))]) }
+  if @plan.makes_inputs {
+    state[0] = @weighted_sum([state[0], @tape.input(Residue(1))])
+  }
 }
 
 type Outcome { links_at_start: Int, links: Int, gradient: List<Residue> }
@@ -110,7 +120,7 @@ fn run(plan: Loop, readings: Int, gap: Int, is_collected: Bool) -> Outcome {
 
   if is_collected { recording.tape.collect(state, width) }
   links = recording.tape.link_count()
-  sum = recording.sum(state)
+  sum = recording.weighted_sum(state)
   Outcome { links_at_start, links, gradient: recording.tape.gradient(sum) }
 }
 

@@ -4,7 +4,9 @@
 
 import random
 import tapes { Residue, Tape, Value }
-import tasks
+
+import ../support/checks { Outcome, is_exact_in_time }
+import ../support/shapes { new_inputs, random_weighted_sum, total_size }
 
 type Number = Value<Residue>
 
@@ -40,26 +42,22 @@ fn draw_dense(edit rng: random.Rng, has_stuck_part: Bool) -> Dense {
   }
 }
 
-fn mix(edit tape: Tape<Residue>, edit rng: random.Rng, operands: [Number]) -> Number {
-  tape.record(Residue(1), operands.map(operand => (operand, Residue(rng.below(tapes.prime)))))
-}
-
-// Returns the gradient of a sum of the kept values, and the size that the tape ends at.
-fn run(plan: Dense, is_collected: Bool) -> (List<Residue>, Int) {
+// The gradient is that of a sum of the kept values.
+fn run(plan: Dense, is_collected: Bool) -> Outcome {
   var tape = Tape<Residue>.new(), rng = random.new(0)
-  var values = List.filled_by(plan.inputs, _ => tape.input(Residue(1)))
+  var values = new_inputs(edit tape, plan.inputs)
   while tape.link_count() < links {
     var operands = values.last_items(plan.reach).filter(_ => rng.below(100) < plan.percent)
     if operands.is_empty() { operands.push(values[values.size - 1]) }
     if plan.makes_inputs { operands.push(tape.input(Residue(1))) }
     if plan.is_shuffled { rng.shuffle(edit operands) }
-    values.push(mix(edit tape, edit rng, operands))
+    values.push(random_weighted_sum(edit tape, edit rng, operands))
   }
 
   if plan.has_stuck_part {
-    var three = List.filled_by(3, _ => tape.input(Residue(1)))
+    var three = new_inputs(edit tape, 3)
     for _ in 0..10_000 {
-      three = List.filled_by(3, _ => mix(edit tape, edit rng, three))
+      three = List.filled_by(3, _ => random_weighted_sum(edit tape, edit rng, three))
     }
 
     for value in three { tape.hold(value) }
@@ -67,26 +65,15 @@ fn run(plan: Dense, is_collected: Bool) -> (List<Residue>, Int) {
 
   kept = values.last_items(plan.kept)
   if is_collected { tape.collect(kept) }
-  size = tape.step_count() + tape.link_count()
-  sum = mix(edit tape, edit rng, kept)
-  (tape.gradient(sum), size)
+  size = total_size(tape)
+  sum = random_weighted_sum(edit tape, edit rng, kept)
+  Outcome { gradient: tape.gradient(sum), size }
 }
 
 fn passes(plan: Dense) -> Bool {
-  (expected, size) = run(plan, is_collected: false)
-  start = Clock.monotonic()
-  limits = tasks.Limits { cpu: :total(time_per_item * size) }
-  (gradient, size_left) = tasks.isolated(
-    limits: limits,
-    () => run(plan, is_collected: true),
-  ) catch tasks.StopReport(_) {
-    Console.print("{plan}: stopped")
-    return false
-  }
-
-  time = (Clock.monotonic() - start).ms()
-  Console.print("{plan}: {size} to {size_left} in {time} ms, exact={gradient == expected}")
-  gradient == expected
+  uncollected = run(plan, is_collected: false)
+  limit = time_per_item * uncollected.size
+  is_exact_in_time("{plan}", uncollected, limit, () => run(plan, is_collected: true))
 }
 
 fn main() -> u8 {

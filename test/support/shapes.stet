@@ -1,6 +1,7 @@
 // What the tests and the scripts build their tapes from, and measure them by.
 
-import tapes { Scalar, Tape, Value }
+import random
+import tapes { Residue, Scalar, Tape, Value }
 
 pub fn steps_and_links<N: Scalar>(tape: Tape<N>) -> (Int, Int) {
   (tape.step_count(), tape.link_count())
@@ -25,6 +26,14 @@ pub fn weighted_sum_by<N: Scalar>(
 // The weights are 2, 3, 4 and so on.
 pub fn weighted_sum<N: Scalar>(edit tape: Tape<N>, operands: [Value<N>]) -> Value<N> {
   weighted_sum_by(edit tape, operands, i => N.from_int(i + 2))
+}
+
+pub fn random_weighted_sum(
+  edit tape: Tape<Residue>,
+  edit rng: random.Rng,
+  operands: [Value<Residue>],
+) -> Value<Residue> {
+  weighted_sum_by(edit tape, operands, _ => Residue(rng.below(tapes.prime)))
 }
 
 // Records one round of a three-term filter, and returns its new last three values. The weights are
