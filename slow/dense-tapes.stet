@@ -5,8 +5,8 @@
 import random
 import tapes { Residue, Tape, Value }
 
-import ../support/checks { Outcome, is_exact_in_time }
-import ../support/shapes { new_inputs, random_weighted_sum, total_size }
+import /test/support/checks { Outcome, is_exact_in_time }
+import /test/support/shapes { new_inputs, random_weighted_sum, total_size }
 
 type Number = Value<Residue>
 
