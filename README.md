@@ -227,10 +227,10 @@ proved.stet states the main rules in terms of the package's own calls. Each func
 - Each operation records the right number, links and slopes, and returns the value for that step. Random exact calculations are compared with a separate forward-mode model, and the functions of floats with finite differences. The slopes of floats are also tried on numbers of every size. `derivative` picks the right part of the gradient.
 - A collection leaves no abandoned step and no parallel links, and its counts are right. On a small tape it leaves no step that could still be folded, and on a large one it folds a cheap part beside a costly one.
 - A width folds each part that it covers, unless that would add links. Random tapes are compared with a slow model.
-- A loop whose width covers it doesn't grow with its rounds, on the Lorenz system, an orbit, running sums and a ring (test/systems.stet), and on 100 random loops that hold values and make inputs (test/growth.stet).
+- A loop whose width covers it doesn't grow with its rounds, on the Lorenz system, an orbit, running sums and a ring (test/optimized/systems.stet), and on 100 random loops that hold values and make inputs (test/growth.stet).
 - A group leaves a link just where it had a path, so an infinite or NaN slope reaches no other derivative.
-- Collecting takes time in proportion to the tape, on long recurrences (test/recurrences.stet), on 16 random dense tapes of four million links (slow/dense-tapes.sh), and on 100 random loops and four shapes that are meant to be costly (test/any-shape.stet). Those loops and shapes are also timed with a width.
-- A loop that keeps a table of a million repeats, inputs or constants finishes in good time (test/tables.stet), and one that keeps a random list stays within a few times its length.
+- Collecting takes time in proportion to the tape, on long recurrences (test/optimized/recurrences.stet), on 16 random dense tapes of four million links (slow/dense-tapes.sh), and on 100 random loops and four shapes that are meant to be costly (test/any-shape.stet). Those loops and shapes are also timed with a width.
+- A loop that keeps a table of a million repeats, inputs or constants finishes in good time (test/optimized/tables.stet), and one that keeps a random list stays within a few times its length.
 - Float gradients survive a collection to within rounding, where no product of slopes overflows or underflows, and no large derivatives cancel. The example of a lost derivative, and each way around it, is run too (tests/canceling.tests).
 - `folds_exactly` says no if a collector loses a link, moves it or gets its slope wrong, whatever the tape's numbers are. It uses scrambled numbers in their place, so it could miss a fault by a vanishingly small chance. It's proved that it runs the real collector.
 - A rewind leaves as many links as there were at the mark, and changes no float gradient and no later collection. Random marks and rewinds are compared with a slow model, and with a tape that had no trials.

@@ -3,8 +3,8 @@
 
 import tapes { Collection, Residue, Scalar, Tape, Value }
 
-import ./support/checks { are_near, check, run_timed }
-import ./support/shapes { steps_and_links, total_size }
+import ../support/checks { are_near, check, run_timed }
+import ../support/shapes { steps_and_links, total_size }
 
 type Number = Value<F64>
 

@@ -3,8 +3,8 @@
 
 import tapes { Collection, Residue, Scalar, Tape, Value }
 
-import ./support/checks { are_near, check, run_timed }
-import ./support/shapes { filter_round, new_inputs, steps_and_links }
+import ../support/checks { are_near, check, run_timed }
+import ../support/shapes { filter_round, new_inputs, steps_and_links }
 
 const tolerance = 1e-9
 

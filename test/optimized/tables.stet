@@ -3,8 +3,8 @@
 
 import tapes { Tape }
 
-import ./support/checks { are_near, check, run_timed }
-import ./support/shapes { total_size }
+import ../support/checks { are_near, check, run_timed }
+import ../support/shapes { total_size }
 
 const tolerance = 1e-8
 

@@ -1,0 +1,6 @@
+#!/bin/sh
+# The time limits are for the build that a user would make. A .stet script isn't optimized.
+set -e
+mkdir -p tmp
+stet build test/optimized/systems.stet -o tmp/systems
+tmp/systems
