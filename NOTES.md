@@ -20,7 +20,6 @@ None.
 14. A bare number after the list that I keep is the width, in every call that takes one.
 
 ## Other rules
-- A step is "unnamed" if it's neither an input, nor held, nor in the collection's `keep` list.
 - A fold's cost counts merging: a new link is free if its two steps are linked already.
 - With a width, a part that's too wide is divided where few unnamed steps are in use, and the groups between those places are folded. So a width that's a little too small may still fold a loop, though that isn't promised.
 - Rule 4 compares widths in just one collection. Two tapes that have been collected with different widths come due at different times, and may leave different folds, so either may be the larger later.
