@@ -435,8 +435,6 @@ fn Graph.remove(edit self, id: LinkId) {
     other != id
       and other < @links.size
       and has_same_place(@links[other], (old @links)[other], :sources)
-  } by {
-    prove not chain(old @nodes, user, :sources).has(other)
   }
 
   @links[id].next[0] = @first_free

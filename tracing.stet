@@ -71,9 +71,13 @@ pub fn trace_back<N: Scalar>(steps: Steps<N>, named: [Position], cut: Size) -> T
   var tracer = Tracer.new(steps, named, cut)
   spec start = tracer
   while not tracer.notes.from_cut.is_empty() {
-    // Each visit keeps the derivatives, and each step that it folds saves a link.
+    // Each visit keeps the derivatives.
     invariant tracer.continues(start) and tracer.is_traced(steps, no_node, 0, [])
+
+    // No more steps are dropped or left than have been visited.
     invariant tracer.folded() >= 0
+
+    // Each of the others was folded, and has saved a link.
     invariant tracer.link_count(steps) + tracer.folded() <= steps.first_link(steps.ends.size)
 
     tracer.visit(steps)
@@ -179,8 +183,9 @@ inline fn Tracer.visit(edit self, steps: Steps<N>) {
   for link in steps.start(position)..steps.ends[position] {
     spec done = link - steps.first_link(position)
 
-    // The links that haven't been followed yet are still owed to the user.
     invariant @continues(taken) and @notes.end() == position and @folded() == taken.folded()
+
+    // The links that haven't been followed yet are still owed to the user.
     invariant @is_traced(steps, user, slope.exact(), terms[done..])
     invariant @link_count(steps) <= taken.link_count(steps) + done
 

@@ -251,7 +251,6 @@ proof fn Tracer.trace_starts(self, steps: Steps<N>) {
 
   claim @is_traced(steps, no_node, 0, []) and @notes.pending(1 << 32) == 0
 
-  nothing_is_owed(@notes, 1 << 32, no_node, Values { list: [] })
   prove every by: Position {
     every node: Node { @is_traced_at(steps, no_node, 0, [], by, node) }
   } by {

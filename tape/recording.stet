@@ -72,7 +72,6 @@ inline fn Tape.record_one(edit self, number: N, x: Value<N>, slope: N) -> Value<
   source = @position(x) else return @constant(number)
   if not @steps.has_room(1) { fail :full }
   @steps.add_link(source, slope)
-  proof @steps.keeps_earlier_derivatives(old @steps)
   @finish_step(number)
 }
 
