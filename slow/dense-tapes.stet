@@ -3,12 +3,10 @@
 // where the same work can take many times as long.
 
 import random
-import tapes { Residue, Tape, Value }
+import tapes { Residue, Tape }
 
 import /test/support/checks { Outcome, is_exact_in_time }
 import /test/support/shapes { new_inputs, random_weighted_sum, total_size }
-
-type Number = Value<Residue>
 
 // The time that's allowed for each step and link, to record it and to collect it.
 const time_per_item = 4us
