@@ -292,4 +292,4 @@ Check a change with `stet prove --thorough`, then `stet test --thorough --script
 
 Start reading at tapes.stet, whose parts in tape/ have the rest of the public calls. collector.stet runs a collection, using tracing.stet and folding.stet. proved.stet states the main rules in terms of the package's own calls. Each function's claims are at its top, and the longer lemmas are in proofs/. They hold for any choice of groups, so parts.stet and stretches.stet, which choose them, have no claims.
 
-Tests that need private names are beside their code, and those in tests/ see only what an importer does. The scripts in test/ run at full size, and test/support/ has the helpers that all of them share.
+Tests that need private names are beside their code, and those in tests/ see only what an importer does. The scripts in test/ run at full size, and test/support/ has the helpers that all of them share. Three of the scripts build and run the programs in test/optimized/, though `stet test` lists those as not tested.
